@@ -1,0 +1,41 @@
+// These tests break each rule in `State.rules` on purpose. The routes never do, so nothing else
+// would notice if a rule were weakened or removed.
+
+// Ann owns the bank "words".
+fn sample_state() -> State {
+  var state = State {}
+  add_bank(edit state, "words", "ann")
+  state
+}
+
+fn add_bank(edit state: State, id: Str, owner: Str) {
+  state.banks.put(id, Bank { name: "Words", owner })
+}
+
+// Returns whether the rules let `user_id` make this edit to the sample.
+fn is_allowed(user_id: Str, make_edit: fn(edit State)) -> Bool {
+  before = sample_state()
+  var after = copy before, tx = saved_state.fake_tx(user_id, Moment.epoch())
+  make_edit(edit after)
+  saved_state.run_rules(before, after, edit tx)
+  tx.broken_rule is none
+}
+
+test "only its owner changes a bank" {
+  expect is_allowed("ann", state => state.banks.remove("words"))
+  expect not is_allowed("bo", state => state.banks.remove("words"))
+  expect not is_allowed("bo", state => add_bank(edit state, "words", "bo"))
+  expect not is_allowed("bo", state => add_bank(edit state, "more", "ann"))
+}
+
+test "a member owns at most 20 banks" {
+  expect is_allowed("ann", state => for i in 1..20 { add_bank(edit state, "{i}", "ann") })
+  expect not is_allowed("ann", state => for i in 1..21 { add_bank(edit state, "{i}", "ann") })
+}
+
+test "a removed member's banks are deleted, and nobody else's are" {
+  var state = sample_state(), tx = saved_state.fake_tx("ann", Moment.epoch())
+  add_bank(edit state, "other", "bo")
+  state.remove_member(edit tx, "ann")
+  expect state.banks.all().keys() == ["other"]
+}
