@@ -12,6 +12,9 @@ pub type Square = Text
 // A word's squares, in reading order.
 pub type Spelling = List<Square>
 
+// Each optional change can double a word's spellings, so there has to be a limit.
+pub const max_spellings = 64
+
 pub type RuleText = Text where it.size <= 120
 
 // An alphabet as its editor wrote it. Each item of `ignore` is a character, or a range like "0..9".
@@ -19,11 +22,17 @@ pub data Rules is Json {
   ignore_case: Bool = true,
   ignore: List<RuleText> where it.size <= 200 = [],
   squares: List<SquareRule> where it.size <= 200 = [],
+  alternatives: List<AlternativeRule> where it.size <= 200 = [],
 }
 
 // `square` and each of `forms` fill one square, which is shown as `square`. Any of them may have
 // several letters, like the Dutch IJ.
 pub data SquareRule { square: RuleText, forms: List<RuleText> where it.size <= 20 = [] }
+
+// Wherever a word has `written`, the grid may have `also` instead. A mark in `written` has to be in
+// the word too, even if it's ignored. If `written` is only ignored marks, `also` may be added after
+// any square that has them.
+pub data AlternativeRule { written: RuleText, also: RuleText }
 
 // `field` is a path into the Rules, such as "squares[2].forms[0]".
 pub data BadRule { field: Text, fault: Fault }
@@ -33,10 +42,20 @@ pub table Fault   | message: Str {
   composed        | "is an accented letter or a variant. List the mark or the plain character instead"
   no_letters      | "must have a letter"
   has_ignored     | "has a character that this alphabet ignores"
+  stray_mark      | "must begin with a letter, or be only marks that this alphabet ignores"
+  no_change       | "fills the same squares as what is written"
   two_squares     | "is already a form of another square"
 }
 
 data CharRange { first: Char, last: Char }
+
+// A letter or a square, with the ignored characters that were written in it or just after it.
+data Cell { text: Text, marks: List<Char> }
+
+fn Cell.has_marks(self, marks: [Char]) -> Bool { marks.all(mark => @marks.has(mark)) }
+
+type Trigger = cells(List<Cell>) | marks(List<Char>)
+data Alternative { trigger: Trigger, squares: Spelling }
 
 // Rules that have been checked, in the form that's quickest to apply.
 pub type Alphabet {
@@ -44,6 +63,7 @@ pub type Alphabet {
   ignored: List<CharRange>,
   forms: Map<Text, Square> = Map(),
   longest_form: Size = 1,  // in letters
+  alternatives: List<Alternative> = [],
 }
 
 pub fn Alphabet.new(rules: Rules) -> Alphabet {
@@ -56,6 +76,7 @@ pub fn Alphabet.new(rules: Rules) -> Alphabet {
     }
   }
 
+  for i, rule in rules.alternatives { alphabet.add_alternative(rule, "alternatives[{i}]") }
   alphabet
 }
 
@@ -79,12 +100,37 @@ fn Alphabet.add_form(edit self, written: Str, square: Square?, field: Str) -> Sq
   letters = @letters(written)
   if letters.is_empty() { fail BadRule { field, fault: :no_letters } }
 
-  form = letters.join("")
+  form = joined(letters)
   wanted = square else copy form
   if @forms.get_or_insert(form, wanted) != wanted { fail BadRule { field, fault: :two_squares } }
 
   @longest_form = max(@longest_form, letters.size)
   wanted
+}
+
+fn Alphabet.add_alternative(edit self, rule: AlternativeRule, field: Str) {
+  trigger = @parse_trigger(rule.written, "{field}.written")
+  squares = @typed(rule.also)
+  changes_nothing = match trigger {
+    :cells(cells) => cells.map(cell => cell.text) == squares
+    :marks(_) => squares.is_empty()
+  }
+
+  if changes_nothing { fail BadRule { field: "{field}.also", fault: :no_change } }
+  @alternatives.push_unique(Alternative { trigger, squares })
+}
+
+fn Alphabet.parse_trigger(self, written: Str, field: Str) -> Trigger {
+  chars = visible_chars(written)
+  first = chars.first() else fail BadRule { field, fault: :no_letters }
+  if chars.all(c => @ignores(c)) { return :marks(chars.map(c => @cased(c))) }
+
+  // No square of a word begins with one of these, so the rule wouldn't do what it says.
+  if @ignores(first) or unicode.category(first) is :nonspacing_mark {
+    fail BadRule { field, fault: :stray_mark }
+  }
+
+  :cells(@cells(written))
 }
 
 fn Alphabet.ignores(self, c: Char) -> Bool {
@@ -99,41 +145,73 @@ fn capital(c: Char) -> Char {
   if unicode.is_letter(c) { unicode.upper_char(unicode.fold_char(c)) } else { c }
 }
 
-fn Alphabet.letters(self, text: Str) -> List<Text> {
-  var kept = ""
-  for c in unicode.nfd(text).chars {
-    // Invisible characters, such as direction marks, come along when text is pasted.
-    if unicode.is_default_ignorable(c) or @ignores(c) { continue }
-    kept.push_char(if @ignores_case { capital(c) } else { c })
-  }
-
-  unicode.graphemes(kept).map(letter => unicode.nfc(letter))
+fn Alphabet.cased(self, c: Char) -> Char {
+  if @ignores_case { capital(c) } else { c }
 }
 
-// The squares of a word just as it's written.
-pub fn Alphabet.as_written(self, word: Str) -> Spelling {
+// Invisible characters, such as direction marks, come along when text is pasted.
+fn visible_chars(text: Str) -> List<Char> {
+  unicode.nfd(text).char_list().filter(c => not unicode.is_default_ignorable(c))
+}
+
+fn Alphabet.letters(self, text: Str) -> List<Cell> {
+  var kept = "", marks = Deque<(Int, Char)>()  // Each mark has the size of what was kept before it.
+  for c in visible_chars(text) {
+    if not @ignores(c) {
+      kept.push_char(@cased(c))
+    } else if not kept.is_empty() {
+      marks.push_back((kept.size, @cased(c)))
+    }
+  }
+
+  var letters = List<Cell>(), end = 0
+  for grapheme in unicode.graphemes(kept) {
+    end += grapheme.size
+    var letter = Cell { text: unicode.nfc(grapheme), marks: [] }
+    while marks.first() is some((at, mark)) and at <= end {
+      letter.marks.push(mark)
+      _ = marks.pop_front()
+    }
+
+    letters.push(letter)
+  }
+
+  letters
+}
+
+fn joined(letters: [Cell]) -> Text { letters.map(letter => letter.text).join("") }
+
+// One cell for each square of the word.
+fn Alphabet.cells(self, word: Str) -> List<Cell> {
   letters = @letters(word)
-  var squares = List<Square>(), at = 0
+  var cells = List<Cell>(), at = 0
   while at < letters.size {
     (square, size) = @first_square(letters[at..])
-    squares.push(square)
+    cells.push(Cell {
+      text: square,
+      marks: letters[at..at + size].flat_map(letter => letter.marks),
+    })
+
     at += size
   }
 
-  squares
+  cells
 }
+
+// The squares of a word just as it's written.
+pub fn Alphabet.as_written(self, word: Str) -> Spelling { @cells(word).map(cell => cell.text) }
 
 // Returns the square that `letters` begin with, and how many of them it takes. The longest form
 // wins.
-fn Alphabet.first_square(self, letters: [Text]) -> (Square, Size) {
+fn Alphabet.first_square(self, letters: [Cell]) -> (Square, Size) {
   require not letters.is_empty()
   claim 1 <= result.1 <= letters.size
 
   for size in reverse 2..min(@longest_form, letters.size) + 1 {
-    if @forms.get(letters[..size].join("")) is some(square) { return (square, size) }
+    if @forms.get(joined(letters[..size])) is some(square) { return (square, size) }
   }
 
-  (@square_of(letters[0]), 1)
+  (@square_of(letters[0].text), 1)
 }
 
 // Letters that share a square still do when they carry the same marks, as a final and an ordinary
@@ -165,4 +243,70 @@ pub fn Alphabet.pattern(self, text: Str) -> List<Square?> {
   }
 
   pattern
+}
+
+// The different ways to put a word in a grid, beginning with the way that it's written. A word
+// whose every character is ignored has none. If a word would have over `max_spellings`, it has only
+// the written one, and `has_too_many` is true.
+pub data Spellings { all: List<Spelling>, has_too_many: Bool = false }
+
+// Each place where an alternative applies is a separate choice. The places that are chosen don't
+// overlap, and what one alternative puts in isn't changed by another.
+pub fn Alphabet.spell(self, word: Str) -> Spellings {
+  cells = @cells(word)
+  written = cells.map(cell => cell.text)
+  if written.is_empty() { return Spellings { all: [] } }
+
+  choices = List.filled_by(cells.size, at => @alternatives.filter_map(it => it.choice(cells[at..])))
+  if choices.all(here => here.is_empty()) { return Spellings { all: [written] } }
+
+  match combine(written, choices) {
+    some(all) => Spellings { all }
+    none => Spellings { all: [written], has_too_many: true }
+  }
+}
+
+// `squares` may take the place of the next `size` squares.
+data Choice { size: Size, squares: Spelling }
+
+fn Alternative.choice(self, rest: [Cell]) -> Choice? {
+  match @trigger {
+    :marks(marks) => {
+      first = try rest.first()
+      if not first.has_marks(marks) { return none }
+      Choice { size: 1, squares: [first.text] + @squares }
+    }
+    :cells(wanted) => {
+      if wanted.size > rest.size { return none }
+      for i, cell in wanted {
+        if rest[i].text != cell.text or not rest[i].has_marks(cell.marks) { return none }
+      }
+
+      Choice { size: wanted.size, squares: @squares }
+    }
+  }
+}
+
+// Returns every spelling that the choices at each square allow, or none if there are too many.
+fn combine(written: [Square], choices: [List<Choice>]) -> List<Spelling>? {
+  // `endings[at]` is the ways to spell `written[at..]`, and the written way is the first of them.
+  var endings = List.filled(written.size + 1, List<Spelling>())
+  endings[written.size].push([])
+  for at in reverse 0..written.size {
+    var found = Set<Spelling>()
+    for choice in [Choice { size: 1, squares: [written[at]] }] + choices[at] {
+      for ending in endings[at + choice.size] {
+        if at > 0 or choice.squares.size + ending.size > 0 {
+          _ = found.add(choice.squares + ending)
+        }
+      }
+
+      // The whole word has at least as many spellings as any ending of it, so it's safe to stop.
+      if found.size > max_spellings { return none }
+    }
+
+    endings[at] = found.keys()
+  }
+
+  endings[0]
 }

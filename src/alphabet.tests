@@ -80,4 +80,113 @@ test "how a word's accents were typed makes no difference" (word: Text, is_hebre
 test "any rules are either refused or can read any word" (rules: Rules, word: Text) {
   made = Alphabet(rules) catch _ { return }
   expect made.as_written(word).all(square => not square.is_empty())
+  expect made.spell(word).all.all(spelling => not spelling.is_empty())
+}
+
+fn spellings(rules: Str, word: Str) -> List<Text> {
+  alphabet(rules).spell(word).all.map(spelling => spelling.join(" "))
+}
+
+test "each place where an alternative applies is a separate choice" {
+  rules = `{"alternatives": [{"written": "ä", "also": "ae"}, {"written": "ß", "also": "ss"}]}`
+  expect spellings(rules, "mäß") == ["M Ä ß", "M Ä S S", "M A E ß", "M A E S S"]
+  expect spellings(rules, "mae") == ["M A E"]
+}
+
+test "an alternative can depend on a mark that's ignored" {
+  german = `{"ignore": ["\u0308"], "alternatives": [{"written": "ö", "also": "oe"}]}`
+  expect spellings(german, "Öko") == ["O K O", "O E K O"]
+
+  full = `{"ignore": ["\u05b0..\u05c7"], "alternatives": [{"written": "\u05bb", "also": "ו"}]}`
+  expect alphabet(full).spell("סֻכָּה").all == [["ס", "כ", "ה"], ["ס", "ו", "כ", "ה"]]
+  expect alphabet(full).spell("סכה").all == [["ס", "כ", "ה"]]
+}
+
+test "an alternative sees through points and final forms" {
+  var rules = json.decode<Rules>(hebrew)
+  rules.alternatives = [AlternativeRule { written: "ימ", also: "יימ" }]
+  expect Alphabet(rules).spell("מַיִם").all == [["מ", "י", "מ"], ["מ", "י", "י", "מ"]]
+}
+
+test "an alternative can split a square, and never applies to part of one" {
+  rules = `
+    {"squares": [{"square": "IJ"}],
+     "alternatives": [{"written": "IJ", "also": "I|J"}, {"written": "I", "also": "Y"}]}
+    `
+  expect spellings(rules, "ijs") == ["IJ S", "I J S"]
+}
+
+test "a word with no squares has no spelling" {
+  expect spellings(hebrew, " \u{5b0}").is_empty()
+  expect spellings(`{"alternatives": [{"written": "A", "also": ""}]}`, "AA") == ["A A", "A"]
+}
+
+test "a word with too many spellings keeps the written one, and says so" {
+  doubling = alphabet(`{"alternatives": [{"written": "A", "also": "B"}]}`)
+  expect doubling.spell("A".repeat(6)).all.size == 64
+  for size in [7, 200] {
+    word = "A".repeat(size)
+    expect doubling.spell(word)
+      == Spellings { all: [doubling.as_written(word)], has_too_many: true }
+  }
+
+  // Choices that come to the same squares count once.
+  shrinking = alphabet(`{"alternatives": [{"written": "A", "also": ""}]}`)
+  expect shrinking.spell("A".repeat(64)).all.size == 64
+  expect shrinking.spell("A".repeat(65)).has_too_many
+}
+
+test "an alternative that can't mean what it says is refused" {
+  expect alphabet(`{"alternatives": [{"written": "", "also": "A"}]}`) fails BadRule {
+    field: "alternatives[0].written",
+    fault: :no_letters,
+  }
+
+  expect alphabet(`{"alternatives": [{"written": "\u05bb", "also": "ו"}]}`) fails BadRule {
+    fault: :stray_mark,
+    ..,
+  }
+
+  expect alphabet(
+    `{"ignore": ["-"], "alternatives": [{"written": "-A", "also": "B"}]}`
+  ) fails BadRule { fault: :stray_mark, .. }
+  expect alphabet(`{"alternatives": [{"written": "a", "also": "A"}]}`) fails BadRule {
+    field: "alternatives[0].also",
+    fault: :no_change,
+  }
+}
+
+type Letter = a | b | c
+type Few = List<Letter> where it.size <= 2
+
+fn text_of(letters: [Letter]) -> Text { letters.map(letter => letter.name.upper_ascii()).join("") }
+
+// Tries every choice in turn, for an alphabet in which each letter is a square.
+fn model_spellings(rules: [AlternativeRule], word: Str) -> Set<Text> {
+  if word.is_empty() { return Set.of([""]) }
+
+  var found = Set<Text>()
+  for rule in rules + [AlternativeRule { written: word[..1], also: word[..1] }] {
+    rest = word.strip_prefix(rule.written) else continue
+    for ending in model_spellings(rules, rest) { _ = found.add("{rule.also}{ending}") }
+  }
+
+  found
+}
+
+test "spellings agree with a plain model" (pairs: List<(Letter, Few, Few)>, letters: List<Letter>) {
+  alternatives = pairs.first_items(4)
+    .map(((first, rest, also)) => AlternativeRule {
+      written: text_of([first] + rest),
+      also: text_of(also),
+    })
+    .filter(rule => rule.written != rule.also)
+  word = text_of(letters.first_items(7))
+  expected = model_spellings(alternatives, word).filter(text => not text.is_empty())
+
+  spelled = Alphabet(Rules { alternatives }).spell(word)
+  found = spelled.all.map(spelling => spelling.join(""))
+  expect spelled.has_too_many == (expected.size > 64)
+  expect word.is_empty() or found[0] == word
+  if not spelled.has_too_many { expect found.sorted() == expected.keys().sorted() }
 }
