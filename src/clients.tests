@@ -1,6 +1,9 @@
 // Helpers for the tests that run the real server on a simulated network, disk and clock.
 import json
 import server/scenarios { TestClient, anonymous, as_user }
+import ./main
+
+pub fn with_server(scene: fn()) { scenarios.run(main.main, scene) }
 
 pub fn sign_up(name: Str) -> TestClient {
   as_user(name).with_login(anonymous().post("/join", "name={name}&password={name}+password", :form))
@@ -15,4 +18,10 @@ pub fn log_in(name: Str) -> TestClient {
 pub fn new_bank(owner: TestClient) -> Text {
   reply = owner.post("/banks", json.object().put("name", "Words of {owner.name}").finish())
   "/banks/{reply.text_at("id")}"
+}
+
+// Returns the person's id.
+pub fn invite(owner: TestClient, bank: Str, person: TestClient, role: Str) -> Text {
+  body = json.object().put("name", person.name).put("role", role).finish()
+  owner.post("{bank}/people", body).text_at("id")
 }

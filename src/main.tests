@@ -1,10 +1,9 @@
 // These tests run the real server on a simulated network, disk and clock.
 import server/access_test { Customer }
 import server/request_search
-import server/scenarios { day, kill, start, wait }
-import ./clients { log_in, new_bank, sign_up }
-
-fn with_server(scenario: fn()) { scenarios.run(main, scenario) }
+import server/scenarios { anonymous, day, kill, start, wait }
+import server/two_worlds
+import ./clients { invite, log_in, new_bank, sign_up, with_server }
 
 test "a bank is made once for each idempotency key, even across a crash" with scenarios {
   with_server(() => {
@@ -16,22 +15,45 @@ test "a bank is made once for each idempotency key, even across a crash" with sc
   })
 }
 
-// The next two tests find each route by themselves, starting from what this sets up.
+// The next three tests find each route by themselves, starting from what this sets up.
 fn set_up_customer(name: Str) -> Customer {
   (owner, spare) = (sign_up(name), log_in(name))
-  _ = new_bank(owner)
-  Customer { people: [owner], leavers: [(spare, spare.new_request("POST", "/logout", ""))] }
+  (setter, leaver) = (sign_up("{name}-setter"), sign_up("{name}-leaver"))
+  bank = new_bank(owner)
+  _ = invite(owner, bank, setter, "setter")
+  leaver_id = invite(owner, bank, leaver, "editor")
+  Customer {
+    people: [owner, setter],
+    leavers: [
+      (spare, spare.new_request("POST", "/logout", "")),
+      (leaver, owner.new_request("DELETE", "{bank}/people/{leaver_id}", "")),
+    ],
+  }
 }
 
 test "each route keeps customers apart" with scenarios {
   set_time_limit(5m)
-  access_test.run(with_server, set_up_customer)
+
+  // An owner may add any member to their own bank, by name.
+  access_test.run(with_server, set_up_customer, [:shared_input("POST /banks/:bank/people", "name")])
 }
 
 // This sends thousands of generated requests, and fails if one breaks a rule in state.stet, causes
 // a panic or gets a 500.
 test "no sequence of requests breaks a rule" (seed: request_search.Seed) with scenarios {
   request_search.run(with_server, seed, set_up_customer)
+}
+
+// Ann makes her bank in only one of two worlds, and the others must be sent the same in both.
+test "nobody else can tell that Ann has a bank" with scenarios {
+  two_worlds.run(with_server, worlds => {
+    (ann, bo) = (set_up_customer("ann").people[0], set_up_customer("bo").people[0])
+    _ = worlds.secretly(
+      owner: ann,
+      outsiders: [bo, anonymous()],
+      () => ann.post("/banks", `{"name":"Secret"}`),
+    )
+  })
 }
 
 test "an old session needs the password to delete the account" with scenarios {

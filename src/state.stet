@@ -4,11 +4,21 @@ import server/store
 
 pub type Name = Text where 1 <= it.size <= 200
 
-pub data Bank { name: Name, owner: Text }
-pub data BankIndexes { owner: store.Index<Text> }
+pub type Role = editor | setter
+
+// `people` has everyone but the owner, by their member ids.
+pub data Bank { name: Name, owner: Text, people: Map<Text, Role> = Map() }
+
+pub fn Bank.admits(self, user_id: Str) -> Bool { @owner == user_id or @people.has(user_id) }
+
+pub data BankIndexes { owner: store.Index<Text>, person: store.Index<Text> }
 
 pub BankIndexes is store.Indexes<Text, Bank> {
-  fn add_keys(edit self, _id: Text, bank: Bank) { @owner.add(bank.owner) }
+  fn add_keys(edit self, _id: Text, bank: Bank) {
+    @owner.add(bank.owner)
+    @person.add(bank.owner)
+    for id, _ in bank.people { @person.add(id) }
+  }
 }
 
 pub type State { pub banks: store.Table<Text, Bank, store.InMemory, BankIndexes> = store.Table() }
@@ -16,10 +26,31 @@ pub State is store.Tables
 
 pub const database = saved_state.Database<State>.new()
 
-// Deletes a removed member's banks. The library calls it as that member.
-pub fn State.remove_member(edit self, edit tx: Tx, _member_id: Str) {
+pub fn State.remove_bank(edit self, bank_id: Str) {
   State { banks: _ } = self  // A new table won't compile until it's listed here.
-  for id in @banks.all_with_key(it => it.owner, tx.user_id).keys() { @banks.remove(id) }
+  @banks.remove(bank_id)
+}
+
+pub fn State.remove_person(edit self, bank_id: Str, person_id: Str) {
+  _ = @banks.update(bank_id, bank => bank.people.retain((id, _) => id != person_id))
+}
+
+// Deletes a removed member's banks, and takes them out of the others. The library calls it as that
+// member.
+pub fn State.remove_member(edit self, edit tx: Tx, _member_id: Str) {
+  for id in @banks.all_with_key(it => it.owner, tx.user_id).keys() { @remove_bank(id) }
+  for id in @banks.all_with_key(it => it.person, tx.user_id).keys() {
+    @remove_person(id, tx.user_id)
+  }
+}
+
+// Its owner may change a bank in any way but giving it away, and anyone else may only leave it.
+fn may_change_bank(user_id: Str, before: Bank?, after: Bank?) -> Bool {
+  match (before, after) {
+    (some(was), some(now)) if was.owner != user_id => now
+      == Bank { ..was, people: was.people.filter((id, _) => id != user_id) }
+    else => (before?.owner else user_id) == user_id and (after?.owner else user_id) == user_id
+  }
 }
 
 pub State is saved_state.Stored {
@@ -30,9 +61,15 @@ pub State is saved_state.Stored {
   fn rules(before: State, after: State, edit tx: Tx) {
     State { banks } = after  // A new table won't compile until it's listed here.
 
-    by_owner = banks.all_old_rows(before.banks, bank => bank.owner == tx.user_id)
-      and banks.all_new_values(before.banks, bank => bank.owner, owner => owner == tx.user_id)
+    by_owner =
+      banks.all_changes(before.banks, (_, was, now) => may_change_bank(tx.user_id, was, now))
     tx.guard_rule("only its owner changes a bank", by_owner)
+
+    tx.guard_rule(
+      "a bank has at most 100 people",
+      banks.all_new_values(before.banks, bank => bank.people.size, others => others < 100),
+      message: "A bank can have at most 100 people.",
+    )
 
     tx.guard_rule(
       "a member owns at most 20 banks",

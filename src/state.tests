@@ -1,15 +1,21 @@
 // These tests break each rule in `State.rules` on purpose. The routes never do, so nothing else
 // would notice if a rule were weakened or removed.
 
-// Ann owns the bank "words".
+// Ann owns the bank "words", where Ed is an editor and Sam is a setter.
 fn sample_state() -> State {
   var state = State {}
   add_bank(edit state, "words", "ann")
+  set_role(edit state, "ed", :editor)
+  set_role(edit state, "sam", :setter)
   state
 }
 
 fn add_bank(edit state: State, id: Str, owner: Str) {
   state.banks.put(id, Bank { name: "Words", owner })
+}
+
+fn set_role(edit state: State, person: Str, role: Role) {
+  _ = state.banks.update("words", bank => { bank.people[person] = role })
 }
 
 // Returns whether the rules let `user_id` make this edit to the sample.
@@ -26,6 +32,18 @@ test "only its owner changes a bank" {
   expect not is_allowed("bo", state => state.banks.remove("words"))
   expect not is_allowed("bo", state => add_bank(edit state, "words", "bo"))
   expect not is_allowed("bo", state => add_bank(edit state, "more", "ann"))
+}
+
+test "a bank's other people may only leave it" {
+  expect is_allowed("sam", state => state.remove_person("words", "sam"))
+  expect not is_allowed("sam", state => state.remove_person("words", "ed"))
+  expect not is_allowed("sam", state => set_role(edit state, "sam", :editor))
+  expect not is_allowed("bo", state => set_role(edit state, "bo", :setter))
+}
+
+test "a bank has at most 100 people" {
+  expect is_allowed("ann", state => for i in 3..100 { set_role(edit state, "{i}", :setter) })
+  expect not is_allowed("ann", state => for i in 3..101 { set_role(edit state, "{i}", :setter) })
 }
 
 test "a member owns at most 20 banks" {

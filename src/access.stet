@@ -1,0 +1,32 @@
+// Who may do what. A handler reaches a bank's rows only by the id in a Seat.
+import error
+import ./state { Bank, State }
+
+// Someone's place in a bank. Anyone who has one may read and search the bank, and edit its entries.
+pub check Seat { pub readonly bank_id: Text, pub readonly bank: Bank, user_id: Text }
+
+// Someone else's bank gets 404, as if it didn't exist.
+pub fn seat(state: State, user_id: Str, bank_id: Str) -> Seat {
+  claim succeeds
+    == (state.banks.row(bank_id) is some(bank)
+      and (bank.owner == user_id or bank.people.has(user_id)))
+  claim if succeeds { result.bank_id == bank_id and result.user_id == user_id }
+
+  bank = error.found(state.banks.get(bank_id))
+  if not bank.admits(user_id) { fail error.not_found() }
+  Seat { bank_id, bank, user_id }
+}
+
+// The key of one of the bank's rows.
+pub fn Seat.key(self, id: Str) -> (Text, Text) { (@bank_id, id) }
+
+pub fn Seat.require_owner(self) {
+  claim succeeds == (@user_id == @bank.owner)
+
+  if @user_id != @bank.owner { fail error.forbidden("only the bank's owner can do that") }
+}
+
+// Anyone may leave, and the owner may remove anyone.
+pub fn Seat.require_may_remove(self, person_id: Str) {
+  if person_id != @user_id { @require_owner() }
+}
