@@ -25,3 +25,15 @@ pub fn invite(owner: TestClient, bank: Str, person: TestClient, role: Str) -> Te
   body = json.object().put("name", person.name).put("role", role).finish()
   owner.post("{bank}/people", body).text_at("id")
 }
+
+// Returns the entry's id.
+pub fn add_word(setter: TestClient, bank: Str, word: Str) -> Text {
+  setter.post("{bank}/entries", json.object().put("word", word).finish()).text_at("id")
+}
+
+// Returns the entries' ids.
+pub fn import_words(setter: TestClient, bank: Str, words: [Text]) -> List<Text> {
+  entries = words.map(word => Map.of_pairs([("word", word)]))
+  reply = setter.post("{bank}/imports", json.object().put("entries", entries).finish())
+  json.decode<List<Text>>(reply.json_at("ids"))
+}

@@ -11,11 +11,13 @@ import server/members
 import server/saved_state
 import ./accounts
 import ./banks
+import ./entries
 import ./state { database }
 
 fn add_routes(edit router: http.Router<Text>) {
   accounts.add_routes(edit router)
   banks.add_routes(edit router)
+  entries.add_routes(edit router)
   router.health("/healthz", () => true)
 }
 
@@ -30,7 +32,7 @@ fn main() {
   port = settings.port("PORT") else 8080
 
   http_config = http.Config {
-    max_body: 65_536,
+    max_body: 1 << 20,
     logged_params: ["bank", "id"],  // The log shows these for each write.
   }
 

@@ -3,7 +3,7 @@ import server/access_test { Customer }
 import server/request_search
 import server/scenarios { anonymous, day, kill, start, wait }
 import server/two_worlds
-import ./clients { invite, log_in, new_bank, sign_up, with_server }
+import ./clients { add_word, invite, log_in, new_bank, sign_up, with_server }
 
 test "a bank is made once for each idempotency key, even across a crash" with scenarios {
   with_server(() => {
@@ -21,6 +21,7 @@ fn set_up_customer(name: Str) -> Customer {
   (setter, leaver) = (sign_up("{name}-setter"), sign_up("{name}-leaver"))
   bank = new_bank(owner)
   _ = invite(owner, bank, setter, "setter")
+  _ = add_word(setter, bank, "{name} tea")
   leaver_id = invite(owner, bank, leaver, "editor")
   Customer {
     people: [owner, setter],

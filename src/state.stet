@@ -21,14 +21,37 @@ pub BankIndexes is store.Indexes<Text, Bank> {
   }
 }
 
-pub type State { pub banks: store.Table<Text, Bank, store.InMemory, BankIndexes> = store.Table() }
+// A word is stored as it was typed. It's never trimmed or normalized.
+pub type Word = Text
+  where not it.is_blank() and it.char_count() <= 200, "must have 1 to 200 characters"
+
+pub type Clue = Text where 1 <= it.size <= 1_000
+pub type Clues = List<Clue> where it.size <= 100
+pub type FieldName = Text where 1 <= it.size <= 100
+pub type FieldValue = Text where it.size <= 1_000
+pub type Fields = Map<FieldName, FieldValue> where it.size <= 50
+pub data Entry { word: Word, clues: Clues = [], fields: Fields = Map() }
+
+pub type State {
+  pub banks: store.Table<Text, Bank, store.InMemory, BankIndexes> = store.Table(),
+  pub readonly entries: store.Table<(Text, Text), Entry> = store.Table(),  // by bank and id
+}
+
 pub State is store.Tables
 
 pub const database = saved_state.Database<State>.new()
 
+// Adds or replaces each entry, which comes with its id.
+pub fn State.save_entries(edit self, bank_id: Str, entries: [(Text, Entry)]) {
+  for (id, entry) in entries { @entries.put((bank_id, id), entry) }
+}
+
+pub fn State.remove_entry(edit self, bank_id: Str, id: Str) { @entries.remove((bank_id, id)) }
+
 pub fn State.remove_bank(edit self, bank_id: Str) {
-  State { banks: _ } = self  // A new table won't compile until it's listed here.
+  State { banks: _, entries: _ } = self  // A new table won't compile until it's listed here.
   @banks.remove(bank_id)
+  _ = @entries.remove_range(:under(bank_id))
 }
 
 pub fn State.remove_person(edit self, bank_id: Str, person_id: Str) {
@@ -59,11 +82,26 @@ pub State is saved_state.Stored {
   // This runs after every change, whichever route or job made it. If a rule is broken, nothing is
   // saved. A rule with a message is one that a request may break, and it gets 409.
   fn rules(before: State, after: State, edit tx: Tx) {
-    State { banks } = after  // A new table won't compile until it's listed here.
+    State { banks, entries } = after  // A new table won't compile until it's listed here.
 
     by_owner =
       banks.all_changes(before.banks, (_, was, now) => may_change_bank(tx.user_id, was, now))
     tx.guard_rule("only its owner changes a bank", by_owner)
+
+    by_its_people = entries.all_changes(before.entries, ((bank_id, _), _, _) => {
+      before.banks.get(bank_id) is some(bank) and bank.admits(tx.user_id)
+    })
+
+    tx.guard_rule("only a bank's people change its entries", by_its_people)
+
+    tx.guard_rule(
+      "a bank has at most 500,000 entries",
+      entries.all_changes(
+        before.entries,
+        ((bank_id, _), _, _) => entries.count_under(bank_id) <= 500_000,
+      ),
+      message: "A bank can have at most 500,000 entries.",
+    )
 
     tx.guard_rule(
       "a bank has at most 100 people",

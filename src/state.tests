@@ -7,6 +7,7 @@ fn sample_state() -> State {
   add_bank(edit state, "words", "ann")
   set_role(edit state, "ed", :editor)
   set_role(edit state, "sam", :setter)
+  add_word(edit state, "tea")
   state
 }
 
@@ -17,6 +18,9 @@ fn add_bank(edit state: State, id: Str, owner: Str) {
 fn set_role(edit state: State, person: Str, role: Role) {
   _ = state.banks.update("words", bank => { bank.people[person] = role })
 }
+
+// The word is also its entry's id.
+fn add_word(edit state: State, word: Word) { state.save_entries("words", [(word, Entry { word })]) }
 
 // Returns whether the rules let `user_id` make this edit to the sample.
 fn is_allowed(user_id: Str, make_edit: fn(edit State)) -> Bool {
@@ -39,6 +43,12 @@ test "a bank's other people may only leave it" {
   expect not is_allowed("sam", state => state.remove_person("words", "ed"))
   expect not is_allowed("sam", state => set_role(edit state, "sam", :editor))
   expect not is_allowed("bo", state => set_role(edit state, "bo", :setter))
+}
+
+test "only a bank's people change its entries" {
+  expect is_allowed("sam", state => add_word(edit state, "milk"))
+  expect not is_allowed("bo", state => add_word(edit state, "milk"))
+  expect not is_allowed("bo", state => state.remove_entry("words", "tea"))
 }
 
 test "a bank has at most 100 people" {
