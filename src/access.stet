@@ -26,6 +26,19 @@ pub fn Seat.require_owner(self) {
   if @user_id != @bank.owner { fail error.forbidden("only the bank's owner can do that") }
 }
 
+// For making, changing or deleting an alphabet whose editor is `editor_id`.
+pub fn Seat.require_editor_of(self, editor_id: Str) {
+  claim if @user_id == @bank.owner {
+    succeeds
+  } else {
+    succeeds == (editor_id == @user_id and @bank.people.get(@user_id) is some(:editor))
+  }
+
+  if not @bank.lets_define(@user_id, editor_id) {
+    fail error.forbidden("only an alphabet's editor or the bank's owner can define it")
+  }
+}
+
 // Anyone may leave, and the owner may remove anyone.
 pub fn Seat.require_may_remove(self, person_id: Str) {
   if person_id != @user_id { @require_owner() }

@@ -5,6 +5,7 @@
 // squares. Unicode keeps text in reading order in every script, so nothing here knows of direction.
 import json { Json }
 import unicode
+import server/store
 
 // A square is known by its text, in NFC. Two squares match if their texts are equal.
 pub type Square = Text
@@ -37,7 +38,7 @@ pub data AlternativeRule { written: RuleText, also: RuleText }
 // `field` is a path into the Rules, such as "squares[2].forms[0]".
 pub data BadRule { field: Text, fault: Fault }
 
-pub table Fault   | message: Str {
+pub table Fault   | message: Literal {
   not_a_character | "must be one character, or a range such as 0..9"
   composed        | "is an accented letter or a variant. List the mark or the plain character instead"
   no_letters      | "must have a letter"
@@ -65,6 +66,8 @@ pub type Alphabet {
   longest_form: Size = 1,  // in letters
   alternatives: List<Alternative> = [],
 }
+
+pub Alphabet is store.Row
 
 pub fn Alphabet.new(rules: Rules) -> Alphabet {
   var alphabet = Alphabet { ignores_case: rules.ignore_case, ignored: [] }

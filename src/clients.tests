@@ -37,3 +37,24 @@ pub fn import_words(setter: TestClient, bank: Str, words: [Text]) -> List<Text> 
   reply = setter.post("{bank}/imports", json.object().put("entries", entries).finish())
   json.decode<List<Text>>(reply.json_at("ids"))
 }
+
+// Rules that ignore points and spaces, and give final letters their ordinary squares.
+pub const hebrew = `
+  {"ignore": ["\u0591..\u05c7", " "],
+   "squares": [{"square": "כ", "forms": ["ך"]}, {"square": "מ", "forms": ["ם"]},
+               {"square": "נ", "forms": ["ן"]}, {"square": "פ", "forms": ["ף"]},
+               {"square": "צ", "forms": ["ץ"]}]}
+  `
+
+fn definition(editor: TestClient, rules: Str) -> Text {
+  "\{\"name\":\"Paper of {editor.name}\",\"rules\":{rules}}"
+}
+
+// Returns the alphabet's path.
+pub fn add_alphabet(editor: TestClient, bank: Str, rules: Str) -> Text {
+  "{bank}/alphabets/{editor.post("{bank}/alphabets", definition(editor, rules)).text_at("id")}"
+}
+
+pub fn set_rules(editor: TestClient, alphabet: Str, rules: Str) -> scenarios.Reply {
+  editor.put(alphabet, definition(editor, rules))
+}

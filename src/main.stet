@@ -10,6 +10,7 @@ import server/http
 import server/members
 import server/saved_state
 import ./accounts
+import ./alphabets
 import ./banks
 import ./entries
 import ./state { database }
@@ -18,6 +19,7 @@ fn add_routes(edit router: http.Router<Text>) {
   accounts.add_routes(edit router)
   banks.add_routes(edit router)
   entries.add_routes(edit router)
+  alphabets.add_routes(edit router)
   router.health("/healthz", () => true)
 }
 

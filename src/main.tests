@@ -3,7 +3,7 @@ import server/access_test { Customer }
 import server/request_search
 import server/scenarios { anonymous, day, kill, start, wait }
 import server/two_worlds
-import ./clients { add_word, invite, log_in, new_bank, sign_up, with_server }
+import ./clients { add_alphabet, add_word, hebrew, invite, log_in, new_bank, sign_up, with_server }
 
 test "a bank is made once for each idempotency key, even across a crash" with scenarios {
   with_server(() => {
@@ -22,6 +22,7 @@ fn set_up_customer(name: Str) -> Customer {
   bank = new_bank(owner)
   _ = invite(owner, bank, setter, "setter")
   _ = add_word(setter, bank, "{name} tea")
+  _ = add_alphabet(owner, bank, hebrew)
   leaver_id = invite(owner, bank, leaver, "editor")
   Customer {
     people: [owner, setter],
@@ -47,13 +48,15 @@ test "no sequence of requests breaks a rule" (seed: request_search.Seed) with sc
 
 // Ann makes her bank in only one of two worlds, and the others must be sent the same in both.
 test "nobody else can tell that Ann has a bank" with scenarios {
+  set_time_limit(5m)
   two_worlds.run(with_server, worlds => {
-    (ann, bo) = (set_up_customer("ann").people[0], set_up_customer("bo").people[0])
-    _ = worlds.secretly(
-      owner: ann,
-      outsiders: [bo, anonymous()],
-      () => ann.post("/banks", `{"name":"Secret"}`),
-    )
+    (ann, bo) = (sign_up("ann"), sign_up("bo"))
+    _ = add_alphabet(bo, new_bank(bo), `{}`)
+    _ = worlds.secretly(owner: ann, outsiders: [bo, anonymous()], () => {
+      bank = new_bank(ann)
+      _ = add_alphabet(ann, bank, `{}`)
+      ann.post("{bank}/entries", `{"word":"tea"}`)
+    })
   })
 }
 

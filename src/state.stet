@@ -1,6 +1,7 @@
 // The stored data, and the rules that every change to it follows.
 import server/saved_state { Tx }
 import server/store
+import ./alphabet { Alphabet, Rules }
 
 pub type Name = Text where 1 <= it.size <= 200
 
@@ -10,6 +11,11 @@ pub type Role = editor | setter
 pub data Bank { name: Name, owner: Text, people: Map<Text, Role> = Map() }
 
 pub fn Bank.admits(self, user_id: Str) -> Bool { @owner == user_id or @people.has(user_id) }
+
+// Whether a user may define an alphabet whose editor is `editor_id`.
+pub fn Bank.lets_define(self, user_id: Str, editor_id: Str) -> Bool {
+  @owner == user_id or (@people.get(user_id) is some(:editor) and editor_id == user_id)
+}
 
 pub data BankIndexes { owner: store.Index<Text>, person: store.Index<Text> }
 
@@ -32,9 +38,16 @@ pub type FieldValue = Text where it.size <= 1_000
 pub type Fields = Map<FieldName, FieldValue> where it.size <= 50
 pub data Entry { word: Word, clues: Clues = [], fields: Fields = Map() }
 
+// One version of an alphabet's rules.
+pub data Edition { version: Int, rules: Rules, alphabet: Alphabet }
+
+// A publication's alphabet. `editor` is the id of the member who made it.
+pub data HouseStyle { name: Name, editor: Text, edition: Edition }
+
 pub type State {
   pub banks: store.Table<Text, Bank, store.InMemory, BankIndexes> = store.Table(),
   pub readonly entries: store.Table<(Text, Text), Entry> = store.Table(),  // by bank and id
+  pub styles: store.Table<(Text, Text), HouseStyle> = store.Table(),       // by bank and id
 }
 
 pub State is store.Tables
@@ -49,9 +62,11 @@ pub fn State.save_entries(edit self, bank_id: Str, entries: [(Text, Entry)]) {
 pub fn State.remove_entry(edit self, bank_id: Str, id: Str) { @entries.remove((bank_id, id)) }
 
 pub fn State.remove_bank(edit self, bank_id: Str) {
-  State { banks: _, entries: _ } = self  // A new table won't compile until it's listed here.
+  // A new table won't compile until it's listed here.
+  State { banks: _, entries: _, styles: _ } = self
   @banks.remove(bank_id)
   _ = @entries.remove_range(:under(bank_id))
+  _ = @styles.remove_range(:under(bank_id))
 }
 
 pub fn State.remove_person(edit self, bank_id: Str, person_id: Str) {
@@ -82,7 +97,7 @@ pub State is saved_state.Stored {
   // This runs after every change, whichever route or job made it. If a rule is broken, nothing is
   // saved. A rule with a message is one that a request may break, and it gets 409.
   fn rules(before: State, after: State, edit tx: Tx) {
-    State { banks, entries } = after  // A new table won't compile until it's listed here.
+    State { banks, entries, styles } = after  // A new table won't compile until it's listed here.
 
     by_owner =
       banks.all_changes(before.banks, (_, was, now) => may_change_bank(tx.user_id, was, now))
@@ -93,6 +108,20 @@ pub State is saved_state.Stored {
     })
 
     tx.guard_rule("only a bank's people change its entries", by_its_people)
+
+    by_its_editor = styles.all_changes(before.styles, ((bank_id, _), was, now) => {
+      before.banks.get(bank_id) is some(bank)
+        and bank.lets_define(tx.user_id, was?.editor else tx.user_id)
+        and bank.lets_define(tx.user_id, now?.editor else tx.user_id)
+    })
+
+    tx.guard_rule("only its editor or the bank's owner changes an alphabet", by_its_editor)
+
+    tx.guard_rule(
+      "a bank has at most 20 alphabets",
+      styles.all_changes(before.styles, ((bank_id, _), _, _) => styles.count_under(bank_id) <= 20),
+      message: "A bank can have at most 20 alphabets.",
+    )
 
     tx.guard_rule(
       "a bank has at most 500,000 entries",

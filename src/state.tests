@@ -8,6 +8,7 @@ fn sample_state() -> State {
   set_role(edit state, "ed", :editor)
   set_role(edit state, "sam", :setter)
   add_word(edit state, "tea")
+  add_style(edit state, "daily", "ed")
   state
 }
 
@@ -21,6 +22,16 @@ fn set_role(edit state: State, person: Str, role: Role) {
 
 // The word is also its entry's id.
 fn add_word(edit state: State, word: Word) { state.save_entries("words", [(word, Entry { word })]) }
+
+fn add_style(edit state: State, id: Str, editor: Str) {
+  edition = Edition {
+    version: 1,
+    rules: Rules {},
+    alphabet: Alphabet(Rules {}) catch _ { panic("no rules are bad") },
+  }
+
+  state.styles.put(("words", id), HouseStyle { name: "Paper", editor, edition })
+}
 
 // Returns whether the rules let `user_id` make this edit to the sample.
 fn is_allowed(user_id: Str, make_edit: fn(edit State)) -> Bool {
@@ -49,6 +60,21 @@ test "only a bank's people change its entries" {
   expect is_allowed("sam", state => add_word(edit state, "milk"))
   expect not is_allowed("bo", state => add_word(edit state, "milk"))
   expect not is_allowed("bo", state => state.remove_entry("words", "tea"))
+}
+
+test "only its editor or the bank's owner changes an alphabet" {
+  for user in ["ann", "ed", "sam", "bo"] {
+    may = user == "ann" or user == "ed"
+    expect is_allowed(user, state => state.styles.remove(("words", "daily"))) == may
+    expect is_allowed(user, state => add_style(edit state, "weekly", user)) == may
+  }
+
+  expect not is_allowed("ed", state => add_style(edit state, "weekly", "sam"))
+}
+
+test "a bank has at most 20 alphabets" {
+  expect is_allowed("ed", state => for i in 1..20 { add_style(edit state, "{i}", "ed") })
+  expect not is_allowed("ed", state => for i in 1..21 { add_style(edit state, "{i}", "ed") })
 }
 
 test "a bank has at most 100 people" {

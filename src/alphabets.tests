@@ -1,0 +1,48 @@
+import server/scenarios
+import ./clients { add_alphabet, hebrew, invite, new_bank, set_rules, sign_up, with_server }
+
+with scenarios
+
+test "an alphabet shows how a word goes in the grid" {
+  with_server(() => {
+    ann = sign_up("ann")
+    paper = add_alphabet(ann, new_bank(ann), hebrew)
+    tried = "{paper}/spellings?word={"שָׁלוֹם".percent_encode()}"
+    expect ann.get(tried).json_at("spellings") == `[["ש","ל","ו","מ"]]`
+
+    expect set_rules(ann, paper, `{"ignore":["\u0591..\u05c7"]}`).int_at("version") == 2
+    expect ann.get(tried).json_at("spellings") == `[["ש","ל","ו","ם"]]`
+    expect ann.delete(paper).status() == 204 and ann.get(tried).status() == 404
+  })
+}
+
+test "a bad rule is refused by its place, and changes nothing" {
+  with_server(() => {
+    ann = sign_up("ann")
+    paper = add_alphabet(ann, new_bank(ann), hebrew)
+    refusal = set_rules(ann, paper, `{"ignore":["-","é"]}`)
+    expect refusal.status() == 400 and refusal.text_at("field") == "rules.ignore[1]"
+    expect ann.get(paper).int_at("version") == 1
+  })
+}
+
+test "an alphabet is changed only by its own editor, or the bank's owner" {
+  with_server(() => {
+    (ann, ed, rival, sam) = (sign_up("ann"), sign_up("edna"), sign_up("rival"), sign_up("sam"))
+    bank = new_bank(ann)
+    for editor in [ed, rival] { _ = invite(ann, bank, editor, "editor") }
+    _ = invite(ann, bank, sam, "setter")
+    paper = add_alphabet(ed, bank, hebrew)
+
+    expect sam.get("{bank}/alphabets").text_at("alphabets.0.rules.squares.0.square") == "כ"
+    expect sam.post("{bank}/alphabets", `{"name":"Mine","rules":{}}`).status() == 403
+    for other in [rival, sam] {
+      expect set_rules(other, paper, `{}`).status() == 403 and other.delete(paper).status() == 403
+    }
+
+    expect set_rules(ed, paper, `{}`).status() == 200
+    _ = invite(ann, bank, ed, "setter")
+    expect set_rules(ed, paper, hebrew).status() == 403
+    expect set_rules(ann, paper, hebrew).status() == 200
+  })
+}
