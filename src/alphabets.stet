@@ -2,53 +2,80 @@
 import error
 import json { Json }
 import server/http { Created, Reply, Request, Response, SignedIn }
+import server/jobs
+import server/saved_state { Tx }
 import server/verbs { Verbs }
 import ./access { Seat }
 import ./alphabet { Alphabet, Rules, Spellings }
-import ./state { Edition, HouseStyle, Name, State, Word, database }
+import ./state { Definition, Edition, HouseStyle, Name, State, Word, database }
 
 pub fn add_routes(edit router: http.Router<Text>) {
   router.write("POST /banks/:bank/alphabets", create)
   router.read("GET /banks/:bank/alphabets", list)
   router.read("GET /banks/:bank/alphabets/:id", show)
-  router.write("PUT /banks/:bank/alphabets/:id", replace_rules)
+  router.write("PUT /banks/:bank/alphabets/:id", redefine)
   router.write("DELETE /banks/:bank/alphabets/:id", delete)
   router.read("GET /banks/:bank/alphabets/:id/spellings", spell)
+  router.background(() => jobs.when_due(database, s => s.styles.times(it => it.rebuilds), rebuild))
 }
 
-pub fn find(state: State, seat: Seat, id: Str) -> HouseStyle {
+fn rebuild(edit state: State, edit tx: Tx, key: (Text, Text)) { state.continue_rebuild(tx, key) }
+
+fn find(state: State, seat: Seat, id: Str) -> HouseStyle {
   error.found(state.styles.get(seat.key(id)))
 }
 
-data AlphabetView is Json { id: Text, name: Text, editor: Text, version: Int, rules: Rules }
-
-fn view(id: Str, style: HouseStyle) -> AlphabetView {
-  AlphabetView {
-    id,
-    name: style.name,
-    editor: style.editor,
-    version: style.edition.version,
-    rules: style.edition.rules,
-  }
+// The rules that searches use now.
+pub fn current(state: State, seat: Seat, id: Str) -> Edition {
+  find(state, seat, id).current
+    else fail error.conflict("this alphabet's first index is still being built", code: "rebuilding")
 }
 
-data Definition is Json { name: Name, rules: Rules }
+data Progress is Json { indexed: Int, entries: Int }
 
-fn Definition.alphabet(self) -> Alphabet {
-  Alphabet(@rules) catch bad {
+// `version` and `rules` are the latest. Searches use them once `rebuilding` is null.
+data AlphabetView {
+  id: Text,
+  name: Text,
+  editor: Text,
+  version: Int,
+  rules: Rules,
+  rebuilding: Progress?,
+}
+
+AlphabetView is Json { writes_null = true }
+
+fn view(state: State, seat: Seat, id: Str) -> AlphabetView {
+  style = find(state, seat, id)
+  Edition { version, rules, .. } = style.latest()
+  rebuilding = style.rebuild.map(it => Progress {
+    indexed: state.index.count_under(it.edition.index_id),
+    entries: state.entries.count_under(seat.bank_id),
+  })
+
+  AlphabetView { id, name: style.name, editor: style.editor, version, rules, rebuilding }
+}
+
+data NewAlphabet is Json { name: Name, rules: Rules }
+
+fn NewAlphabet.checked(self) -> Definition {
+  alphabet = Alphabet(@rules) catch bad {
     fail error.with_field(error.bad_request("{bad.fault.message}"), "rules.{bad.field}")
   }
+
+  Definition { name: @name, rules: @rules, alphabet }
 }
 
-fn create(caller: SignedIn<Text>, request: Request, bank: Str, new: Definition) -> Response {
-  alphabet = new.alphabet()
+// This and `redefine` index the first batch themselves, so a small bank is ready by their reply.
+fn create(caller: SignedIn<Text>, request: Request, bank: Str, new: NewAlphabet) -> Response {
+  definition = new.checked()
   database.write(request, caller, (state, tx) => {
     seat = access.seat(state, tx.user_id, bank)
     seat.require_editor_of(tx.user_id)
     id = tx.new_id()
-    edition = Edition { version: 1, rules: new.rules, alphabet }
-    state.styles.insert(seat.key(id), HouseStyle { name: new.name, editor: tx.user_id, edition })
-    Created(view(id, find(state, seat, id))).respond()
+    state.add_style(tx, seat.key(id), definition)
+    state.continue_rebuild(tx, seat.key(id))
+    Created(view(state, seat, id)).respond()
   })
 }
 
@@ -57,30 +84,30 @@ data AlphabetList is Json { alphabets: List<AlphabetView> }
 fn list(caller: SignedIn<Text>, request: Request, bank: Str) -> AlphabetList {
   database.read(request, state => {
     seat = access.seat(state, caller.id, bank)
-    styles = state.styles.all().under(seat.bank_id).to_list()
-    AlphabetList { alphabets: styles.map((((_, id), style)) => view(id, style)) }
+    keys = state.styles.keys_in(:under(seat.bank_id))
+    AlphabetList { alphabets: keys.map(((_, id)) => view(state, seat, id)) }
   })
 }
 
 fn show(caller: SignedIn<Text>, request: Request, bank: Str, id: Str) -> AlphabetView {
-  database.read(request, state => view(id, find(state, access.seat(state, caller.id, bank), id)))
+  database.read(request, state => view(state, access.seat(state, caller.id, bank), id))
 }
 
-fn replace_rules(
+fn redefine(
   caller: SignedIn<Text>,
   request: Request,
   bank: Str,
   id: Str,
-  new: Definition,
+  new: NewAlphabet,
 ) -> Response {
-  alphabet = new.alphabet()
+  definition = new.checked()
   database.write(request, caller, (state, tx) => {
     seat = access.seat(state, tx.user_id, bank)
-    style = find(state, seat, id)
-    seat.require_editor_of(style.editor)
-    edition = Edition { version: style.edition.version + 1, rules: new.rules, alphabet }
-    state.styles.put(seat.key(id), HouseStyle { ..style, name: new.name, edition })
-    http.json_of(200, view(id, find(state, seat, id)))
+    seat.require_editor_of(find(state, seat, id).editor)
+    state.redefine_style(tx, seat.key(id), definition)
+    state.continue_rebuild(tx, seat.key(id))
+    shown = view(state, seat, id)
+    http.json_of(if shown.rebuilding is none { 200 } else { 202 }, shown)
   })
 }
 
@@ -88,7 +115,7 @@ fn delete(caller: SignedIn<Text>, request: Request, bank: Str, id: Str) -> Respo
   database.write(request, caller, (state, tx) => {
     seat = access.seat(state, tx.user_id, bank)
     seat.require_editor_of(find(state, seat, id).editor)
-    state.styles.remove(seat.key(id))
+    state.remove_style(seat.key(id))
     http.empty(204)
   })
 }
@@ -105,8 +132,8 @@ fn spell(
   sample: Sample,
 ) -> SpellingsView {
   database.read(request, state => {
-    style = find(state, access.seat(state, caller.id, bank), id)
-    Spellings { all, has_too_many } = style.edition.alphabet.spell(sample.word)
+    edition = current(state, access.seat(state, caller.id, bank), id)
+    Spellings { all, has_too_many } = edition.alphabet.spell(sample.word)
     SpellingsView { word: sample.word, spellings: all, too_many_spellings: has_too_many }
   })
 }

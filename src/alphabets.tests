@@ -1,5 +1,7 @@
-import server/scenarios
-import ./clients { add_alphabet, hebrew, invite, new_bank, set_rules, sign_up, with_server }
+import server/scenarios { becomes_true, power_loss, start }
+import ./clients {
+  add_alphabet, hebrew, import_words, invite, new_bank, set_rules, sign_up, with_server,
+}
 
 with scenarios
 
@@ -44,5 +46,22 @@ test "an alphabet is changed only by its own editor, or the bank's owner" {
     _ = invite(ann, bank, ed, "setter")
     expect set_rules(ed, paper, hebrew).status() == 403
     expect set_rules(ann, paper, hebrew).status() == 200
+  })
+}
+
+test "a large bank is indexed in the background, even across a power failure" {
+  with_server(() => {
+    ann = sign_up("ann")
+    bank = new_bank(ann)
+    paper = add_alphabet(ann, bank, `{}`)
+    for _ in 0..5 { _ = import_words(ann, bank, List.filled(500, "a-b")) }
+
+    begun = set_rules(ann, paper, `{"ignore":["-"]}`)
+    expect begun.status() == 202
+      and begun.json_at("rebuilding") == `{"indexed":1000,"entries":2500}`
+    power_loss()
+    start([])
+    expect becomes_true(1m, () => ann.get(paper).json_at("rebuilding") == "null")
+    expect ann.get("{paper}/spellings?word=a-b").json_at("spellings") == `[["A","B"]]`
   })
 }

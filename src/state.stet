@@ -1,7 +1,9 @@
 // The stored data, and the rules that every change to it follows.
+part indexing
+
 import server/saved_state { Tx }
 import server/store
-import ./alphabet { Alphabet, Rules }
+import ./alphabet { Alphabet, Rules, Spellings, Square }
 
 pub type Name = Text where 1 <= it.size <= 200
 
@@ -38,35 +40,55 @@ pub type FieldValue = Text where it.size <= 1_000
 pub type Fields = Map<FieldName, FieldValue> where it.size <= 50
 pub data Entry { word: Word, clues: Clues = [], fields: Fields = Map() }
 
-// One version of an alphabet's rules.
-pub data Edition { version: Int, rules: Rules, alphabet: Alphabet }
+// One version of an alphabet's rules, which has an index of its own.
+pub data Edition { version: Int, rules: Rules, alphabet: Alphabet, index_id: Int }
 
-// A publication's alphabet. `editor` is the id of the member who made it.
-pub data HouseStyle { name: Name, editor: Text, edition: Edition }
+// An edition whose index has every entry up to the id `done_through`, and maybe some after it.
+pub data Rebuild { edition: Edition, done_through: Text, due: Moment }
 
+// A publication's alphabet. `editor` is the id of the member who made it. Searches use `current`,
+// which is none until the first index is complete.
+pub data HouseStyle { name: Name, editor: Text, current: Edition?, rebuild: Rebuild? }
+
+// The rules that the editor last asked for.
+pub fn HouseStyle.latest(self) -> Edition {
+  @rebuild?.edition else @current else panic("an alphabet has rules")
+}
+
+fn HouseStyle.index_ids(self) -> List<Int> {
+  [@current?.index_id, @rebuild?.edition.index_id].filter_map(id => id)
+}
+
+pub data StyleIndexes { rebuilds: store.Due }
+
+pub StyleIndexes is store.Indexes<(Text, Text), HouseStyle> {
+  fn add_keys(edit self, _key: (Text, Text), style: HouseStyle) {
+    @rebuilds.add(style.rebuild?.due)
+  }
+}
+
+// Entries and styles are keyed by their bank and their id, and `index` by an index's id and an
+// entry's. Those three have to agree, so only this module's methods can change them.
 pub type State {
   pub banks: store.Table<Text, Bank, store.InMemory, BankIndexes> = store.Table(),
-  pub readonly entries: store.Table<(Text, Text), Entry> = store.Table(),  // by bank and id
-  pub styles: store.Table<(Text, Text), HouseStyle> = store.Table(),       // by bank and id
+  pub readonly entries: store.Table<(Text, Text), Entry> = store.Table(),
+  pub readonly styles: store.Table<(Text, Text), HouseStyle, store.InMemory, StyleIndexes> =
+    store.Table(),
+  pub readonly index: store.Table<(Int, Text), Indexed, store.InMemory, IndexKeys> = store.Table(),
+  indexes_made: Int = 0,
 }
 
 pub State is store.Tables
 
 pub const database = saved_state.Database<State>.new()
 
-// Adds or replaces each entry, which comes with its id.
-pub fn State.save_entries(edit self, bank_id: Str, entries: [(Text, Entry)]) {
-  for (id, entry) in entries { @entries.put((bank_id, id), entry) }
-}
-
-pub fn State.remove_entry(edit self, bank_id: Str, id: Str) { @entries.remove((bank_id, id)) }
-
 pub fn State.remove_bank(edit self, bank_id: Str) {
   // A new table won't compile until it's listed here.
-  State { banks: _, entries: _, styles: _ } = self
+  // A new table won't compile until it's listed here.
+  State { banks: _, entries: _, styles: _, index: _, indexes_made: _ } = self
   @banks.remove(bank_id)
   _ = @entries.remove_range(:under(bank_id))
-  _ = @styles.remove_range(:under(bank_id))
+  for key in @styles.keys_in(:under(bank_id)) { @remove_style(key) }
 }
 
 pub fn State.remove_person(edit self, bank_id: Str, person_id: Str) {
@@ -91,13 +113,51 @@ fn may_change_bank(user_id: Str, before: Bank?, after: Bank?) -> Bool {
   }
 }
 
+// A rebuild runs for nobody, and may move on as long as it leaves alone what the editor asked for.
+fn may_change_style(user_id: Str, bank: Bank, before: HouseStyle?, after: HouseStyle?) -> Bool {
+  if before is some(was)
+      and after is some(now)
+      and (was.name, was.editor) == (now.name, now.editor)
+      and was.latest().rules == now.latest().rules {
+    return true
+  }
+
+  bank.lets_define(user_id, before?.editor else user_id)
+    and bank.lets_define(user_id, after?.editor else user_id)
+}
+
+// The banks whose entries or alphabets have changed. An import changes many rows of one bank, and a
+// rule about the whole bank needs to be tested only once.
+fn changed_banks(before: State, after: State) -> Set<Text> {
+  var ids = Set<Text>()
+  _ = after.entries.all_changes(before.entries, ((id, _), _, _) => {
+    _ = ids.add(id)
+    true
+  })
+
+  _ = after.styles.all_changes(before.styles, ((id, _), _, _) => {
+    _ = ids.add(id)
+    true
+  })
+
+  ids
+}
+
+// Whether each index that the bank's searches use has as many rows as the bank has entries.
+fn State.is_fully_indexed(self, bank_id: Str) -> Bool {
+  size = @entries.count_under(bank_id)
+  editions = @styles.all().under(bank_id).values().filter_map(style => style.current)
+  editions.all(edition => @index.count_under(edition.index_id) == size)
+}
+
 pub State is saved_state.Stored {
   keeps_members = true
 
   // This runs after every change, whichever route or job made it. If a rule is broken, nothing is
   // saved. A rule with a message is one that a request may break, and it gets 409.
   fn rules(before: State, after: State, edit tx: Tx) {
-    State { banks, entries, styles } = after  // A new table won't compile until it's listed here.
+    // A new table won't compile until it's listed here.
+    State { banks, entries, styles, index: _, indexes_made: _ } = after
 
     by_owner =
       banks.all_changes(before.banks, (_, was, now) => may_change_bank(tx.user_id, was, now))
@@ -110,25 +170,24 @@ pub State is saved_state.Stored {
     tx.guard_rule("only a bank's people change its entries", by_its_people)
 
     by_its_editor = styles.all_changes(before.styles, ((bank_id, _), was, now) => {
-      before.banks.get(bank_id) is some(bank)
-        and bank.lets_define(tx.user_id, was?.editor else tx.user_id)
-        and bank.lets_define(tx.user_id, now?.editor else tx.user_id)
+      before.banks.get(bank_id) is some(bank) and may_change_style(tx.user_id, bank, was, now)
     })
 
     tx.guard_rule("only its editor or the bank's owner changes an alphabet", by_its_editor)
 
+    changed = changed_banks(before, after)
+    is_indexed = changed.all(bank_id => after.is_fully_indexed(bank_id))
+    tx.guard_rule("an index that's searched has every entry", is_indexed)
+
     tx.guard_rule(
       "a bank has at most 20 alphabets",
-      styles.all_changes(before.styles, ((bank_id, _), _, _) => styles.count_under(bank_id) <= 20),
+      changed.all(bank_id => styles.count_under(bank_id) <= 20),
       message: "A bank can have at most 20 alphabets.",
     )
 
     tx.guard_rule(
       "a bank has at most 500,000 entries",
-      entries.all_changes(
-        before.entries,
-        ((bank_id, _), _, _) => entries.count_under(bank_id) <= 500_000,
-      ),
+      changed.all(bank_id => entries.count_under(bank_id) <= 500_000),
       message: "A bank can have at most 500,000 entries.",
     )
 

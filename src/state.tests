@@ -1,6 +1,8 @@
 // These tests break each rule in `State.rules` on purpose. The routes never do, so nothing else
 // would notice if a rule were weakened or removed.
 
+import json
+
 // Ann owns the bank "words", where Ed is an editor and Sam is a setter.
 fn sample_state() -> State {
   var state = State {}
@@ -23,14 +25,15 @@ fn set_role(edit state: State, person: Str, role: Role) {
 // The word is also its entry's id.
 fn add_word(edit state: State, word: Word) { state.save_entries("words", [(word, Entry { word })]) }
 
-fn add_style(edit state: State, id: Str, editor: Str) {
-  edition = Edition {
-    version: 1,
-    rules: Rules {},
-    alphabet: Alphabet(Rules {}) catch _ { panic("no rules are bad") },
-  }
+fn define(name: Name, rules: Rules = Rules {}) -> Definition {
+  Definition { name, rules, alphabet: Alphabet(rules) catch _ { panic("the rules are bad") } }
+}
 
-  state.styles.put(("words", id), HouseStyle { name: "Paper", editor, edition })
+fn tx_of(user_id: Str) -> Tx { saved_state.fake_tx(user_id, Moment.epoch()) }
+
+fn add_style(edit state: State, id: Str, editor: Str) {
+  state.add_style(tx_of(editor), ("words", id), define("Paper"))
+  state.continue_rebuild(tx_of(editor), ("words", id))
 }
 
 // Returns whether the rules let `user_id` make this edit to the sample.
@@ -70,6 +73,21 @@ test "only its editor or the bank's owner changes an alphabet" {
   }
 
   expect not is_allowed("ed", state => add_style(edit state, "weekly", "sam"))
+  for new in [define("Renamed"), define("Paper", Rules { ignore_case: false })] {
+    expect not is_allowed("", state => state.redefine_style(tx_of(""), ("words", "daily"), new))
+  }
+}
+
+test "an index that's searched has every entry" {
+  expect not is_allowed("ann", state => state.entries.put(("words", "milk"), Entry {
+    word: "milk",
+  }))
+
+  expect not is_allowed("ann", state => state.entries.remove(("words", "tea")))
+  expect not is_allowed("ann", state => {
+    state.add_style(tx_of("ann"), ("words", "weekly"), define("Paper"))
+    _ = state.styles.update(("words", "weekly"), style => { style.current = style.latest() })
+  })
 }
 
 test "a bank has at most 20 alphabets" {
@@ -92,4 +110,59 @@ test "a removed member's banks are deleted, and nobody else's are" {
   add_bank(edit state, "other", "bo")
   state.remove_member(edit tx, "ann")
   expect state.banks.all().keys() == ["other"]
+}
+
+type Slot = Int where 0 <= it < 6
+type Choice = Int where 0 <= it < 4
+type Step = save(Slot, Choice) | remove(Slot) | redefine(Choice) | batch
+
+const sample_words: List<Word> = ["a-b", "Ab", "-", "ba"]
+
+fn sample_rules(choice: Choice) -> Rules {
+  json.decode<Rules>(
+    [
+      `{}`,
+      `{"ignore": ["-"]}`,
+      `{"ignore_case": false, "squares": [{"square": "Ab"}]}`,
+      `{"alternatives": [{"written": "B", "also": "CD"}]}`,
+    ][choice]
+  ) catch _ {
+    panic("the rules aren't JSON")
+  }
+}
+
+test "whatever happens during a rebuild, searches see every entry under one set of rules" (
+  steps: List<Step>,
+) {
+  var state = sample_state()
+  var words: Map<Text, Text> = Map.of_pairs([("tea", "tea")])
+  var asked = Rules {}
+  tx = tx_of("ed")
+  key: (Text, Text) = ("words", "daily")
+  for step in steps + List.filled(4, Step.batch) {
+    match step {
+      :save(slot, choice) => {
+        words["{slot}"] = sample_words[choice]
+        state.save_entries("words", [("{slot}", Entry { word: sample_words[choice] })])
+      }
+      :remove(slot) => {
+        _ = words.swap_remove("{slot}")
+        state.remove_entry("words", "{slot}")
+      }
+      :redefine(choice) => {
+        asked = sample_rules(choice)
+        state.redefine_style(tx, key, define("Paper", asked))
+      }
+      :batch => state.continue_rebuild(tx, key, batch_size: 2)
+    }
+
+    current = state.styles.get(key)?.current else panic("there are no current rules")
+    rows = state.index.all().under(current.index_id).to_list()
+    afresh = Alphabet(current.rules)
+    expect Map.of(rows, (((_, id), row)) => (id, row.spellings))
+      == Map.of_pairs(words.map((id, word) => (copy id, afresh.spell(word))))
+  }
+
+  // The last rules have taken effect, and no other index is left behind.
+  expect state.styles.get(key)?.current?.rules == asked and state.index.size() == words.size
 }

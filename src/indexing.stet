@@ -1,0 +1,137 @@
+// Keeps each alphabet's index in step with its bank's entries.
+//
+// A bank can be too large to spell in one change. So new rules get a new index, which is filled in
+// batches while searches go on using the old one, and takes its place in the change that completes
+// it. Meanwhile a change to an entry is written to both.
+part of state
+
+// How one entry is spelled in one index. `before` is how it was spelled under the rules that these
+// replaced, and is none if the word has come since, or there were no earlier rules.
+pub data Indexed { spellings: Spellings, before: Spellings? = none }
+
+// Each key begins with the index's id. A row has a key once, however many spellings give it.
+pub data IndexKeys { length: store.Index<(Int, Int)>, squares: store.Index<(Int, Text)> }
+
+pub IndexKeys is store.Indexes<(Int, Text), Indexed> {
+  fn add_keys(edit self, key: (Int, Text), row: Indexed) {
+    for spelling in row.spellings.all {
+      @length.add((key.0, spelling.size))
+      @squares.add((key.0, squares_key(spelling)))
+    }
+  }
+}
+
+// Spellings with the same squares in any order have the same key. A few others do too, so a row
+// that's found by it still has to be tested.
+pub fn squares_key(spelling: [Square]) -> Text { spelling.sorted().join("").first_bytes(200) }
+
+// Adds or replaces each entry, which comes with its id.
+pub fn State.save_entries(edit self, bank_id: Str, entries: [(Text, Entry)]) {
+  styles = @styles.all().under(bank_id).values()
+  for (id, entry) in entries {
+    is_new_word = @entries.get((bank_id, id))?.word != entry.word
+    @entries.put((bank_id, id), entry)
+    if not is_new_word { continue }
+
+    for style in styles {
+      if style.current is some(current) {
+        @index.put((current.index_id, id), Indexed {
+          spellings: current.alphabet.spell(entry.word),
+        })
+      }
+
+      if style.rebuild is some(rebuild) {
+        @index_anew(style.current, rebuild.edition, id, entry.word)
+      }
+    }
+  }
+}
+
+fn State.index_anew(edit self, current: Edition?, next: Edition, id: Str, word: Str) {
+  var row = Indexed { spellings: next.alphabet.spell(word) }
+  if current is some(edition) { row.before = @indexed(edition, id).spellings }
+  @index.put((next.index_id, id), row)
+}
+
+fn State.indexed(self, current: Edition, id: Str) -> Indexed {
+  @index.get((current.index_id, id)) else panic("a current index has every entry")
+}
+
+pub fn State.remove_entry(edit self, bank_id: Str, id: Str) {
+  @entries.remove((bank_id, id))
+  for style in @styles.all().under(bank_id).values() {
+    for index_id in style.index_ids() { @index.remove((index_id, id)) }
+  }
+}
+
+// What an editor sends, once its rules have been checked.
+pub data Definition { name: Name, rules: Rules, alphabet: Alphabet }
+
+pub fn State.add_style(edit self, tx: Tx, key: (Text, Text), new: Definition) {
+  rebuild = @begin_rebuild(tx, new, 1)
+  @styles.insert(key, HouseStyle { name: new.name, editor: tx.user_id, current: none, rebuild })
+}
+
+// New rules replace any that are still being indexed. The current rules need no new index, so a
+// new name, or a request that's sent twice, keeps the last change's report.
+pub fn State.redefine_style(edit self, tx: Tx, key: (Text, Text), new: Definition) {
+  var style = @styles.get(key) else panic("the caller has found this alphabet")
+  style.name = new.name
+  latest = style.latest()
+  if new.rules != latest.rules {
+    if style.rebuild is some(abandoned) { @discard_index(abandoned.edition.index_id) }
+    style.rebuild = if style.current?.rules == new.rules {
+      none
+    } else {
+      @begin_rebuild(tx, new, latest.version + 1)
+    }
+  }
+
+  @styles.put(key, style)
+}
+
+fn State.begin_rebuild(edit self, tx: Tx, new: Definition, version: Int) -> Rebuild {
+  @indexes_made += 1
+  edition = Edition { version, rules: new.rules, alphabet: new.alphabet, index_id: @indexes_made }
+  Rebuild { edition, done_through: "", due: tx.now }
+}
+
+// Other writers wait for a batch, and some words take far longer to spell than others.
+const batch_time = 50ms
+
+// Indexes the next batch of entries, if the alphabet is being rebuilt.
+pub fn State.continue_rebuild(edit self, tx: Tx, key: (Text, Text), batch_size: Size = 1_000) {
+  var style = @styles.get(key) else panic("the caller has found this alphabet")
+  var rebuild = style.rebuild else return
+  (bank_id, _) = key
+  deadline = Clock.monotonic() + batch_time
+  for (_, id) in @entries_after(bank_id, rebuild.done_through, batch_size) {
+    entry = @entries.get((bank_id, id)) else panic("that key was just listed")
+    @index_anew(style.current, rebuild.edition, id, entry.word)
+    rebuild.done_through = id
+    if Clock.monotonic() >= deadline { break }
+  }
+
+  if @entries_after(bank_id, rebuild.done_through, 1).is_empty() {
+    if style.current is some(replaced) { @discard_index(replaced.index_id) }
+    style.current = rebuild.edition
+    style.rebuild = none
+  } else {
+    rebuild.due = max(tx.now, rebuild.due + 1ms)  // This lets other rebuilds take their turns.
+    style.rebuild = rebuild
+  }
+
+  @styles.put(key, style)
+}
+
+fn State.entries_after(self, bank_id: Str, id: Str, limit: Size) -> List<(Text, Text)> {
+  @entries.all().under(bank_id).after((bank_id, id)).limit(limit).keys()
+}
+
+pub fn State.remove_style(edit self, key: (Text, Text)) {
+  style = @styles.get(key) else panic("the caller has found this alphabet")
+  for index_id in style.index_ids() { @discard_index(index_id) }
+  @styles.remove(key)
+}
+
+fn State.discard_index(edit self, index_id: Int) { _ = @index.remove_range(:under(index_id)) }
