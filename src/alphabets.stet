@@ -19,7 +19,9 @@ pub fn add_routes(edit router: http.Router<Text>) {
   router.background(() => jobs.when_due(database, s => s.styles.times(it => it.rebuilds), rebuild))
 }
 
-fn rebuild(edit state: State, edit tx: Tx, key: (Text, Text)) { state.continue_rebuild(tx, key) }
+fn rebuild(edit state: State, edit tx: Tx, key: (Text, Text)) {
+  state.continue_rebuild(edit tx, key)
+}
 
 fn find(state: State, seat: Seat, id: Str) -> HouseStyle {
   error.found(state.styles.get(seat.key(id)))
@@ -74,7 +76,7 @@ fn create(caller: SignedIn<Text>, request: Request, bank: Str, new: NewAlphabet)
     seat.require_editor_of(tx.user_id)
     id = tx.new_id()
     state.add_style(tx, seat.key(id), definition)
-    state.continue_rebuild(tx, seat.key(id))
+    state.continue_rebuild(edit tx, seat.key(id))
     Created(view(state, seat, id)).respond()
   })
 }
@@ -104,8 +106,8 @@ fn redefine(
   database.write(request, caller, (state, tx) => {
     seat = access.seat(state, tx.user_id, bank)
     seat.require_editor_of(find(state, seat, id).editor)
-    state.redefine_style(tx, seat.key(id), definition)
-    state.continue_rebuild(tx, seat.key(id))
+    state.redefine_style(edit tx, seat.key(id), definition)
+    state.continue_rebuild(edit tx, seat.key(id))
     shown = view(state, seat, id)
     http.json_of(if shown.rebuilding is none { 200 } else { 202 }, shown)
   })
@@ -115,7 +117,7 @@ fn delete(caller: SignedIn<Text>, request: Request, bank: Str, id: Str) -> Respo
   database.write(request, caller, (state, tx) => {
     seat = access.seat(state, tx.user_id, bank)
     seat.require_editor_of(find(state, seat, id).editor)
-    state.remove_style(seat.key(id))
+    state.remove_style(edit tx, seat.key(id))
     http.empty(204)
   })
 }

@@ -54,7 +54,7 @@ fn show(caller: SignedIn<Text>, bank: Str) -> BankView {
 fn delete(caller: SignedIn<Text>, request: Request, bank: Str) -> Response {
   database.write(request, caller, (state, tx) => {
     access.seat(state, tx.user_id, bank).require_owner()
-    state.remove_bank(bank)
+    state.remove_bank(edit tx, bank)
     http.empty(204)
   })
 }

@@ -74,12 +74,12 @@ pub fn State.add_style(edit self, tx: Tx, key: (Text, Text), new: Definition) {
 
 // New rules replace any that are still being indexed. The current rules need no new index, so a
 // new name, or a request that's sent twice, keeps the last change's report.
-pub fn State.redefine_style(edit self, tx: Tx, key: (Text, Text), new: Definition) {
+pub fn State.redefine_style(edit self, edit tx: Tx, key: (Text, Text), new: Definition) {
   var style = @styles.get(key) else panic("the caller has found this alphabet")
   style.name = new.name
   latest = style.latest()
   if new.rules != latest.rules {
-    if style.rebuild is some(abandoned) { @discard_index(abandoned.edition.index_id) }
+    if style.rebuild is some(abandoned) { @discard(edit tx, :index(abandoned.edition.index_id)) }
     style.rebuild = if style.current?.rules == new.rules {
       none
     } else {
@@ -100,7 +100,7 @@ fn State.begin_rebuild(edit self, tx: Tx, new: Definition, version: Int) -> Rebu
 const batch_time = 50ms
 
 // Indexes the next batch of entries, if the alphabet is being rebuilt.
-pub fn State.continue_rebuild(edit self, tx: Tx, key: (Text, Text), batch_size: Size = 1_000) {
+pub fn State.continue_rebuild(edit self, edit tx: Tx, key: (Text, Text), batch_size: Size = 1_000) {
   var style = @styles.get(key) else panic("the caller has found this alphabet")
   var rebuild = style.rebuild else return
   (bank_id, _) = key
@@ -113,11 +113,11 @@ pub fn State.continue_rebuild(edit self, tx: Tx, key: (Text, Text), batch_size: 
   }
 
   if @entries_after(bank_id, rebuild.done_through, 1).is_empty() {
-    if style.current is some(replaced) { @discard_index(replaced.index_id) }
+    if style.current is some(replaced) { @discard(edit tx, :index(replaced.index_id)) }
     style.current = rebuild.edition
     style.rebuild = none
   } else {
-    rebuild.due = max(tx.now, rebuild.due + 1ms)  // This lets other rebuilds take their turns.
+    rebuild.due = next_turn(rebuild.due, tx.now)
     style.rebuild = rebuild
   }
 
@@ -128,10 +128,8 @@ fn State.entries_after(self, bank_id: Str, id: Str, limit: Size) -> List<(Text, 
   @entries.all().under(bank_id).after((bank_id, id)).limit(limit).keys()
 }
 
-pub fn State.remove_style(edit self, key: (Text, Text)) {
+pub fn State.remove_style(edit self, edit tx: Tx, key: (Text, Text)) {
   style = @styles.get(key) else panic("the caller has found this alphabet")
-  for index_id in style.index_ids() { @discard_index(index_id) }
+  for index_id in style.index_ids() { @discard(edit tx, :index(index_id)) }
   @styles.remove(key)
 }
-
-fn State.discard_index(edit self, index_id: Int) { _ = @index.remove_range(:under(index_id)) }

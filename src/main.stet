@@ -7,19 +7,23 @@ import system
 import server/auth
 import server/config
 import server/http
+import server/jobs
 import server/members
 import server/saved_state
 import ./accounts
 import ./alphabets
 import ./banks
 import ./entries
-import ./state { database }
+import ./state { State, database }
 
 fn add_routes(edit router: http.Router<Text>) {
   accounts.add_routes(edit router)
   banks.add_routes(edit router)
   entries.add_routes(edit router)
   alphabets.add_routes(edit router)
+  router.background(
+    () => jobs.when_due(database, s => s.cleanups.times(it => it.due), State.clean_up)
+  )
   router.health("/healthz", () => true)
 }
 

@@ -67,6 +67,15 @@ pub StyleIndexes is store.Indexes<(Text, Text), HouseStyle> {
   }
 }
 
+// Rows that nothing leads to any more. There may be too many to remove in one change.
+pub type Leftovers = index(Int) | entries_of_bank(Text)
+pub data Cleanup { leftovers: Leftovers, due: Moment }
+pub data CleanupIndexes { due: store.Due }
+
+pub CleanupIndexes is store.Indexes<Text, Cleanup> {
+  fn add_keys(edit self, _id: Text, cleanup: Cleanup) { @due.add(cleanup.due) }
+}
+
 // Entries and styles are keyed by their bank and their id, and `index` by an index's id and an
 // entry's. Those three have to agree, so only this module's methods can change them.
 pub type State {
@@ -76,20 +85,45 @@ pub type State {
     store.Table(),
   pub readonly index: store.Table<(Int, Text), Indexed, store.InMemory, IndexKeys> = store.Table(),
   indexes_made: Int = 0,
+  pub readonly cleanups: store.Table<Text, Cleanup, store.InMemory, CleanupIndexes> = store.Table(),
 }
 
 pub State is store.Tables
 
 pub const database = saved_state.Database<State>.new()
 
-pub fn State.remove_bank(edit self, bank_id: Str) {
+pub fn State.remove_bank(edit self, edit tx: Tx, bank_id: Str) {
   // A new table won't compile until it's listed here.
   // A new table won't compile until it's listed here.
-  State { banks: _, entries: _, styles: _, index: _, indexes_made: _ } = self
+  State { banks: _, entries: _, styles: _, index: _, indexes_made: _, cleanups: _ } = self
   @banks.remove(bank_id)
-  _ = @entries.remove_range(:under(bank_id))
-  for key in @styles.keys_in(:under(bank_id)) { @remove_style(key) }
+  @discard(edit tx, :entries_of_bank(bank_id))
+  for key in @styles.keys_in(:under(bank_id)) { @remove_style(edit tx, key) }
 }
+
+fn State.discard(edit self, edit tx: Tx, leftovers: Leftovers) {
+  @cleanups.insert(tx.new_id(), Cleanup { leftovers, due: tx.now })
+}
+
+// Removes the next batch of a cleanup's rows.
+pub fn State.clean_up(edit self, edit tx: Tx, id: Str) {
+  tx.allow_when_full()
+  batch_size = 1_000
+  cleanup = @cleanups.get(id) else panic("a row that's due is there")
+  removed = match cleanup.leftovers {
+    :index(index_id) => @index.remove_range(:under(index_id), batch_size).size
+    :entries_of_bank(bank_id) => @entries.remove_range(:under(bank_id), batch_size).size
+  }
+
+  if removed < batch_size {
+    @cleanups.remove(id)
+  } else {
+    @cleanups.put(id, Cleanup { ..cleanup, due: next_turn(cleanup.due, tx.now) })
+  }
+}
+
+// When long work takes its next step, which is after the other work that's waiting.
+fn next_turn(due: Moment, now: Moment) -> Moment { max(now, due + 1ms) }
 
 pub fn State.remove_person(edit self, bank_id: Str, person_id: Str) {
   _ = @banks.update(bank_id, bank => bank.people.retain((id, _) => id != person_id))
@@ -98,7 +132,7 @@ pub fn State.remove_person(edit self, bank_id: Str, person_id: Str) {
 // Deletes a removed member's banks, and takes them out of the others. The library calls it as that
 // member.
 pub fn State.remove_member(edit self, edit tx: Tx, _member_id: Str) {
-  for id in @banks.all_with_key(it => it.owner, tx.user_id).keys() { @remove_bank(id) }
+  for id in @banks.all_with_key(it => it.owner, tx.user_id).keys() { @remove_bank(edit tx, id) }
   for id in @banks.all_with_key(it => it.person, tx.user_id).keys() {
     @remove_person(id, tx.user_id)
   }
@@ -157,14 +191,14 @@ pub State is saved_state.Stored {
   // saved. A rule with a message is one that a request may break, and it gets 409.
   fn rules(before: State, after: State, edit tx: Tx) {
     // A new table won't compile until it's listed here.
-    State { banks, entries, styles, index: _, indexes_made: _ } = after
+    State { banks, entries, styles, index: _, indexes_made: _, cleanups: _ } = after
 
     by_owner =
       banks.all_changes(before.banks, (_, was, now) => may_change_bank(tx.user_id, was, now))
     tx.guard_rule("only its owner changes a bank", by_owner)
 
-    by_its_people = entries.all_changes(before.entries, ((bank_id, _), _, _) => {
-      before.banks.get(bank_id) is some(bank) and bank.admits(tx.user_id)
+    by_its_people = entries.all_changes(before.entries, ((bank_id, _), _, now) => {
+      if banks.get(bank_id) is some(bank) { bank.admits(tx.user_id) } else { now is none }
     })
 
     tx.guard_rule("only a bank's people change its entries", by_its_people)

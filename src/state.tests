@@ -32,8 +32,14 @@ fn define(name: Name, rules: Rules = Rules {}) -> Definition {
 fn tx_of(user_id: Str) -> Tx { saved_state.fake_tx(user_id, Moment.epoch()) }
 
 fn add_style(edit state: State, id: Str, editor: Str) {
-  state.add_style(tx_of(editor), ("words", id), define("Paper"))
-  state.continue_rebuild(tx_of(editor), ("words", id))
+  var tx = tx_of(editor)
+  state.add_style(tx, ("words", id), define("Paper"))
+  state.continue_rebuild(edit tx, ("words", id))
+}
+
+fn finish_cleanups(edit state: State) {
+  var tx = tx_of("")
+  while state.cleanups.all().keys().first() is some(id) { state.clean_up(edit tx, id) }
 }
 
 // Returns whether the rules let `user_id` make this edit to the sample.
@@ -63,6 +69,7 @@ test "only a bank's people change its entries" {
   expect is_allowed("sam", state => add_word(edit state, "milk"))
   expect not is_allowed("bo", state => add_word(edit state, "milk"))
   expect not is_allowed("bo", state => state.remove_entry("words", "tea"))
+  expect not is_allowed("ann", state => state.save_entries("gone", [("a", Entry { word: "a" })]))
 }
 
 test "only its editor or the bank's owner changes an alphabet" {
@@ -73,8 +80,9 @@ test "only its editor or the bank's owner changes an alphabet" {
   }
 
   expect not is_allowed("ed", state => add_style(edit state, "weekly", "sam"))
+  var tx = tx_of("")
   for new in [define("Renamed"), define("Paper", Rules { ignore_case: false })] {
-    expect not is_allowed("", state => state.redefine_style(tx_of(""), ("words", "daily"), new))
+    expect not is_allowed("", state => state.redefine_style(edit tx, ("words", "daily"), new))
   }
 }
 
@@ -108,8 +116,12 @@ test "a member owns at most 20 banks" {
 test "a removed member's banks are deleted, and nobody else's are" {
   var state = sample_state(), tx = saved_state.fake_tx("ann", Moment.epoch())
   add_bank(edit state, "other", "bo")
+  state.save_entries("other", [("a", Entry { word: "a" })])
+  for i in 0..2_500 { add_word(edit state, "{i}") }
   state.remove_member(edit tx, "ann")
-  expect state.banks.all().keys() == ["other"]
+  finish_cleanups(edit state)
+  expect state.banks.all().keys() == ["other"] and state.entries.all().keys() == [("other", "a")]
+  expect state.styles.size() == 0 and state.index.size() == 0
 }
 
 type Slot = Int where 0 <= it < 6
@@ -137,7 +149,7 @@ test "whatever happens during a rebuild, searches see every entry under one set 
   var state = sample_state()
   var words: Map<Text, Text> = Map.of_pairs([("tea", "tea")])
   var asked = Rules {}
-  tx = tx_of("ed")
+  var tx = tx_of("ed")
   key: (Text, Text) = ("words", "daily")
   for step in steps + List.filled(4, Step.batch) {
     match step {
@@ -151,9 +163,9 @@ test "whatever happens during a rebuild, searches see every entry under one set 
       }
       :redefine(choice) => {
         asked = sample_rules(choice)
-        state.redefine_style(tx, key, define("Paper", asked))
+        state.redefine_style(edit tx, key, define("Paper", asked))
       }
-      :batch => state.continue_rebuild(tx, key, batch_size: 2)
+      :batch => state.continue_rebuild(edit tx, key, batch_size: 2)
     }
 
     current = state.styles.get(key)?.current else panic("there are no current rules")
@@ -164,5 +176,6 @@ test "whatever happens during a rebuild, searches see every entry under one set 
   }
 
   // The last rules have taken effect, and no other index is left behind.
+  finish_cleanups(edit state)
   expect state.styles.get(key)?.current?.rules == asked and state.index.size() == words.size
 }
