@@ -1,0 +1,117 @@
+// Decides which spellings a search finds. Everything here is in squares, and a position counts them
+// from 1 in reading order.
+import json { Json }
+import ./alphabet { Spelling, Square }
+
+// The word that's already in the grid, and which of its squares is to be crossed. `position` is
+// where that square has to be in the word that's found, or none if it may be anywhere.
+pub data Crossing { word: Spelling, at: Int, position: Int? = none } where 1 <= at <= word.size
+
+// One spelling has to meet every condition that's given.
+pub data Query {
+  length: Int? = none,
+  pattern: List<Square?>? = none,
+  anagram: Spelling? = none,
+  crossing: Crossing? = none,
+}
+
+// `crosses_at` is the positions at which this spelling can cross, and is empty in other searches.
+pub data Match is Json { squares: Spelling, length: Int, crosses_at: List<Int> }
+
+spec fn has_known_squares(squares: [Square], pattern: [Square?]) -> Bool {
+  squares.size == pattern.size and every i in 0..pattern.size {
+    if pattern[i] is some(known) { squares[i] == known }
+  }
+}
+
+spec fn crosses(squares: [Square], position: Int, crossing: Crossing) -> Bool {
+  1 <= position <= squares.size
+    and squares[position - 1] == crossing.word[crossing.at - 1]
+    and (crossing.position is none or crossing.position == position)
+}
+
+spec fn is_wanted(squares: [Square], query: Query) -> Bool {
+  (if query.length is some(length) { squares.size == length })
+    and (if query.pattern is some(pattern) { has_known_squares(squares, pattern) })
+    and (if query.anagram is some(letters) { is_permutation(squares, letters) })
+    and (if query.crossing is some(crossing) {
+      any position in 1..=squares.size { crosses(squares, position, crossing) }
+    })
+}
+
+fn fits(squares: [Square], pattern: [Square?]) -> Bool {
+  claim result == has_known_squares(squares, pattern)
+
+  if squares.size != pattern.size { return false }
+  for i, wanted in pattern {
+    if wanted is some(known) and squares[i] != known { return false }
+  }
+
+  true
+}
+
+fn is_anagram(squares: [Square], letters: [Square]) -> Bool {
+  claim result == is_permutation(squares, letters)
+
+  squares.sorted() == letters.sorted()
+}
+
+fn Crossing.positions_in(self, squares: [Square]) -> List<Int> {
+  claim every position in result { crosses(squares, position, self) }
+  claim every position in 1..=squares.size {
+    if crosses(squares, position, self) { result.has(position) }
+  }
+
+  shared = @word[@at - 1]
+  var positions = List<Int>()
+  for i, square in squares {
+    if square == shared and (@position else i + 1) == i + 1 { positions.push(i + 1) }
+  }
+
+  positions
+}
+
+fn Query.try_spelling(self, squares: [Square]) -> Match? {
+  claim (result is not none) == is_wanted(squares, self)
+  claim if result is some(found) { found.squares == squares and found.length == squares.size }
+
+  if @length is some(length) and squares.size != length { return none }
+  if @pattern is some(pattern) and not fits(squares, pattern) { return none }
+  if @anagram is some(letters) and not is_anagram(squares, letters) { return none }
+
+  var crosses_at = List<Int>()
+  if @crossing is some(crossing) {
+    crosses_at = crossing.positions_in(squares)
+    if crosses_at.is_empty() { return none }
+  }
+
+  Match { squares, length: squares.size, crosses_at }
+}
+
+// Returns those of one entry's spellings that the query finds.
+pub fn Query.matches(self, spellings: [Spelling]) -> List<Match> {
+  // It finds every spelling that's wanted, and no other.
+  claim every found in result {
+    spellings.has(found.squares) and is_wanted(found.squares, self)
+  }
+
+  claim every squares in spellings {
+    if is_wanted(squares, self) {
+      any found in result { found.squares == squares }
+    }
+  }
+
+  claim every found in result { found.length == found.squares.size }
+
+  // A setter who writes in both words never has to put two things in one square.
+  claim if @crossing is some(crossing) {
+    every found in result {
+      not found.crosses_at.is_empty() and every position in found.crosses_at {
+        1 <= position <= found.squares.size
+          and found.squares[position - 1] == crossing.word[crossing.at - 1]
+      }
+    }
+  }
+
+  spellings.filter_map(squares => @try_spelling(squares))
+}
