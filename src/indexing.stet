@@ -57,6 +57,11 @@ fn State.indexed(self, current: Edition, id: Str) -> Indexed {
   @index.get((current.index_id, id)) else panic("a current index has every entry")
 }
 
+// The entry that a row of one of the bank's indexes is for.
+pub fn State.indexed_entry(self, bank_id: Str, id: Str) -> Entry {
+  @entries.get((bank_id, id)) else panic("an index has no row for a deleted entry")
+}
+
 pub fn State.remove_entry(edit self, bank_id: Str, id: Str) {
   @entries.remove((bank_id, id))
   for style in @styles.all().under(bank_id).values() {

@@ -22,7 +22,8 @@ fn set_up_customer(name: Str) -> Customer {
   bank = new_bank(owner)
   _ = invite(owner, bank, setter, "setter")
   _ = add_word(setter, bank, "{name} tea")
-  _ = add_alphabet(owner, bank, hebrew)
+  paper = add_alphabet(owner, bank, hebrew)
+  _ = setter.get("{paper}/search?crosses=tea&at=1")
   leaver_id = invite(owner, bank, leaver, "editor")
   Customer {
     people: [owner, setter],
