@@ -33,6 +33,16 @@ pub fn current(state: State, seat: Seat, id: Str) -> Edition {
     else fail error.conflict("this alphabet's first index is still being built", code: "rebuilding")
 }
 
+// The rules that the editor last asked for, once their index is complete.
+pub fn finished(state: State, seat: Seat, id: Str) -> Edition {
+  style = find(state, seat, id)
+  if style.rebuild is not none {
+    fail error.conflict("this alphabet's index is still being rebuilt", code: "rebuilding")
+  }
+
+  style.latest()
+}
+
 data Progress is Json { indexed: Int, entries: Int }
 
 // `version` and `rules` are the latest. Searches use them once `rebuilding` is null.

@@ -14,6 +14,7 @@ import ./accounts
 import ./alphabets
 import ./banks
 import ./entries
+import ./report
 import ./search
 import ./state { State, database }
 
@@ -23,6 +24,7 @@ fn add_routes(edit router: http.Router<Text>) {
   entries.add_routes(edit router)
   alphabets.add_routes(edit router)
   search.add_routes(edit router)
+  report.add_routes(edit router)
   router.background(
     () => jobs.when_due(database, s => s.cleanups.times(it => it.due), State.clean_up)
   )

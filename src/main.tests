@@ -3,7 +3,9 @@ import server/access_test { Customer }
 import server/request_search
 import server/scenarios { anonymous, day, kill, start, wait }
 import server/two_worlds
-import ./clients { add_alphabet, add_word, hebrew, invite, log_in, new_bank, sign_up, with_server }
+import ./clients {
+  add_alphabet, add_word, hebrew, invite, log_in, new_bank, set_rules, sign_up, with_server,
+}
 
 test "a bank is made once for each idempotency key, even across a crash" with scenarios {
   with_server(() => {
@@ -22,8 +24,9 @@ fn set_up_customer(name: Str) -> Customer {
   bank = new_bank(owner)
   _ = invite(owner, bank, setter, "setter")
   _ = add_word(setter, bank, "{name} tea")
-  paper = add_alphabet(owner, bank, hebrew)
-  _ = setter.get("{paper}/search?crosses=tea&at=1")
+  paper = add_alphabet(owner, bank, `{}`)
+  _ = set_rules(owner, paper, hebrew)
+  _ = owner.get("{paper}/search?crosses=tea&at=1&position={name.size + 1}&after=0&limit=5")
   leaver_id = invite(owner, bank, leaver, "editor")
   Customer {
     people: [owner, setter],

@@ -90,6 +90,8 @@ pub type State {
 
 pub State is store.Tables
 
+pub fn State.new() -> State { State {} }
+
 pub const database = saved_state.Database<State>.new()
 
 pub fn State.remove_bank(edit self, edit tx: Tx, bank_id: Str) {

@@ -1,0 +1,152 @@
+import server/saved_state
+import server/scenarios { becomes_true }
+import ./alphabet { Alphabet, AlternativeRule, Rules, SquareRule }
+import ./clients {
+  add_alphabet, add_word, hebrew, import_words, new_bank, set_rules, sign_up, with_server,
+}
+import ./state { Definition, Entry }
+
+test "a change reports the entries that became identical or changed length" with scenarios {
+  with_server(() => {
+    ann = sign_up("ann")
+    bank = new_bank(ann)
+    ids = import_words(ann, bank, ["סֵפֶר", "בית ספר", "סַפָּר", "שלום", "שלום"])
+    paper = add_alphabet(ann, bank, `{}`)
+    expect ann.get("{paper}/report").int_at("entries.size") == 0
+
+    _ = set_rules(ann, paper, hebrew)
+    report = ann.get("{paper}/report")
+    expect report.int_at("version") == 2 and report.int_at("entries.size") == 3
+    expect report.text_at("entries.0.became_identical_to.0.word") == "סַפָּר"
+    expect report.text_at("entries.2.became_identical_to.0.id") == ids[0]
+    expect report.json_at("entries.0.changed_length") == "false"
+    expect report.json_at("entries.1.lengths_before") == "[7]"
+    expect report.json_at("entries.1.lengths") == "[6]"
+
+    // Sending the same rules again, adding a clue and adding a word all leave it as it was.
+    _ = set_rules(ann, paper, hebrew)
+    _ = ann.post("{bank}/entries/{ids[0]}/clues", `{"clue":"Book"}`)
+    _ = add_word(ann, bank, "ספר")
+    expect ann.get("{paper}/report").body == report.body
+
+    _ = ann.delete("{bank}/entries/{ids[2]}")
+    expect ann.get("{paper}/report").int_at("entries.size") == 1
+  })
+}
+
+test "a word with too many spellings is reported, whenever it came" with scenarios {
+  with_server(() => {
+    ann = sign_up("ann")
+    bank = new_bank(ann)
+    paper = add_alphabet(ann, bank, `{"alternatives":[{"written":"A","also":"B"}]}`)
+    _ = import_words(ann, bank, ["aaaaaa", "aaaaaaa"])
+    report = ann.get("{paper}/report")
+    expect report.int_at("entries.size") == 1 and report.text_at("entries.0.word") == "aaaaaaa"
+    expect report.json_at("entries.0.too_many_spellings") == "true"
+    expect report.json_at("entries.0.lengths_before") == "null"
+  })
+}
+
+test "a large bank's report waits for its rebuild, and has each of many twins" with scenarios {
+  with_server(() => {
+    ann = sign_up("ann")
+    bank = new_bank(ann)
+    paper = add_alphabet(ann, bank, `{"ignore_case":false}`)
+    for _ in 0..4 { _ = import_words(ann, bank, List.filled(500, "x")) }
+    last = add_word(ann, bank, "X")
+
+    expect set_rules(ann, paper, `{}`).status() == 202
+    expect becomes_true(1m, () => {
+      early = ann.get("{paper}/report")
+      expect early.status() == 409 or early.int_at("version") == 2
+      early.status() == 200
+    })
+
+    report = ann.get("{paper}/report?limit=200")
+    expect report.text_at("entries.199.became_identical_to.0.id") == last
+
+    var after = report.text_at("next")
+    for _ in 0..9 {
+      after = ann.get("{paper}/report?limit=200&after={after}").text_at("next")
+    }
+
+    end = ann.get("{paper}/report?after={after}")
+    expect end.int_at("entries.size") == 1
+      and end.int_at("entries.0.became_identical_to.size") == 20
+    expect end.json_at("entries.0.has_more_identical") == "true"
+  })
+}
+
+type Symbol = a | b | c | dash
+type Short = List<Symbol> where it.size <= 2
+
+data Toggles {
+  ignores_dash: Bool,
+  c_is_a: Bool,
+  ab_is_one: Bool,
+  b_may_go: Bool,
+  a_may_be_bb: Bool,
+}
+
+fn definition(toggles: Toggles) -> Definition {
+  var rules = Rules {}
+  if toggles.ignores_dash { rules.ignore = ["-"] }
+  if toggles.c_is_a { rules.squares.push(SquareRule { square: "A", forms: ["C"] }) }
+  if toggles.ab_is_one { rules.squares.push(SquareRule { square: "AB" }) }
+  if toggles.b_may_go {
+    rules.alternatives.push(AlternativeRule { written: "B", also: "" })
+  }
+
+  if toggles.a_may_be_bb {
+    rules.alternatives.push(AlternativeRule { written: "A", also: "BB" })
+  }
+
+  Definition { name: "Paper", rules, alphabet: Alphabet(rules) }
+}
+
+test "the report agrees with comparing every pair" (
+  from: Toggles,
+  to: Toggles,
+  drawn: List<(Symbol, Short)>,
+) {
+  if from == to { return }
+
+  words = drawn.first_items(12).map(((first, rest)) => {
+    ([first] + rest).map(symbol => if symbol is :dash { "-" } else { symbol.name }).join("")
+  })
+
+  var state = State(), tx = saved_state.fake_tx("ed", Moment.epoch())
+  ids = words.map(_ => tx.new_id())
+  key: (Text, Text) = ("words", "daily")
+  state.add_style(tx, key, definition(from))
+  state.continue_rebuild(edit tx, key)
+  for i, word in words {
+    if i == words.size / 2 { state.redefine_style(edit tx, key, definition(to)) }
+    state.save_entries("words", [(ids[i], Entry { word })])
+  }
+
+  state.continue_rebuild(edit tx, key)
+  current = state.styles.get(key)?.current else panic("there are no current rules")
+  items = report_page(state, "words", current.index_id, paging.Wanted {}).items
+
+  before = words.map(word => definition(from).alphabet.spell(word).all)
+  after = words.map(word => definition(to).alphabet.spell(word).all)
+  var expected = List<(Text, Bool, List<Text>)>()
+  for i, id in ids {
+    var twins = List<Text>()
+    for j, other in ids {
+      was_same = Set.of(before[i]).has_any(Set.of(before[j]))
+      if i != j and not was_same and Set.of(after[i]).has_any(Set.of(after[j])) {
+        twins.push(other)
+      }
+    }
+
+    (was, now) = (before[i].map(it => it.size), after[i].map(it => it.size))
+    resized = was.first() != now.first() or Set.of(was) != Set.of(now)
+    if resized or not twins.is_empty() { expected.push((id, resized, twins.sorted())) }
+  }
+
+  expect items.map(item => {
+    (copy item.id, item.changed_length, item.became_identical_to.map(twin => twin.id).sorted())
+  }) == expected
+}
