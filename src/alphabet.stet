@@ -13,10 +13,13 @@ pub type Square = Text
 // A word's squares, in reading order.
 pub type Spelling = List<Square>
 
-// Each optional change can double a word's spellings, so there has to be a limit.
-pub const max_spellings = 64
+// Each optional change can double a word's spellings, or make them far longer, so there have to be
+// limits. The longest word has half this many squares as it's written.
+const max_spellings = 64
+const max_squares = 400
 
 pub type RuleText = Text where it.size <= 120
+pub type Form = Text where it.size <= 40
 
 // An alphabet as its editor wrote it. Each item of `ignore` is a character, or a range like "0..9".
 pub data Rules is Json {
@@ -28,7 +31,7 @@ pub data Rules is Json {
 
 // `square` and each of `forms` fill one square, which is shown as `square`. Any of them may have
 // several letters, like the Dutch IJ.
-pub data SquareRule { square: RuleText, forms: List<RuleText> where it.size <= 20 = [] }
+pub data SquareRule { square: Form, forms: List<Form> where it.size <= 20 = [] }
 
 // Wherever a word has `written`, the grid may have `also` instead. A mark in `written` has to be in
 // the word too, even if it's ignored. If `written` is only ignored marks, `also` may be added after
@@ -137,7 +140,8 @@ fn Alphabet.parse_trigger(self, written: Str, field: Str) -> Trigger {
 }
 
 fn Alphabet.ignores(self, c: Char) -> Bool {
-  @lists(c) or (@ignores_case and (@lists(capital(c)) or @lists(unicode.fold_char(c))))
+  if @lists(c) { return true }
+  @ignores_case and [capital(c), unicode.fold_char(c)].any(other => other != c and @lists(other))
 }
 
 fn Alphabet.lists(self, c: Char) -> Bool { @ignored.any(range => range.first <= c <= range.last) }
@@ -249,8 +253,8 @@ pub fn Alphabet.pattern(self, text: Str) -> List<Square?> {
 }
 
 // The different ways to put a word in a grid, beginning with the way that it's written. A word
-// whose every character is ignored has none. If a word would have over `max_spellings`, it has only
-// the written one, and `has_too_many` is true.
+// whose every character is ignored has none. If its alternatives pass `max_spellings` or
+// `max_squares`, it has only the written one, and `has_too_many` is true.
 pub data Spellings { all: List<Spelling>, has_too_many: Bool = false }
 
 // Each place where an alternative applies is a separate choice. The places that are chosen don't
@@ -299,9 +303,9 @@ fn combine(written: [Square], choices: [List<Choice>]) -> List<Spelling>? {
     var found = Set<Spelling>()
     for choice in [Choice { size: 1, squares: [written[at]] }] + choices[at] {
       for ending in endings[at + choice.size] {
-        if at > 0 or choice.squares.size + ending.size > 0 {
-          _ = found.add(choice.squares + ending)
-        }
+        size = at + choice.squares.size + ending.size  // with the written squares before it
+        if size > max_squares { return none }
+        if size > 0 { _ = found.add(choice.squares + ending) }
       }
 
       // The whole word has at least as many spellings as any ending of it, so it's safe to stop.

@@ -136,6 +136,12 @@ test "a word with too many spellings keeps the written one, and says so" {
   expect shrinking.spell("A".repeat(65)).has_too_many
 }
 
+test "so does a word whose alternatives make it too long" {
+  growing =
+    Alphabet(Rules { alternatives: [AlternativeRule { written: "A", also: "B".repeat(100) }] })
+  expect growing.spell("AAAA").all.size == 16 and growing.spell("AAAAC").has_too_many
+}
+
 test "an alternative that can't mean what it says is refused" {
   expect alphabet(`{"alternatives": [{"written": "", "also": "A"}]}`) fails BadRule {
     field: "alternatives[0].written",

@@ -80,7 +80,7 @@ fn NewAlphabet.checked(self) -> Definition {
 
 // This and `redefine` index the first batch themselves, so a small bank is ready by their reply.
 fn create(caller: SignedIn<Text>, request: Request, bank: Str, new: NewAlphabet) -> Response {
-  definition = new.checked()
+  definition = request.compute(() => new.checked())
   database.write(request, caller, (state, tx) => {
     seat = access.seat(state, tx.user_id, bank)
     seat.require_editor_of(tx.user_id)
@@ -112,7 +112,7 @@ fn redefine(
   id: Str,
   new: NewAlphabet,
 ) -> Response {
-  definition = new.checked()
+  definition = request.compute(() => new.checked())
   database.write(request, caller, (state, tx) => {
     seat = access.seat(state, tx.user_id, bank)
     seat.require_editor_of(find(state, seat, id).editor)

@@ -12,7 +12,10 @@ import ./paging
 import ./state { Indexed, State, database, squares_key }
 
 pub fn add_routes(edit router: http.Router<Text>) {
-  router.read("GET /banks/:bank/alphabets/:id/report", show)
+  // A page may have to look at the whole bank, which takes seconds in the largest.
+  router.with(http.Options { slow: :finish }, group => {
+    group.read("GET /banks/:bank/alphabets/:id/report", show)
+  })
 }
 
 // An entry names only this many of those that it became identical to. Each has its own item too.

@@ -13,7 +13,10 @@ import ./paging { Cursor, PageSize }
 import ./state { Indexed, State, database, squares_key }
 
 pub fn add_routes(edit router: http.Router<Text>) {
-  router.read("GET /banks/:bank/alphabets/:id/search", search)
+  // A crossing of any length that finds little has to look at the whole bank.
+  router.with(http.Options { slow: :finish }, group => {
+    group.read("GET /banks/:bank/alphabets/:id/search", search)
+  })
 }
 
 type Typed = Text where it.size <= 2_000

@@ -1,0 +1,203 @@
+#!/usr/bin/env python3
+"""Runs the built server on a large bank and on its largest requests, and prints how long each takes.
+
+PROGRAM is the server and PORT is a free port. ENTRIES and ALPHABETS set the bank's size.
+"""
+import collections, contextlib, http.client, json, os, random, subprocess, time, urllib.parse
+
+ENTRIES = int(os.environ.get("ENTRIES", 30_000))
+ALPHABETS = int(os.environ.get("ALPHABETS", 3))
+LETTERS, POINTS = "אבגדהוזחטיכלמנסעפצקרשת", "\u05b0\u05b4\u05b5\u05b7\u05b8\u05b9"
+FINALS = dict(zip("כמנפצ", "ךםןףץ"))
+HEBREW = {
+    "ignore": ["\u0591..\u05c7", " "],
+    "squares": [{"square": usual, "forms": [final]} for usual, final in FINALS.items()],
+}
+
+
+class Server:
+    token = None
+
+    def start(self):
+        self.process = subprocess.Popen([os.environ["PROGRAM"]], stdout=subprocess.PIPE)
+        assert self.process.stdout.readline(), "the server didn't start"
+        self.connection = http.client.HTTPConnection("127.0.0.1", int(os.environ["PORT"]))
+
+    def kill(self):
+        self.process.kill()
+        self.process.wait()
+
+    def call(self, method, path, body=None, statuses=(200,)):
+        headers = {"content-type": "application/json"}
+        if self.token:
+            headers["authorization"] = f"Bearer {self.token}"
+        sent = None if body is None else json.dumps(body, ensure_ascii=False).encode()
+        self.connection.request(method, path, sent, headers)
+        reply = self.connection.getresponse()
+        text = reply.read()
+        assert reply.status in statuses, (method, path[:200], reply.status, text[:300])
+        return json.loads(text) if text else None
+
+    def create(self, path, body):
+        return f"{path}/{self.call('POST', path, body, [201])['id']}"
+
+    def add(self, bank, entries):
+        return self.call("POST", f"{bank}/imports", {"entries": entries}, [201])["ids"]
+
+    def pages(self, path, **terms):
+        found, after = [], ""
+        while after is not None:
+            query = urllib.parse.urlencode({**terms, "limit": 200, "after": after})
+            page = self.call("GET", f"{path}?{query}")
+            found += page["entries"]
+            after = page["next"]
+        return found
+
+    def wait_for(self, alphabet):
+        deadline = time.time() + 600
+        while self.call("GET", alphabet)["rebuilding"]:
+            assert time.time() < deadline, "the rebuild didn't end"
+            time.sleep(0.05)
+
+
+@contextlib.contextmanager
+def timed(what):
+    began = time.time()
+    yield
+    print(f"{time.time() - began:8.2f} s  {what}", flush=True)
+
+
+def pointed(squares, rng):
+    letters = squares[:-1] + FINALS.get(squares[-1], squares[-1])
+    word = "".join(letter + rng.choice(POINTS) for letter in letters)
+    return word[:4] + " " + word[4:] if len(squares) > 4 and rng.random() < 0.01 else word
+
+
+def large_bank(server):
+    rng = random.Random(1)
+    squares = ["".join(rng.choices(LETTERS, k=rng.randint(4, 10))) for _ in range(ENTRIES)]
+    words = [pointed(each, rng) for each in squares]
+    bank = server.create("/banks", {"name": "Large"})
+    papers = [
+        server.create(f"{bank}/alphabets", {"name": "Paper", "rules": HEBREW if i else {}})
+        for i in range(ALPHABETS)
+    ]
+    paper = papers[0]
+    with timed(f"import {ENTRIES} entries under {ALPHABETS} alphabets"):
+        for at in range(0, ENTRIES, 500):
+            server.add(bank, [{"word": word, "clues": ["A clue"]} for word in words[at : at + 500]])
+
+    server.call("PUT", paper, {"name": "Paper", "rules": HEBREW}, [202])
+    server.kill()
+    with timed("start again, having been killed in a rebuild"):
+        server.start()
+    with timed("finish the rebuild"):
+        server.wait_for(paper)
+
+    def check(what, wanted, **terms):
+        with timed(what):
+            found = server.pages(f"{paper}/search", **terms)
+        assert [hit["word"] for hit in found] == [w for w, s in zip(words, squares) if wanted(s)]
+
+    check("pattern", lambda s: len(s) == 5 and s[0] + s[4] == "שמ", pattern="ש???ם")
+    check("anagram", lambda s: sorted(s) == sorted(squares[0]), anagram=words[0])
+    check("crossing", lambda s: s[9:] == "מ", crosses="שלום", at=4, position=10)
+    check("crossing that finds nothing", lambda s: False, crosses="x", at=1)
+
+    with timed("the whole report"):
+        report = server.pages(f"{paper}/report")
+    copies, variants = collections.defaultdict(set), {w: s for w, s in zip(words, squares)}
+    for word, each in variants.items():
+        copies[each].add(word)
+    assert [item["word"] for item in report] == [
+        word for word in words if " " in word or len(copies[variants[word]]) > 1
+    ]
+
+    server.call("PUT", paper, {"name": "Paper", "rules": {**HEBREW, "ignore_case": False}}, [202])
+    with timed("rebuild"):
+        server.wait_for(paper)
+    with timed("a report with nothing in it"):
+        assert server.pages(f"{paper}/report") == []
+
+    with open(f"/proc/{server.process.pid}/status") as status:
+        print(*[line.strip() for line in status if line.startswith("VmHWM")])
+    server.call("DELETE", bank, statuses=[204])
+
+
+def largest_requests(server):
+    bank = server.create("/banks", {"name": "Largest"})
+    codes = iter(range(0x4E00, 0x9FFF))
+    rules = {
+        "ignore": [chr(next(codes)) for _ in range(200)],
+        "squares": [
+            {"square": chr(next(codes)) * 13, "forms": [chr(next(codes)) * 13 for _ in range(20)]}
+            for _ in range(200)
+        ],
+        "alternatives": [{"written": chr(next(codes)), "also": "z" * 120} for _ in range(199)]
+        + [{"written": "a", "also": "b"}],
+    }
+    with timed("20 of the largest alphabets"):
+        papers = [
+            server.create(f"{bank}/alphabets", {"name": "P", "rules": rules}) for _ in range(20)
+        ]
+        assert len(server.call("GET", f"{bank}/alphabets")["alphabets"]) == 20
+
+    largest = {
+        "word": "a" * 6 + "😀" * 194,
+        "clues": ["c" * 1000] * 100,
+        "fields": {f"{i:0100}": "v" * 1000 for i in range(50)},
+    }
+    with timed("the largest entry, with 64 spellings in each"):
+        entry = server.create(f"{bank}/entries", largest)
+    assert server.call("GET", entry) == {"id": entry.split("/")[-1], **largest}
+    with timed("a search that matches them all"):
+        (hit,) = server.pages(f"{papers[0]}/search", pattern="?" * 6 + "😀" * 194)
+    assert len(hit["matches"]) == 64
+
+    # This is too much work for one change, so it's refused, and none of it is saved.
+    with timed("an import of the slowest words"):
+        slowest = {"entries": [{"word": largest["word"]}] * 500}
+        server.call("POST", f"{bank}/imports", slowest, [422])
+    assert len(server.pages(f"{bank}/entries")) == 1
+
+    for paper in papers:
+        server.call("PUT", paper, {"name": "P", "rules": HEBREW})
+    with timed("an import of nearly 4 MiB"):
+        server.add(bank, [{"word": f"entry {i}", "clues": ["c" * 1000] * 8} for i in range(500)])
+    assert len(server.pages(f"{bank}/entries")) == 501
+
+
+def runaway_rules(server):
+    bank = server.create("/banks", {"name": "Runaway"})
+    server.add(bank, [{"word": "a" * size} for size in range(1, 201)])
+    growing = {
+        "squares": [{"square": "z" * 40, "forms": ["b"]}],
+        "alternatives": [{"written": "a", "also": "b" * 120}],
+    }
+    for what, rules in [
+        ("make every word huge", growing),
+        ("make words huge in few ways", {"alternatives": [{"written": "a", "also": "a" * 120}]}),
+        ("all overlap", {"alternatives": [{"written": "a" * n, "also": "a" * (n - 1)} for n in range(1, 121)]}),
+    ]:
+        with timed(f"alternatives that {what}"):
+            paper = server.create(f"{bank}/alphabets", {"name": "P", "rules": rules})
+            server.wait_for(paper)
+            assert server.pages(f"{paper}/report")[-1]["too_many_spellings"]
+
+
+def main():
+    server = Server()
+    server.start()
+    try:
+        login = {"name": "ann", "password": "a long password"}
+        server.token = server.call("POST", "/join", login)["token"]
+        large_bank(server)
+        largest_requests(server)
+        runaway_rules(server)
+        server.process.terminate()
+        assert server.process.wait(60) == 0, "the server didn't stop cleanly"
+    finally:
+        server.kill()
+
+
+main()
