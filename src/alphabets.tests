@@ -36,6 +36,8 @@ test "an alphabet is changed only by its own editor, or the bank's owner" {
     _ = invite(ann, bank, sam, "setter")
     paper = add_alphabet(ed, bank, hebrew)
 
+    stranger = sign_up("stranger")
+    expect stranger.post("{bank}/alphabets", `{"name":"Mine","rules":{}}`).status() == 404
     expect sam.get("{bank}/alphabets").text_at("alphabets.0.rules.squares.0.square") == "כ"
     expect sam.post("{bank}/alphabets", `{"name":"Mine","rules":{}}`).status() == 403
     for other in [rival, sam] {

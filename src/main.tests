@@ -1,4 +1,5 @@
 // These tests run the real server on a simulated network, disk and clock.
+import tasks
 import server/access_test { Customer }
 import server/request_search
 import server/scenarios { anonymous, day, kill, start, wait }
@@ -17,6 +18,37 @@ test "a bank is made once for each idempotency key, even across a crash" with sc
   })
 }
 
+// This runs many times, each with a different fault inside `simulate`: a crash, a power loss, a
+// full disk or a failed sync.
+test "whatever fails, what was acknowledged is kept, and the index agrees with the bank"
+    with scenarios {
+  set_time_limit(5m)
+  with_server(() => {
+    ann = sign_up("ann")
+    bank = new_bank(ann)
+    paper = add_alphabet(ann, bank, `{}`)
+    _ = add_word(ann, bank, "a-b")
+    send = [
+      ann.with_header("idempotency-key", "k")
+        .new_request("POST", "{bank}/entries", `{"word":"ab"}`),
+      ann.new_request("PUT", paper, `{"name":"Paper","rules":{"ignore":["-"]}}`),
+    ]
+    replies = simulate(() => tasks.map_index(2, i => send[i].send()))
+
+    entries = ann.get("{bank}/entries").int_at("entries.size")
+    found = ann.get("{paper}/search?anagram=ba")
+    if replies[0].end is :status(201) { expect entries == 2 }
+    if replies[1].end is :status(200) { expect found.int_at("version") == 2 }
+    expect found.int_at("entries.size")
+      == if found.int_at("version") == 2 { entries } else { entries - 1 }
+
+    // A client that got no reply tries again.
+    expect send[0].send().status() == 201 and send[1].send().status() == 200
+    found_again = ann.get("{paper}/search?anagram=ba")
+    expect found_again.int_at("version") == 2 and found_again.int_at("entries.size") == 2
+  })
+}
+
 // The next three tests find each route by themselves, starting from what this sets up.
 fn set_up_customer(name: Str) -> Customer {
   (owner, spare) = (sign_up(name), log_in(name))
@@ -26,7 +58,7 @@ fn set_up_customer(name: Str) -> Customer {
   _ = add_word(setter, bank, "{name} tea")
   paper = add_alphabet(owner, bank, `{}`)
   _ = set_rules(owner, paper, hebrew)
-  _ = owner.get("{paper}/search?crosses=tea&at=1&position={name.size + 1}&after=0&limit=5")
+  _ = owner.get("{paper}/search?crosses=tea&at=1")
   leaver_id = invite(owner, bank, leaver, "editor")
   Customer {
     people: [owner, setter],
