@@ -25,6 +25,11 @@ pub IndexKeys is store.Indexes<(Int, Text), Indexed> {
 // that's found by it still has to be tested.
 pub fn squares_key(spelling: [Square]) -> Text { spelling.sorted().join("").first_bytes(200) }
 
+// An anagram search looks under one key, so it mustn't miss a spelling that's filed under another.
+pub proof fn anagrams_share_a_key(a: [Square], b: [Square]) {
+  claim if is_permutation(a, b) { squares_key(a) == squares_key(b) }
+}
+
 // Adds or replaces each entry, which comes with its id.
 pub fn State.save_entries(edit self, bank_id: Str, entries: [(Text, Entry)]) {
   styles = @styles.all().under(bank_id).values()

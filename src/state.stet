@@ -96,7 +96,6 @@ pub const database = saved_state.Database<State>.new()
 
 pub fn State.remove_bank(edit self, edit tx: Tx, bank_id: Str) {
   // A new table won't compile until it's listed here.
-  // A new table won't compile until it's listed here.
   State { banks: _, entries: _, styles: _, index: _, indexes_made: _, cleanups: _ } = self
   @banks.remove(bank_id)
   @discard(edit tx, :entries_of_bank(bank_id))
@@ -114,7 +113,10 @@ pub fn State.clean_up(edit self, edit tx: Tx, id: Str) {
   cleanup = @cleanups.get(id) else panic("a row that's due is there")
   removed = match cleanup.leftovers {
     :index(index_id) => @index.remove_range(:under(index_id), batch_size).size
-    :entries_of_bank(bank_id) => @entries.remove_range(:under(bank_id), batch_size).size
+    :entries_of_bank(bank_id) => {
+      if @banks.has(bank_id) { panic("a bank is deleted before its entries are") }
+      @entries.remove_range(:under(bank_id), batch_size).size
+    }
   }
 
   if removed < batch_size {
@@ -150,14 +152,14 @@ fn may_change_bank(user_id: Str, before: Bank?, after: Bank?) -> Bool {
 }
 
 // A rebuild runs for nobody, and may move on as long as it leaves alone what the editor asked for.
-fn may_change_style(user_id: Str, bank: Bank, before: HouseStyle?, after: HouseStyle?) -> Bool {
-  if before is some(was)
-      and after is some(now)
-      and (was.name, was.editor) == (now.name, now.editor)
-      and was.latest().rules == now.latest().rules {
-    return true
-  }
+fn is_only_progress(before: HouseStyle?, after: HouseStyle?) -> Bool {
+  before is some(was)
+    and after is some(now)
+    and (was.name, was.editor) == (now.name, now.editor)
+    and was.latest().rules == now.latest().rules
+}
 
+fn may_change_style(user_id: Str, bank: Bank, before: HouseStyle?, after: HouseStyle?) -> Bool {
   bank.lets_define(user_id, before?.editor else user_id)
     and bank.lets_define(user_id, after?.editor else user_id)
 }
@@ -203,10 +205,13 @@ pub State is saved_state.Stored {
       if banks.get(bank_id) is some(bank) { bank.admits(tx.user_id) } else { now is none }
     })
 
-    tx.guard_rule("only a bank's people change its entries", by_its_people)
+    kept_by_its_people = tx.keeps_rule("only a bank's people change its entries", by_its_people)
+    proved require kept_by_its_people
 
     by_its_editor = styles.all_changes(before.styles, ((bank_id, _), was, now) => {
-      before.banks.get(bank_id) is some(bank) and may_change_style(tx.user_id, bank, was, now)
+      is_only_progress(was, now)
+        or (before.banks.get(bank_id) is some(bank)
+          and may_change_style(tx.user_id, bank, was, now))
     })
 
     tx.guard_rule("only its editor or the bank's owner changes an alphabet", by_its_editor)
