@@ -87,6 +87,9 @@ def large_bank(server):
         for at in range(0, ENTRIES, 500):
             server.add(bank, [{"word": word, "clues": ["A clue"]} for word in words[at : at + 500]])
 
+    if ENTRIES == 500_000:
+        server.call("POST", f"{bank}/entries", {"word": "one too many"}, [409])
+
     server.call("PUT", paper, {"name": "Paper", "rules": HEBREW}, [202])
     server.kill()
     with timed("start again, having been killed in a rebuild"):
