@@ -21,3 +21,33 @@
    length.
 7. Only a bank's people can see or change it, and only its editor or the bank's owner can change an
    alphabet.
+
+## Other rules that a user would notice
+- Everyone in a bank may add, change and delete any of its entries, and search under any alphabet.
+- The owner adds a member by name, without asking them, and they may leave. An alphabet stays when its
+  editor goes.
+- The same word may be added twice. Lists, searches and reports are in the order that entries were added.
+- Invisible characters, such as direction marks and joiners, never take a square. Spaces and hyphens
+  do, unless they're ignored. A word whose every character is ignored is never found.
+- It makes no difference whether an accent was typed as part of its letter or after it.
+- Letters that share a square still do when they carry the same marks.
+- Alternatives apply to entries, and not to what's typed in a search. They go one way, each place is a
+  separate choice, and one's result isn't changed by another. They match whole squares.
+- If alternatives would give a word over 64 spellings, or one of over 400 squares, it's found only as
+  it's written. The report always lists such words, with `too_many_spellings`.
+- A rule that can't mean what it says gets 400, such as a form of two squares, or one with a mark that's
+  ignored.
+- The report is about the last change of rules alone. It covers the entries that were in the bank when
+  that took effect, until they're deleted or their word is changed. Sending the same rules again keeps it.
+- In the report, an entry has changed length if it gained or lost a possible length, or has another as
+  it's written, which is the first of `lengths`. It names up to 20 entries that it became identical to,
+  and `has_more_identical` says if there are more.
+- New rules replace a rebuild that's under way, and the report then compares them with the rules that
+  searches were using.
+- A member owns at most 20 banks. A bank has at most 500,000 entries, 20 alphabets and 100 people.
+- A word has at most 200 characters, 100 clues and 50 fields. A clue or a field's value has at most
+  1,000 bytes, a field's name 100, and a bank's or an alphabet's name 200.
+- An alphabet has at most 200 rules of each kind. A square has at most 20 forms, of 40 bytes each, and
+  each side of an alternative at most 120 bytes.
+- An import has at most 500 entries and 4 MiB. One that takes over about a second to spell gets 422 and
+  saves nothing, so send it in smaller parts.
