@@ -139,6 +139,8 @@ fn State.entries_after(self, bank_id: Str, id: Str, limit: Size) -> List<(Text, 
 }
 
 pub fn State.remove_style(edit self, edit tx: Tx, key: (Text, Text)) {
+  claim @styles.row(key) is none and @styles.differs_only_at(old @styles, key)
+
   style = @styles.get(key) else panic("the caller has found this alphabet")
   for index_id in style.index_ids() { @discard(edit tx, :index(index_id)) }
   @styles.remove(key)

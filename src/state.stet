@@ -23,6 +23,8 @@ pub data BankIndexes { owner: store.Index<Text>, person: store.Index<Text> }
 
 pub BankIndexes is store.Indexes<Text, Bank> {
   fn add_keys(edit self, _id: Text, bank: Bank) {
+    claim every id: Text { @owner.has(id) == ((old @owner).has(id) or id == bank.owner) }
+
     @owner.add(bank.owner)
     @person.add(bank.owner)
     for id, _ in bank.people { @person.add(id) }
@@ -95,11 +97,28 @@ pub fn State.new() -> State { State {} }
 pub const database = saved_state.Database<State>.new()
 
 pub fn State.remove_bank(edit self, edit tx: Tx, bank_id: Str) {
+  claim @banks.row(bank_id) is none and @banks.differs_only_at(old @banks, bank_id)
+  claim every key: (Text, Text) {
+    if key.0 == bank_id {
+      @styles.row(key) is none
+    } else {
+      identical(@styles.row(key), (old @styles).row(key))
+    }
+  }
+
   // A new table won't compile until it's listed here.
   State { banks: _, entries: _, styles: _, index: _, indexes_made: _, cleanups: _ } = self
   @banks.remove(bank_id)
   @discard(edit tx, :entries_of_bank(bank_id))
-  for key in @styles.keys_in(:under(bank_id)) { @remove_style(edit tx, key) }
+  keys = @styles.keys_in(:under(bank_id))
+  for done, key in keys {
+    invariant every i in 0..done { @styles.row(keys[i]) is none }
+    invariant every other: (Text, Text) {
+      other.0 == bank_id or identical(@styles.row(other), (old @styles).row(other))
+    }
+
+    @remove_style(edit tx, key)
+  }
 }
 
 fn State.discard(edit self, edit tx: Tx, leftovers: Leftovers) {
@@ -130,33 +149,57 @@ pub fn State.clean_up(edit self, edit tx: Tx, id: Str) {
 fn next_turn(due: Moment, now: Moment) -> Moment { max(now, due + 1ms) }
 
 pub fn State.remove_person(edit self, bank_id: Str, person_id: Str) {
+  claim @banks.differs_only_at(old @banks, bank_id)
+  claim if (old @banks).row(bank_id) is some(was) {
+    @banks.row(bank_id) is some(now) and has_only_left(person_id, was, now)
+  } else {
+    @banks.row(bank_id) is none
+  }
+
   _ = @banks.update(bank_id, bank => bank.people.retain((id, _) => id != person_id))
 }
 
 // Deletes a removed member's banks, and takes them out of the others. The library calls it as that
 // member.
 pub fn State.remove_member(edit self, edit tx: Tx, _member_id: Str) {
-  for id in @banks.all_with_key(it => it.owner, tx.user_id).keys() { @remove_bank(edit tx, id) }
+  for id in @banks.all_with_key(it => it.owner, tx.user_id).keys() {
+    // The only alphabets to go are in the banks that they owned.
+    invariant every key: (Text, Text) {
+      identical(@styles.row(key), (old @styles).row(key))
+        or (@styles.row(key) is none and (old @banks).row(key.0)?.owner == tx.user_id)
+    }
+
+    @remove_bank(edit tx, id)
+  }
+
   for id in @banks.all_with_key(it => it.person, tx.user_id).keys() {
     @remove_person(id, tx.user_id)
   }
 }
 
+// Whether `now` is `was` without this person, and is otherwise the same.
+fn has_only_left(person_id: Str, was: Bank, now: Bank) -> Bool {
+  (now.name, now.owner) == (was.name, was.owner)
+    and now.people.all((id, role) => id != person_id and was.people.get(id) == role)
+    and was.people.all((id, _) => id == person_id or now.people.has(id))
+}
+
 // Its owner may change a bank in any way but giving it away, and anyone else may only leave it.
 fn may_change_bank(user_id: Str, before: Bank?, after: Bank?) -> Bool {
   match (before, after) {
-    (some(was), some(now)) if was.owner != user_id => now
-      == Bank { ..was, people: was.people.filter((id, _) => id != user_id) }
+    (some(was), some(now)) if was.owner != user_id => has_only_left(user_id, was, now)
     else => (before?.owner else user_id) == user_id and (after?.owner else user_id) == user_id
   }
 }
 
 // A rebuild runs for nobody, and may move on as long as it leaves alone what the editor asked for.
+// Searches go on using the rules that they did, or take up those.
 fn is_only_progress(before: HouseStyle?, after: HouseStyle?) -> Bool {
   before is some(was)
     and after is some(now)
     and (was.name, was.editor) == (now.name, now.editor)
-    and was.latest().rules == now.latest().rules
+    and was.latest() == now.latest()
+    and (now.current == was.current or now.current == was.latest())
 }
 
 fn may_change_style(user_id: Str, bank: Bank, before: HouseStyle?, after: HouseStyle?) -> Bool {
@@ -199,7 +242,8 @@ pub State is saved_state.Stored {
 
     by_owner =
       banks.all_changes(before.banks, (_, was, now) => may_change_bank(tx.user_id, was, now))
-    tx.guard_rule("only its owner changes a bank", by_owner)
+    kept_by_owner = tx.keeps_rule("only its owner changes a bank", by_owner)
+    proved require kept_by_owner
 
     by_its_people = entries.all_changes(before.entries, ((bank_id, _), _, now) => {
       if banks.get(bank_id) is some(bank) { bank.admits(tx.user_id) } else { now is none }
@@ -214,7 +258,9 @@ pub State is saved_state.Stored {
           and may_change_style(tx.user_id, bank, was, now))
     })
 
-    tx.guard_rule("only its editor or the bank's owner changes an alphabet", by_its_editor)
+    kept_by_its_editor =
+      tx.keeps_rule("only its editor or the bank's owner changes an alphabet", by_its_editor)
+    proved require kept_by_its_editor
 
     changed = changed_banks(before, after)
     is_indexed = changed.all(bank_id => after.is_fully_indexed(bank_id))

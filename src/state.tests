@@ -44,7 +44,10 @@ fn finish_cleanups(edit state: State) {
 
 // Returns whether the rules let `user_id` make this edit to the sample.
 fn is_allowed(user_id: Str, make_edit: fn(edit State)) -> Bool {
-  before = sample_state()
+  is_allowed_from(sample_state(), user_id, make_edit)
+}
+
+fn is_allowed_from(before: State, user_id: Str, make_edit: fn(edit State)) -> Bool {
   var after = copy before, tx = saved_state.fake_tx(user_id, Moment.epoch())
   make_edit(edit after)
   saved_state.run_rules(before, after, edit tx)
@@ -63,6 +66,19 @@ test "a bank's other people may only leave it" {
   expect not is_allowed("sam", state => state.remove_person("words", "ed"))
   expect not is_allowed("sam", state => set_role(edit state, "sam", :editor))
   expect not is_allowed("bo", state => set_role(edit state, "bo", :setter))
+}
+
+test "someone who leaves a bank can't change it on their way out" {
+  expect not is_allowed("sam", state => {
+    state.remove_person("words", "sam")
+    match each(0..5) {
+      0 => state.remove_person("words", "ed")
+      1 => set_role(edit state, "ed", :setter)
+      2 => set_role(edit state, "bo", :setter)
+      3 => _ = state.banks.update("words", bank => { bank.name = "Renamed" })
+      else => _ = state.banks.update("words", bank => { bank.owner = "sam" })
+    }
+  })
 }
 
 test "only a bank's people change its entries" {
@@ -84,6 +100,24 @@ test "only its editor or the bank's owner changes an alphabet" {
   for new in [define("Renamed"), define("Paper", Rules { ignore_case: false })] {
     expect not is_allowed("", state => state.redefine_style(edit tx, ("words", "daily"), new))
   }
+}
+
+test "a rebuild can't bring in rules that the editor didn't ask for" {
+  key: (Text, Text) = ("words", "daily")
+  var before = sample_state(), tx = tx_of("ed")
+  before.redefine_style(edit tx, key, define("Paper", Rules { ignore: ["-"] }))
+  expect is_allowed_from(before, "", state => state.continue_rebuild(edit tx, key))
+
+  other = Alphabet(Rules { ignore: ["+"] })
+  expect not is_allowed_from(before, "", state => {
+    _ = state.styles.update(key, style => if edit style.current is some(it) { it.alphabet = other })
+  })
+
+  expect not is_allowed_from(before, "", state => {
+    _ = state.styles.update(key, style => {
+      if edit style.rebuild is some(it) { it.edition.alphabet = other }
+    })
+  })
 }
 
 test "an index that's searched has every entry" {
