@@ -1,3 +1,5 @@
+import ./model { DrawnWord, Piece, Rule }
+
 fn alphabet(rules: Str) -> Alphabet { Alphabet(json.decode_strict<Rules>(rules)) }
 
 fn squares(rules: Str, word: Str) -> Text { alphabet(rules).as_written(word).join(" ") }
@@ -195,4 +197,97 @@ test "spellings agree with a plain model" (pairs: List<(Letter, Few, Few)>, lett
   expect spelled.has_too_many == (expected.size > 64)
   expect word.is_empty() or found[0] == word
   if not spelled.has_too_many { expect found.sorted() == expected.keys().sorted() }
+}
+
+test "rules are refused just when the model says that they make no sense" (drawn: List<Rule>) {
+  for last in Rule.all {
+    rules = model.with_rule(model.rules_of(drawn), last)
+    if model.makes_sense(rules) {
+      expect Alphabet(rules) succeeds
+    } else {
+      expect Alphabet(rules) fails BadRule { .. }
+    }
+  }
+}
+
+fn expect_as_in_model(rules: Rules, words: [Text]) {
+  made = Alphabet(rules)
+  for word in words {
+    expect made.as_written(word) == model.squares(rules, word)
+    expect made.spell(word) == model.spell(rules, word)
+  }
+}
+
+test "marks, shared squares and alternatives together agree with the model" (
+  drawn: List<Rule>,
+  words: List<DrawnWord>,
+) {
+  expect_as_in_model(model.rules_of(drawn), words.map(word => model.text_of(word)))
+}
+
+// Drawn alphabets tend to have few rules. These have all that fit, and each rule is first in one.
+test "every pair of pieces agrees with the model under crowded alphabets" {
+  pairs = Piece.all.flat_map(a => Piece.all.map(b => model.text_of([a, b])))
+  first = each(0..Rule.all.size)
+  drawn = (Rule.all[first..] + Rule.all[..first]).filter(rule => first == 0 or rule != :keep_case)
+  expect_as_in_model(model.rules_of(drawn), pairs + pairs.map(pair => "a{pair}a"))
+}
+
+type Keystroke = piece(Piece) | unknown | bar
+
+test "a typed pattern agrees with the model" (drawn: List<Rule>, keys: List<Keystroke>) {
+  rules = model.rules_of(drawn)
+  text = keys
+    .map(key => match key {
+      :piece(piece) => piece.written
+      :unknown => "?"
+      :bar => "|"
+    })
+    .join("")
+
+  expect Alphabet(rules).pattern(text) == model.pattern(rules, text)
+
+  known = text.replace("?", "")
+  expect Alphabet(rules).typed(known) == model.typed(rules, known)
+}
+
+// The rest don't use the model's answers, in case it shares a mistake with the code.
+test "what an alphabet ignores never changes a word's squares, wherever it's put" (
+  drawn: List<Rule>,
+  word: DrawnWord,
+) {
+  made = Alphabet(model.rules_of([Rule.ignore_dash, :ignore_points] + drawn))
+  for at in 0..=word.size {
+    for extra in [Piece.dash, :qubuts, :dagesh, :direction_mark] {
+      expect made.as_written(model.text_of(word[..at] + [extra] + word[at..]))
+        == made.as_written(model.text_of(word))
+    }
+  }
+}
+
+test "a setter can type any spelling that they're shown" (drawn: List<Rule>, word: DrawnWord) {
+  made = Alphabet(model.rules_of(drawn))
+  for spelling in made.spell(model.text_of(word)).all {
+    expect made.typed(spelling.join("|")) == spelling
+  }
+}
+
+type HebrewLetter = Int where 0 <= it < 22
+type Point = Int where 0x5b0 <= it <= 0x5c2
+data Pointed { letter: HebrewLetter, is_final: Bool, points: List<Point> }
+
+test "a Hebrew word's nth square is its nth letter, however that's written" (word: List<Pointed>) {
+  ordinary = "אבגדהוזחטיכלמנסעפצקרשת".char_list()
+  var written = ""
+  for Pointed { letter, is_final, points } in word {
+    plain = "{ordinary[letter]}"
+    written.add(if is_final { plain.replace("כ", "ך").replace("מ", "ם") } else { plain })
+    for point in points {
+      written.push_char(Char.of(u32(point)) else panic("a point is a character"))
+    }
+  }
+
+  for text in [written, unicode.nfc(written)] {
+    expect alphabet(hebrew).as_written(text) == word.map(it => "{ordinary[it.letter]}")
+  }
 }

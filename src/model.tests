@@ -1,0 +1,238 @@
+// A slow, plain reading of what README.md and NOTES.md say about alphabets, for tests to compare
+// the program with. It calls none of the program's code, and only knows the characters below.
+import unicode
+import ./alphabet { AlternativeRule, Rules, Spelling, Spellings, SquareRule }
+
+// What drawn words are made of. There are few, so that words and rules often meet.
+pub table Piece   | written: Str {
+  a               | "a"
+  b               | "b"
+  c               | "c"
+  capital_a       | "A"
+  ab              | "ab"
+  a_umlaut        | "\u{e4}"
+  mem             | "מ"
+  final_mem       | "ם"
+  mem_with_dagesh | "\u{fb3e}"
+  umlaut          | "\u{308}"
+  qubuts          | "\u{5bb}"
+  dagesh          | "\u{5bc}"
+  dash            | "-"
+  direction_mark  | "\u{200f}"
+}
+
+pub type DrawnWord = List<Piece> where 1 <= it.size <= 7
+
+pub fn text_of(pieces: [Piece]) -> Text { pieces.map(piece => piece.written).join("") }
+
+// What drawn alphabets are made of.
+pub type Rule =
+  | keep_case
+  | ignore_dash
+  | ignore_umlaut
+  | ignore_points
+  | ignore_c
+  | final_mem_is_mem
+  | c_is_a
+  | a_umlaut_is_b
+  | ab_is_one
+  | aba_is_one
+  | ba_is_ab
+  | b_may_go
+  | a_may_be_bb
+  | a_umlaut_may_be_ab
+  | ab_may_split
+  | mem_a_may_turn
+  | qubuts_may_add_mem
+  | both_points_may_add_b
+
+pub fn with_rule(take rules: Rules, rule: Rule) -> Rules {
+  match rule {
+    :keep_case => rules.ignore_case = false
+    :ignore_dash => rules.ignore.push_unique("-")
+    :ignore_umlaut => rules.ignore.push_unique("\u{308}")
+    :ignore_points => rules.ignore.push_unique("\u{5bb}..\u{5bc}")
+    :ignore_c => rules.ignore.push_unique("C")
+    :final_mem_is_mem => add_square(edit rules, "מ", ["ם"])
+    :c_is_a => add_square(edit rules, "a", ["c"])
+    :a_umlaut_is_b => add_square(edit rules, "b", ["\u{e4}"])
+    :ab_is_one => add_square(edit rules, "ab", [])
+    :aba_is_one => add_square(edit rules, "aba", ["ba"])
+    :ba_is_ab => add_square(edit rules, "ab", ["ba"])
+    :b_may_go => add_alternative(edit rules, "b", "")
+    :a_may_be_bb => add_alternative(edit rules, "a", "bb")
+    :a_umlaut_may_be_ab => add_alternative(edit rules, "\u{e4}", "ab")
+    :ab_may_split => add_alternative(edit rules, "ab", "a|b")
+    :mem_a_may_turn => add_alternative(edit rules, "מa", "aם")
+    :qubuts_may_add_mem => add_alternative(edit rules, "\u{5bb}", "ם")
+    :both_points_may_add_b => add_alternative(edit rules, "\u{5bc}\u{5bb}", "b")
+  }
+
+  rules
+}
+
+fn add_square(edit rules: Rules, square: alphabet.Form, forms: List<alphabet.Form>) {
+  rules.squares.push_unique(SquareRule { square, forms })
+}
+
+fn add_alternative(edit rules: Rules, written: alphabet.RuleText, also: alphabet.RuleText) {
+  rules.alternatives.push_unique(AlternativeRule { written, also })
+}
+
+// Leaves out each rule that can't go with those before it.
+pub fn rules_of(drawn: [Rule]) -> Rules {
+  var rules = Rules {}
+  for rule in drawn {
+    more = with_rule(rules, rule)
+    if makes_sense(more) { rules = more }
+  }
+
+  rules
+}
+
+// Whether each of these rules can mean what it says.
+pub fn makes_sense(rules: Rules) -> Bool {
+  for rule in rules.squares {
+    written = unicode.nfd("{rule.square}{rule.forms.join("")}")
+    if written.chars.any(c => is_ignored(rules, c)) { return false }
+  }
+
+  all = forms(rules)
+  if all.any(a => all.any(b => a.letters == b.letters and a.square != b.square)) { return false }
+
+  rules.alternatives.all(rule => {
+    written = squares(rules, rule.written)
+    written != typed(rules, rule.also) and not written.any(square => square.chars.all(is_mark))
+  })
+}
+
+fn is_mark(c: Char) -> Bool { c is '\u{308}' | '\u{5bb}' | '\u{5bc}' }
+
+fn cased(rules: Rules, text: Str) -> Text {
+  if rules.ignore_case { text.upper_ascii() } else { text }
+}
+
+// The only range here has nothing between its ends.
+fn is_ignored(rules: Rules, c: Char) -> Bool {
+  rules.ignore.any(item => cased(rules, item).contains(cased(rules, "{c}")))
+}
+
+// A letter or a square, and the ignored characters from there up to the next.
+data Unit { text: Text, ignored: List<Char> = [] }
+
+fn texts(units: [Unit]) -> List<Text> { units.map(unit => unit.text) }
+
+fn letters(rules: Rules, text: Str) -> List<Unit> {
+  var found = List<Unit>()
+  for c in unicode.nfd(text).chars {
+    if c == '\u{200f}' { continue }
+
+    last = found.size - 1
+    if is_ignored(rules, c) {
+      if last >= 0 { found[last].ignored.push(c) }
+    } else if is_mark(c) and last >= 0 {
+      found[last].text = unicode.nfc("{found[last].text}{c}")
+    } else {
+      found.push(Unit { text: cased(rules, "{c}") })
+    }
+  }
+
+  found
+}
+
+data Form { letters: List<Text>, square: Text }
+
+fn forms(rules: Rules) -> List<Form> {
+  rules.squares.flat_map(rule => ([rule.square] + rule.forms).map(form => Form {
+    letters: texts(letters(rules, form)),
+    square: texts(letters(rules, rule.square)).join(""),
+  }))
+}
+
+// The square of a letter that no rule names.
+fn marked_square(all: [Form], letter: Str) -> Text {
+  for form in all {
+    marks = unicode.nfd(letter).strip_prefix(form.letters.join("")) else continue
+    marked = unicode.nfc("{form.square}{marks}")
+    return all.first_where(other => other.letters == [marked])?.square else marked
+  }
+
+  letter
+}
+
+fn units(rules: Rules, text: Str) -> List<Unit> {
+  all = forms(rules)
+  var rest = letters(rules, text), found = List<Unit>()
+  while not rest.is_empty() {
+    fitting = all.filter(form => texts(rest.first_items(form.letters.size)) == form.letters)
+    longest = fitting.max_by(form => form.letters.size)
+    size = longest?.letters.size else 1
+    found.push(Unit {
+      text: longest?.square else marked_square(all, rest[0].text),
+      ignored: rest[..size].flat_map(letter => letter.ignored),
+    })
+
+    rest.remove_range(0, size)
+  }
+
+  found
+}
+
+// A word's squares just as it's written.
+pub fn squares(rules: Rules, word: Str) -> Spelling { texts(units(rules, word)) }
+
+// No form has a | or a ?, so each is a square that keeps its neighbors apart, unless a mark that
+// counts has joined it. Such a mark has no letter, and is left in a square of its own.
+fn squares_and_signs(rules: Rules, text: Str) -> Spelling {
+  squares(rules, text).flat_map(square => {
+    parts: List<Text> = if square.size > 1 and square[0] is '|' | '?' {
+      [square[..1], square[1..]]
+    } else {
+      [square]
+    }
+
+    parts
+  })
+}
+
+pub fn typed(rules: Rules, text: Str) -> Spelling {
+  squares_and_signs(rules, text).filter(square => square != "|")
+}
+
+pub fn pattern(rules: Rules, text: Str) -> List<Text?> {
+  typed(rules, text).map(square => if square == "?" { none } else { some(square) })
+}
+
+// Tries every choice in turn, beginning with what's written.
+fn respelled(rules: Rules, rest: [Unit]) -> List<Spelling> {
+  first = rest.first() else return [[]]
+  var ways: List<(Spelling, Int)> = [([first.text], 1)]
+  for rule in rules.alternatives {
+    (written, also) = (units(rules, rule.written), typed(rules, rule.also))
+    if written.is_empty() {
+      if rule.written.chars.all(c => first.ignored.has(c)) { ways.push(([first.text] + also, 1)) }
+    } else if begins_with(rest, written) {
+      ways.push((also, written.size))
+    }
+  }
+
+  var found = Set<Spelling>()
+  for (start, size) in ways {
+    for ending in respelled(rules, rest[size..]) { _ = found.add(start + ending) }
+  }
+
+  found.keys()
+}
+
+fn begins_with(word: [Unit], start: [Unit]) -> Bool {
+  wanted = start.first() else return true
+  first = word.first() else return false
+  first.text == wanted.text
+    and wanted.ignored.all(c => first.ignored.has(c))
+    and begins_with(word[1..], start[1..])
+}
+
+pub fn spell(rules: Rules, word: Str) -> Spellings {
+  all = respelled(rules, units(rules, word)).filter(spelling => not spelling.is_empty())
+  if all.size > 64 { Spellings { all: [all[0]], has_too_many: true } } else { Spellings { all } }
+}
