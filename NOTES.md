@@ -30,7 +30,8 @@
 - Invisible characters, such as direction marks and joiners, never take a square. Spaces and hyphens
   do, unless they're ignored. A word whose every character is ignored is never found.
 - It makes no difference whether an accent was typed as part of its letter or after it.
-- Letters that share a square still do when they carry the same marks.
+- Letters that share a square still do when they carry the same marks. A rule that names the marked
+  letter itself comes first.
 - Alternatives apply to entries, and not to what's typed in a search. They go one way, each place is a
   separate choice, and one's result isn't changed by another. They match whole squares.
 - If alternatives would give a word over 64 spellings, or one of over 400 squares, it's found only as

@@ -61,6 +61,10 @@ fn Cell.has_marks(self, marks: [Char]) -> Bool { marks.all(mark => @marks.has(ma
 type Trigger = cells(List<Cell>) | marks(List<Char>)
 data Alternative { trigger: Trigger, squares: Spelling }
 
+// A form of one letter, in NFD, to which a word may add marks. In the grid they go on `shown`,
+// which is its square, or that square's first form of one letter if the square has several.
+data Stem { letter: Text, shown: Text }
+
 // Rules that have been checked, in the form that's quickest to apply.
 pub type Alphabet {
   ignores_case: Bool,
@@ -68,6 +72,10 @@ pub type Alphabet {
   forms: Map<Text, Square> = Map(),
   longest_form: Size = 1,  // in letters
   alternatives: List<Alternative> = [],
+
+  // The stems that have marks of their own, or whose square has several characters. They're under
+  // their first character, with the most marked first.
+  stems: Map<Char, List<Stem>> = Map(),
 }
 
 pub Alphabet is store.Row
@@ -82,6 +90,7 @@ pub fn Alphabet.new(rules: Rules) -> Alphabet {
     }
   }
 
+  alphabet.stems = stems_of(alphabet.forms)
   for i, rule in rules.alternatives { alphabet.add_alternative(rule, "alternatives[{i}]") }
   alphabet
 }
@@ -112,6 +121,22 @@ fn Alphabet.add_form(edit self, written: Str, square: Square?, field: Str) -> Sq
 
   @longest_form = max(@longest_form, letters.size)
   wanted
+}
+
+fn stems_of(forms: Map<Text, Square>) -> Map<Char, List<Stem>> {
+  var stems = Map<Char, List<Stem>>(), first_forms = Map<Square, Text>()
+  for form, square in forms {
+    if unicode.grapheme_count(form) != 1 { continue }
+
+    stem = Stem { letter: unicode.nfd(form), shown: first_forms.get_or_insert(square, form) }
+    chars = stem.letter.char_list()
+    if chars.size == 1 and square.char_count() == 1 { continue }
+
+    edit others = stems.get_or_insert(chars[0], [])
+    others.insert(others.partition_point(it => it.letter.char_count() >= chars.size), stem)
+  }
+
+  stems
 }
 
 fn Alphabet.add_alternative(edit self, rule: AlternativeRule, field: Str) {
@@ -227,13 +252,50 @@ fn Alphabet.square_of(self, letter: Str) -> Square {
   if @forms.get(letter) is some(square) { return square }
 
   decomposed = unicode.nfd(letter)
+  if @split_stem(decomposed) is some((shown, marks)) { return @with_marks(shown, marks) }
+
   (base, size) = decomposed.decode_char(0) else panic("a letter isn't empty")
   if @forms.get("{base}") is some(shared) and shared.char_count() == 1 {
-    marked = unicode.nfc("{shared}{decomposed[size..]}")
-    return @forms.get(marked) else marked
+    return @with_marks(shared, decomposed[size..])
   }
 
   letter
+}
+
+// Some or all of the marks may make `letter` into a form of another square.
+fn Alphabet.with_marks(self, letter: Str, marks: Str) -> Square {
+  var marked = unicode.nfc("{letter}{marks}"), spare_bytes = marks.size
+  while not @forms.has(marked) {
+    (shown, fewer) = @split_stem(unicode.nfd(marked)) else break
+    if fewer.size >= spare_bytes { break }
+    marked = unicode.nfc("{shown}{fewer}")
+    spare_bytes = fewer.size
+  }
+
+  @forms.get(marked) else marked
+}
+
+// If a letter is a stem with more marks, returns how that stem is shown, and those marks.
+fn Alphabet.split_stem(self, decomposed: Str) -> (Text, Text)? {
+  (base, _) = try decomposed.decode_char(0)
+  for stem in try @stems.get(base) {
+    if stem.marks_added_in(decomposed) is some(marks) { return (stem.shown, marks) }
+  }
+
+  none
+}
+
+// Returns the marks that make this stem into `decomposed`, if any do. NFD may have put them before
+// the stem's own.
+fn Stem.marks_added_in(self, decomposed: Str) -> Text? {
+  var added = decomposed.char_list()
+  for c in @letter.chars { added.remove(try added.find(c)) }
+
+  // The parts of a Hangul syllable are letters, so 한 isn't 하 with a mark.
+  if unicode.is_letter(try added.first()) { return none }
+
+  marks = added.map(c => "{c}").join("")
+  if unicode.nfd("{@letter}{marks}") == decomposed { marks } else { none }
 }
 
 // Reads squares that a setter has typed, where | keeps two letters out of one square.

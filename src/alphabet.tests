@@ -28,6 +28,38 @@ test "letters that share a square still do with the same marks" {
   expect squares(`{"squares": [{"square": "Е", "forms": ["Ё"]}]}`, "ёжей") == "Е Ж Е Й"
 }
 
+test "any two letters that share a square still do with the same marks" {
+  letters: List<Form> = ["Е", "Ё", "Y", "ĳ", "ס", "ש\u{5c2}", "ב", "ב\u{5bc}"]
+  (first, second) = (each(letters), each(letters))
+  made =
+    Alphabet(Rules { squares: [SquareRule { square: each(first, "IJ"), forms: [first, second] }] })
+  for marks in ["\u{301}", "\u{5b8}", "\u{5b8}\u{591}"] {
+    marked = made.as_written("{first}{marks}")
+    expect marked == made.as_written("{second}{marks}") and marked != made.as_written(first)
+    expect made.typed(marked[0]) == marked
+  }
+}
+
+test "a letter takes a form's square only if it's that form with more marks" {
+  rules = `
+    {"squares": [{"square": "X", "forms": ["U"]}, {"square": "Y", "forms": ["Ü"]},
+                 {"square": "Z", "forms": ["Ǖ"]}, {"square": "가", "forms": ["하"]}]}
+    `
+  expect squares(rules, "u\u{323}ü\u{323}ǖ\u{323}") == "X\u{323} \u{1ef4} \u{1e92}"
+  expect squares(rules, "u\u{304}\u{308}") == "X\u{304}\u{308}"  // Ǖ has these the other way up.
+  expect squares(rules, "하한") == "가 한"
+}
+
+test "marks can make a letter's square into a form of another" {
+  rules = `{"squares": [{"square": "B", "forms": ["Ä"]}, {"square": "A", "forms": ["C"]}]}`
+  expect squares(rules, "cc\u{308}c\u{308}\u{308}") == "A B B\u{308}"
+}
+
+test "an alphabet that was saved without stems goes on spelling as its index does" {
+  saved = Alphabet { ..alphabet(`{"squares": [{"square": "Е", "forms": ["Ё"]}]}`), stems: Map() }
+  expect saved.as_written("ёё\u{301}") == ["Е", "Ё\u{301}"]
+}
+
 test "invisible characters never take a square" {
   expect squares(hebrew, "\u{200f}של\u{200d}ום\u{200e}") == squares(hebrew, "שלום")
 }

@@ -149,15 +149,25 @@ fn forms(rules: Rules) -> List<Form> {
   }))
 }
 
-// The square of a letter that no rule names.
-fn marked_square(all: [Form], letter: Str) -> Text {
+// The square of a single letter. If it's a form with more marks, they go on that form's
+// square, and the form with the most marks of its own wins. That goes on while it uses up marks.
+fn marked_square(all: [Form], letter: Str, spare: Str) -> Text {
+  var ways = List<(Text, Text)>()
   for form in all {
-    marks = unicode.nfd(letter).strip_prefix(form.letters.join("")) else continue
-    marked = unicode.nfc("{form.square}{marks}")
-    return all.first_where(other => other.letters == [marked])?.square else marked
+    stem = unicode.nfd(form.letters.join(""))
+    var marks = unicode.nfd(letter)
+    for c in stem.chars {
+      (before, after) = marks.cut_text("{c}")
+      marks = "{before}{after else ""}"
+    }
+
+    if unicode.nfc("{stem}{marks}") == letter and marks.size < spare.size {
+      ways.push((form.square, marks))
+    }
   }
 
-  letter
+  (square, fewest) = ways.min_by(((_, marks)) => marks.size) else return letter
+  marked_square(all, unicode.nfc("{square}{fewest}"), fewest)
 }
 
 fn units(rules: Rules, text: Str) -> List<Unit> {
@@ -168,7 +178,7 @@ fn units(rules: Rules, text: Str) -> List<Unit> {
     longest = fitting.max_by(form => form.letters.size)
     size = longest?.letters.size else 1
     found.push(Unit {
-      text: longest?.square else marked_square(all, rest[0].text),
+      text: longest?.square else marked_square(all, rest[0].text, unicode.nfd(rest[0].text)),
       ignored: rest[..size].flat_map(letter => letter.ignored),
     })
 
