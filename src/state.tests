@@ -2,6 +2,7 @@
 // would notice if a rule were weakened or removed.
 
 import json
+import ./histories { History, Paper }
 
 // Ann owns the bank "words", where Ed is an editor and Sam is a setter.
 fn sample_state() -> State {
@@ -213,3 +214,21 @@ test "whatever happens during a rebuild, searches see every entry under one set 
   finish_cleanups(edit state)
   expect state.styles.get(key)?.current?.rules == asked and state.index.size() == words.size
 }
+
+fn expect_index_as_in_model(state: State, paper: Paper) {
+  style = state.styles.get((histories.bank, paper.id)) else panic("the alphabet has gone")
+  current = style.current else panic("there are no current rules")
+  expect current.rules == paper.rules and style.rebuild?.edition.rules == paper.asked
+
+  rows = state.index.all().under(current.index_id).to_list()
+  expect rows.map((((_, id), row)) => (id, row.spellings, row.before))
+    == paper.entries.map(entry => (entry.id, entry.spellings, entry.before))
+}
+
+test "each index has its entries' spellings under its own rules, and those before" (
+  history: History,
+) {
+  history.replay(expect_index_as_in_model)
+}
+
+test "so it does after a busy rebuild" { histories.busy().replay(expect_index_as_in_model) }
