@@ -41,8 +41,8 @@
 - The report is about the last change of rules alone. It covers the entries that were in the bank when
   that took effect, until they're deleted or their word is changed. Sending the same rules again keeps it.
 - In the report, an entry has changed length if it gained or lost a possible length, or has another as
-  it's written, which is the first of `lengths`. It names up to 20 entries that it became identical to,
-  and `has_more_identical` says if there are more.
+  it's written, which is the first of `lengths`. It names the first 20 entries that it became identical
+  to, and `has_more_identical` says if there are more.
 - New rules replace a rebuild that's under way, and the report then compares them with the rules that
   searches were using.
 - A member owns at most 20 banks. A bank has at most 500,000 entries, 20 alphabets and 100 people.

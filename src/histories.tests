@@ -47,7 +47,7 @@ pub const bank = "words"
 type World { state: State, tx: Tx, papers: List<Paper> = [] }
 
 // Calls `check` on each paper after each step, and once more when its last rebuild has ended.
-pub fn History.replay(self, check: fn(State, Paper)) {
+pub fn History.replay<E>(self, check: fn(State, Paper) fails E) {
   var world = World()
   start: List<Step> = @words.map(word => Step.add(word)) + [Step.redefine(:daily, 0)]
   end: List<Step> = [:finish(:daily), :finish(:weekly), :clean_up]

@@ -46,16 +46,14 @@ fn show(
   id: Str,
   wanted: paging.Wanted,
 ) -> Report {
-  database.read(request, state => {
-    seat = access.seat(state, caller.id, bank)
-    edition = alphabets.finished(state, seat, id)
-    page = report_page(state, seat.bank_id, edition.index_id, wanted)
-    Report {
-      version: edition.version,
-      next: paging.next(page, item => item.id),
-      entries: page.items,
-    }
-  })
+  database.read(request, state => report_for(state, caller.id, bank, id, wanted))
+}
+
+fn report_for(state: State, user_id: Str, bank: Str, id: Str, wanted: paging.Wanted) -> Report {
+  seat = access.seat(state, user_id, bank)
+  edition = alphabets.finished(state, seat, id)
+  page = report_page(state, seat.bank_id, edition.index_id, wanted)
+  Report { version: edition.version, next: paging.next(page, item => item.id), entries: page.items }
 }
 
 fn report_page(
@@ -95,17 +93,21 @@ fn respelling(row: Indexed) -> Respelling? {
 type TwinFinder { index_id: Int, known: Map<Respelling, List<Text>> = Map() }
 
 // Returns the ids of the entries that became identical to one with this change, which may include
-// that entry. It stops once there are more than enough for an item.
+// that entry. They're in order, and it looks for no more of the earliest than an item needs.
 fn TwinFinder.twins(edit self, state: State, change: Respelling) -> List<Text> {
   if @known.get(change) is some(ids) { return ids }
 
   var ids = List<Text>(), compared = 0
   for key in Set.of(change.after.map(spelling => squares_key(spelling))) {
     for row in state.index.all_with_key(it => it.squares, (@index_id, key)) {
-      if ids.size > max_twins + 1 { break }
+      id = row.key().1
+      at = ids.partition_point(earlier => earlier < id)
+      if at > max_twins + 1 { break }
+      if ids.get(at) == id { continue }
+
       compared += 1
       if respelling(row.value()) is some(other) and comparing.became_identical(change, other) {
-        ids.push_unique(row.key().1)
+        ids.insert(at, id)
       }
     }
   }

@@ -1,9 +1,11 @@
+import error
 import server/saved_state
 import server/scenarios { becomes_true }
-import ./alphabet { Alphabet, AlternativeRule, Rules, SquareRule }
+import ./alphabet { Alphabet, AlternativeRule, Rules, Spellings, SquareRule }
 import ./clients {
   add_alphabet, add_word, hebrew, import_words, new_bank, set_rules, sign_up, with_server,
 }
+import ./histories { History, ModelEntry, Paper, Step }
 import ./state { Definition, Entry }
 
 test "a change reports the entries that became identical or changed length" with scenarios {
@@ -149,4 +151,85 @@ test "the report agrees with comparing every pair" (
   expect items.map(item => {
     (copy item.id, item.changed_length, item.became_identical_to.map(twin => twin.id).sorted())
   }) == expected
+}
+
+fn model_lengths(spellings: Spellings) -> List<Int> {
+  var lengths = List<Int>()
+  for spelling in spellings.all { lengths.push_unique(spelling.size) }
+  lengths
+}
+
+fn are_new_twins(a: ModelEntry, b: ModelEntry) -> Bool {
+  a.id != b.id
+    and a.before is some(a_was)
+    and b.before is some(b_was)
+    and not Set.of(a_was.all).has_any(Set.of(b_was.all))
+    and Set.of(a.spellings.all).has_any(Set.of(b.spellings.all))
+}
+
+fn model_item(paper: Paper, entry: ModelEntry) -> Item? {
+  lengths = model_lengths(entry.spellings)
+  lengths_before = entry.before.map(it => model_lengths(it))
+  changed_length = lengths_before is some(was)
+    and (was.first() != lengths.first() or was.sorted() != lengths.sorted())
+  twins = paper.entries.filter(other => are_new_twins(entry, other))
+  if not (changed_length or twins.size > 0 or entry.spellings.has_too_many) { return none }
+
+  Item {
+    id: entry.id,
+    word: entry.word,
+    changed_length,
+    lengths_before,
+    lengths,
+    became_identical_to: twins.first_items(20).map(twin => Twin { id: twin.id, word: twin.word }),
+    has_more_identical: twins.size > 20,
+    too_many_spellings: entry.spellings.has_too_many,
+  }
+}
+
+fn expect_report_as_in_model(state: State, paper: Paper) {
+  if paper.asked is not none {
+    expect report_for(
+      state,
+      histories.owner,
+      histories.bank,
+      paper.id,
+      paging.Wanted {},
+    ) fails error.Error { status: 409, .. }
+    return
+  }
+
+  expected = paper.entries.filter_map(entry => model_item(paper, entry))
+  var after = ""
+  for start in 0..max(expected.size, 1) by 2 {
+    page = report_for(state, histories.owner, histories.bank, paper.id, paging.Wanted {
+      after,
+      limit: 2,
+    })
+
+    expect page.entries == expected[start..].first_items(2)
+    expect (page.next is none) == (start + 2 >= expected.size)
+    after = page.next else ""
+  }
+}
+
+test "whatever happens around a rebuild, the report's pages agree with the model" (
+  history: History,
+) {
+  history.replay(expect_report_as_in_model)
+}
+
+test "so they do after a busy rebuild" { histories.busy().replay(expect_report_as_in_model) }
+
+test "an entry's twins are in the order that they were added, whichever spelling they share" {
+  History {
+    choices: [[:a_may_be_bb, :c_is_a], []],
+    words: [[:a], [:b, :b], [:c]],
+    steps: [],
+  }.replay(expect_report_as_in_model)
+}
+
+test "an entry has more twins only past the twentieth" {
+  steps = List.filled(each(19, 20, 21, 22), Step.add([:c]))
+  History { choices: [[:c_is_a], []], words: [[:a]], steps }.replay(expect_report_as_in_model)
 }
