@@ -23,12 +23,12 @@ type Typed = Text where it.size <= 2_000
 type Count = Int where it >= 1
 
 data Wanted is http.Query {
-  length: Count?,
-  pattern: Typed?,
-  anagram: Typed?,
-  crosses: Typed?,
-  at: Count?,
-  position: Count?,
+  length: Count? = none,
+  pattern: Typed? = none,
+  anagram: Typed? = none,
+  crosses: Typed? = none,
+  at: Count? = none,
+  position: Count? = none,
   after: Cursor = "",
   limit: PageSize = 50,
 }
@@ -72,25 +72,23 @@ data Results { version: Int, entries: List<Hit>, next: Text? }
 Results is Json { writes_null = true }
 
 fn search(caller: SignedIn<Text>, request: Request, bank: Str, id: Str, wanted: Wanted) -> Results {
-  database.read(request, state => {
-    seat = access.seat(state, caller.id, bank)
-    edition = alphabets.current(state, seat, id)
-    query = wanted.query(edition.alphabet)
-    page = candidates(state, edition.index_id, query, wanted, (entry_id, row) => {
-      matches = query.matches(row.spellings.all)
-      if matches.is_empty() { return none }
+  database.read(request, state => results_for(state, caller.id, bank, id, wanted))
+}
 
-      entries.EntryView { word, clues, fields, .. } =
-        entries.view(entry_id, state.indexed_entry(seat.bank_id, entry_id))
-      Hit { id: entry_id, word, clues, fields, matches }
-    })
+fn results_for(state: State, user_id: Str, bank: Str, id: Str, wanted: Wanted) -> Results {
+  seat = access.seat(state, user_id, bank)
+  edition = alphabets.current(state, seat, id)
+  query = wanted.query(edition.alphabet)
+  page = candidates(state, edition.index_id, query, wanted, (entry_id, row) => {
+    matches = query.matches(row.spellings.all)
+    if matches.is_empty() { return none }
 
-    Results {
-      version: edition.version,
-      next: paging.next(page, hit => hit.id),
-      entries: page.items,
-    }
+    entries.EntryView { word, clues, fields, .. } =
+      entries.view(entry_id, state.indexed_entry(seat.bank_id, entry_id))
+    Hit { id: entry_id, word, clues, fields, matches }
   })
+
+  Results { version: edition.version, next: paging.next(page, hit => hit.id), entries: page.items }
 }
 
 // Makes a page from the fewest rows that are sure to include every match. An entry has one row, and

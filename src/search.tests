@@ -3,8 +3,9 @@ import server/scenarios { TestClient, becomes_true }
 import ./clients {
   add_alphabet, add_word, hebrew, import_words, new_bank, set_rules, sign_up, with_server,
 }
-
-with scenarios
+import ./alphabet { Rules, Spelling }
+import ./histories { History, ModelEntry, Paper }
+import ./model { DrawnWord, Rule }
 
 fn ask(setter: TestClient, alphabet: Str, terms: [(Str, Str)]) -> scenarios.Reply {
   query = terms.map(((name, value)) => "{name}={value.percent_encode()}").join("&")
@@ -15,7 +16,7 @@ fn words(reply: scenarios.Reply) -> List<Text> {
   List.filled_by(Size(reply.int_at("entries.size")), i => reply.text_at("entries.{i}.word"))
 }
 
-test "one bank gives each paper its own answers" {
+test "one bank gives each paper its own answers" with scenarios {
   with_server(() => {
     ann = sign_up("ann")
     bank = new_bank(ann)
@@ -43,7 +44,7 @@ test "one bank gives each paper its own answers" {
   })
 }
 
-test "an entry appears once, however many of its spellings match" {
+test "an entry appears once, however many of its spellings match" with scenarios {
   with_server(() => {
     ann = sign_up("ann")
     bank = new_bank(ann)
@@ -67,7 +68,7 @@ test "an entry appears once, however many of its spellings match" {
   })
 }
 
-test "a crossing word is read just as it's typed" {
+test "a crossing word is read just as it's typed" with scenarios {
   with_server(() => {
     ann = sign_up("ann")
     bank = new_bank(ann)
@@ -78,7 +79,7 @@ test "a crossing word is read just as it's typed" {
   })
 }
 
-test "a search follows changes to entries" {
+test "a search follows changes to entries" with scenarios {
   with_server(() => {
     ann = sign_up("ann")
     bank = new_bank(ann)
@@ -92,7 +93,7 @@ test "a search follows changes to entries" {
   })
 }
 
-test "a search that makes no sense is refused" {
+test "a search that makes no sense is refused" with scenarios {
   with_server(() => {
     ann = sign_up("ann")
     paper = add_alphabet(ann, new_bank(ann), `{"squares":[{"square":"IJ"}]}`)
@@ -104,7 +105,7 @@ test "a search that makes no sense is refused" {
   })
 }
 
-test "searches and edits during a rebuild never meet a half-built index" {
+test "searches and edits during a rebuild never meet a half-built index" with scenarios {
   set_time_limit(5m)
   with_server(() => {
     ann = sign_up("ann")
@@ -130,5 +131,180 @@ test "searches and edits during a rebuild never meet a half-built index" {
       1m,
       () => words(ask(ann, paper, [("length", "2")])) == ["a-b", "b-a", "c-d"],
     )
+  })
+}
+
+// A search whose terms are made from one of the bank's spellings, or else from some other word, so
+// that it often finds something. Each bit of `unknown` puts a ? in the pattern.
+data DrawnSearch {
+  source: Source,
+  terms: List<Term> where 1 <= it.size <= 3,
+  limit: Int where 1 <= it <= 3,
+}
+
+type Source = spelling(u8) | word(u8) | other(DrawnWord)
+type Place = Int where 1 <= it <= 4
+type Term = length(Place) | pattern(unknown: u8) | anagram | crossing(at: u8, position: Place?)
+
+fn DrawnSearch.wanted(self, paper: Paper) -> Wanted {
+  spellings = paper.entries.flat_map(entry => entry.spellings.all)
+  keys: List<Text> = match @source {
+    :spelling(n) if spellings.size > 0 => spellings[Int(n) % spellings.size].map(it => "{it}|")
+    :word(n) if spellings.size > 0 =>
+      paper.entries[Int(n) % paper.entries.size].word.char_list().map(c => "{c}")
+    :other(pieces) => pieces.map(piece => "{piece.written}")
+    else => ["a"]
+  }
+
+  var wanted = Wanted { limit: @limit }
+  size = model.typed(paper.rules, keys.join("")).size
+  for term in @terms {
+    match term {
+      :length(length) => wanted.length = length
+      :pattern(unknown) => {
+        wanted.pattern = List
+          .filled_by(keys.size, i => if ((unknown >> (i % 8)) & 1) == 1 {
+            "?"
+          } else {
+            "{keys[i]}"
+          })
+          .join("")
+      }
+      :anagram => wanted.anagram = keys.reversed().join("")
+      :crossing(at, position) => {
+        wanted.crosses = "{keys.join("")}|b"
+        wanted.at = Int(at) % (size + 1) + 1
+        wanted.position = position
+      }
+    }
+  }
+
+  wanted
+}
+
+fn model_match(rules: Rules, wanted: Wanted, squares: Spelling) -> Match? {
+  if wanted.length is some(length) and squares.size != length { return none }
+  if wanted.pattern is some(text) {
+    pattern = model.pattern(rules, text)
+    if pattern.size != squares.size { return none }
+    if List.filled_by(squares.size, i => pattern[i] else squares[i]) != squares { return none }
+  }
+
+  if wanted.anagram is some(text) {
+    var left = model.typed(rules, text)
+    for square in squares { left.remove(try left.find(square)) }
+    if not left.is_empty() { return none }
+  }
+
+  var crosses_at = List<Int>()
+  if wanted.crosses is some(text) and wanted.at is some(at) {
+    shared = model.typed(rules, text)[at - 1]
+    for position in 1..=squares.size {
+      if squares[position - 1] == shared { crosses_at.push(position) }
+    }
+
+    if wanted.position is some(only) { crosses_at.retain(position => position == only) }
+    if crosses_at.is_empty() { return none }
+  }
+
+  Match { squares, length: squares.size, crosses_at }
+}
+
+// `page_for` has to give, a page at a time, just what looking at every entry finds.
+fn expect_as_in_scan<E>(
+  paper: Paper,
+  take wanted: Wanted,
+  page_for: fn(Wanted) -> Results fails E,
+) {
+  expected = paper.entries.filter_map(entry => {
+    matches = entry.spellings.all.filter_map(squares => model_match(paper.rules, wanted, squares))
+    if matches.is_empty() { none } else { some((copy entry.id, copy entry.word, matches)) }
+  })
+
+  var seen = 0
+  loop {
+    page = page_for(wanted)
+    expect page.entries.map(hit => (copy hit.id, copy hit.word, copy hit.matches))
+      == expected[seen..].first_items(wanted.limit)
+    seen += page.entries.size
+    expect (page.next is none) == (seen == expected.size)
+    wanted.after = page.next else break
+  }
+}
+
+fn expect_searches_as_in_scan(history: History, searches: [DrawnSearch]) {
+  history.replay(
+    (state, paper) => for drawn in searches {
+      expect_as_in_scan(paper, drawn.wanted(paper), wanted => {
+        results_for(state, histories.owner, histories.bank, paper.id, wanted)
+      })
+    }
+  )
+}
+
+type Searches = List<DrawnSearch> where 1 <= it.size <= 6
+
+test "at every step of a bank's history, a search's pages agree with a plain scan" (
+  history: History,
+  searches: Searches,
+) {
+  expect_searches_as_in_scan(history, searches)
+}
+
+test "so does each way through the index, in a busy rebuild" {
+  term = each(Term.length(1), :pattern(2), :anagram, :crossing(0, none), :crossing(0, 2))
+  searches =
+    List.filled_by(6, n => DrawnSearch { source: :spelling(u8(n)), terms: [term], limit: 1 })
+  expect_searches_as_in_scan(histories.busy(), searches)
+}
+
+fn query_string(wanted: Wanted) -> Text {
+  terms: List<(Str, Text?)> = [
+    ("length", wanted.length.map(n => "{n}")),
+    ("pattern", wanted.pattern),
+    ("anagram", wanted.anagram),
+    ("crosses", wanted.crosses),
+    ("at", wanted.at.map(n => "{n}")),
+    ("position", wanted.position.map(n => "{n}")),
+    ("after", wanted.after),
+    ("limit", "{wanted.limit}"),
+  ]
+  terms.filter_map(((name, value)) => "{name}={(try value).percent_encode()}").join("&")
+}
+
+type Words = List<DrawnWord> where 1 <= it.size <= 8
+
+test "the server's searches agree with a plain scan" (
+  drawn: List<Rule>,
+  bank_words: Words,
+  searches: Searches,
+) with scenarios {
+  with_server(() => {
+    ann = sign_up("ann")
+    bank = new_bank(ann)
+    rules = model.rules_of(drawn)
+    path = add_alphabet(ann, bank, json.encode(rules))
+    texts = bank_words.flat_map(word => [model.text_of(word), model.text_of(word.reversed())])
+    var paper = Paper { id: path, rules }
+    for i, id in import_words(ann, bank, texts) {
+      paper.entries.push(ModelEntry { id, word: texts[i], spellings: model.spell(rules, texts[i]) })
+    }
+
+    for each_search in searches {
+      expect_as_in_scan(paper, each_search.wanted(paper), wanted => {
+        json.decode<Results>(ann.get("{path}/search?{query_string(wanted)}").body)
+      })
+    }
+  })
+}
+
+test "long anagrams are told apart past the end of their index key" with scenarios {
+  with_server(() => {
+    ann = sign_up("ann")
+    bank = new_bank(ann)
+    paper = add_alphabet(ann, bank, hebrew)
+    start = "א".repeat(150)
+    _ = import_words(ann, bank, ["{start}ם", "{start}ת", "מ{start}"])
+    expect words(ask(ann, paper, [("anagram", "{start}מ"[..])])) == ["{start}ם", "מ{start}"]
   })
 }
