@@ -5,7 +5,8 @@ import server/request_search
 import server/scenarios { anonymous, day, kill, start, wait }
 import server/two_worlds
 import ./clients {
-  add_alphabet, add_word, hebrew, invite, log_in, new_bank, set_rules, sign_up, with_server,
+  add_alphabet, add_word, hebrew, import_words, invite, log_in, new_bank, set_rules, sign_up,
+  with_server,
 }
 
 test "a bank is made once for each idempotency key, even across a crash" with scenarios {
@@ -49,19 +50,27 @@ test "whatever fails, what was acknowledged is kept, and the index agrees with t
   })
 }
 
-// The next three tests find each route by themselves, starting from what this sets up.
+// The access test and the request search find each route, starting from what this sets up.
 fn set_up_customer(name: Str) -> Customer {
   (owner, spare) = (sign_up(name), log_in(name))
   (setter, leaver) = (sign_up("{name}-setter"), sign_up("{name}-leaver"))
   bank = new_bank(owner)
   _ = invite(owner, bank, setter, "setter")
-  _ = add_word(setter, bank, "{name} tea")
+  first = add_word(setter, bank, "{name} tea")
+  _ = add_word(setter, bank, "tea of {name}")
   paper = add_alphabet(owner, bank, `{}`)
   _ = set_rules(owner, paper, hebrew)
-  _ = owner.get("{paper}/search?crosses=tea&at=1")
+  terms = "length={name.size + 5}&pattern=%3Feaof{name}&anagram={name}oftea&crosses=tea&at=1"
+  found = owner.get("{paper}/search?{terms}&position=1&after={first}&limit=1")
+  expect found.text_at("entries.0.word") == "tea of {name}"
   leaver_id = invite(owner, bank, leaver, "editor")
   Customer {
     people: [owner, setter],
+    refused: [
+      (setter, "POST PUT DELETE /banks/:bank/alphabets/*"),
+      (setter, "POST /banks/:bank/people"),
+      (setter, "DELETE /banks/:bank"),
+    ],
     leavers: [
       (spare, spare.new_request("POST", "/logout", "")),
       (leaver, owner.new_request("DELETE", "{bank}/people/{leaver_id}", "")),
@@ -74,6 +83,59 @@ test "each route keeps customers apart" with scenarios {
 
   // An owner may add any member to their own bank, by name.
   access_test.run(with_server, set_up_customer, [:shared_input("POST /banks/:bank/people", "name")])
+}
+
+// The test above still notes that five of a search's inputs never work, although its set-up sends
+// them. They're the ones that mean nothing alone. So this sends every combination of inputs.
+test "whatever a search's terms are, it shows a bank only to its people" with scenarios {
+  set_time_limit(5m)
+  with_server(() => {
+    (ann, bo, leaver) = (sign_up("ann"), sign_up("bo"), sign_up("leaver"))
+    (of_ann, of_bo) = (new_bank(ann), new_bank(bo))
+    (anns_paper, bos_paper) = (add_alphabet(ann, of_ann, `{}`), add_alphabet(bo, of_bo, `{}`))
+    ids = import_words(ann, of_ann, ["tea", "tea", "tea"])
+    _ = add_word(bo, of_bo, "Tea")
+    expect ann.delete("{of_ann}/people/{invite(ann, of_ann, leaver, "editor")}").status() == 204
+
+    var queries: List<Text> = [""]
+    for term in [
+      "length=3",
+      "pattern=t%3Fa",
+      "anagram=eat",
+      "crosses=it",
+      "at=2",
+      "position=1",
+      "after={ids[0]}"[..],
+      "limit=1",
+    ] {
+      queries += queries.map(query => "{query}{term}&")
+    }
+
+    missing = bo.get("/banks/none/alphabets/none/search").body
+    var answered = 0
+    for query in queries {
+      for (outsider, paper) in [
+        (bo, anns_paper),
+        (leaver, anns_paper),
+        (bo, anns_paper.replace(of_ann, of_bo)),
+      ] {
+        refusal = outsider.get("{paper}/search?{query}")
+        expect refusal.status() == 404 and refusal.body == missing
+      }
+
+      // The id of Ann's entry is only a place to start from in Bo's own bank.
+      own = bo.get("{bos_paper}/search?{query}")
+      if own.status() == 400 { continue }
+
+      answered += 1
+      expect own.int_at("entries.size") == 1 and own.text_at("entries.0.word") == "Tea"
+      expect ann.get("{anns_paper}/search?{query}").text_at("entries.0.word") == "tea"
+    }
+
+    // Any of three terms, with no crossing or one of two, but not nothing at all, paged in four
+    // ways.
+    expect answered == (8 * 3 - 1) * 4
+  })
 }
 
 // This sends thousands of generated requests, and fails if one breaks a rule in state.stet, causes
@@ -93,6 +155,32 @@ test "nobody else can tell that Ann has a bank" with scenarios {
       _ = add_alphabet(ann, bank, `{}`)
       ann.post("{bank}/entries", `{"word":"tea"}`)
     })
+  })
+}
+
+// Here both worlds have her bank, where Bo was once an editor. In one, it has a word like his.
+test "someone who has left can't tell what's in Ann's bank" with scenarios {
+  set_time_limit(5m)
+  two_worlds.run(with_server, worlds => {
+    (ann, bo) = (sign_up("ann"), sign_up("bo"))
+    (of_ann, of_bo) = (new_bank(ann), new_bank(bo))
+    bo_id = invite(ann, of_ann, bo, "editor")
+    papers = [add_alphabet(bo, of_ann, `{}`), add_alphabet(bo, of_bo, `{}`)]
+    _ = add_word(bo, of_bo, "t ea")
+    _ = set_rules(bo, papers[1], hebrew)
+    _ = ann.delete("{of_ann}/people/{bo_id}")
+    _ = worlds.secretly(
+      owner: ann,
+      outsiders: [bo],
+      () => ann.post("{of_ann}/entries", `{"word":"tea"}`),
+    )
+    for paper in papers {
+      worlds.also_get([
+        "{paper}/search?anagram=eat&limit=1",
+        "{paper}/search?length=3&limit=1",
+        "{paper}/search?crosses=it&at=2&position=1&limit=1",
+      ])
+    }
   })
 }
 
