@@ -57,6 +57,8 @@ pub fn HouseStyle.latest(self) -> Edition {
   @rebuild?.edition else @current else panic("an alphabet has rules")
 }
 
+fn HouseStyle.editions(self) -> List<Edition> { [@current, @rebuild?.edition].filter_map(it => it) }
+
 fn HouseStyle.index_ids(self) -> List<Int> {
   [@current?.index_id, @rebuild?.edition.index_id].filter_map(id => id)
 }
@@ -231,6 +233,16 @@ fn State.is_fully_indexed(self, bank_id: Str) -> Bool {
   editions.all(edition => @index.count_under(edition.index_id) == size)
 }
 
+// Whether each of the bank's indexes has the spellings of `word` for this entry, or no row for it
+// if that's none.
+fn State.is_indexed_as(self, bank_id: Str, id: Str, word: Text?) -> Bool {
+  @styles.all().under(bank_id).values().all(style => {
+    style.editions().all(edition => {
+      @index.get((edition.index_id, id))?.spellings == word.map(it => edition.alphabet.spell(it))
+    })
+  })
+}
+
 pub State is saved_state.Stored {
   keeps_members = true
 
@@ -265,6 +277,13 @@ pub State is saved_state.Stored {
     changed = changed_banks(before, after)
     is_indexed = changed.all(bank_id => after.is_fully_indexed(bank_id))
     tx.guard_rule("an index that's searched has every entry", is_indexed)
+
+    // New entries are left out, since spelling them again would double an import's work.
+    is_respelled = entries.all_changes(before.entries, ((bank_id, id), was, now) => {
+      was is none or was?.word == now?.word or after.is_indexed_as(bank_id, id, now?.word)
+    })
+
+    tx.guard_rule("no index keeps a word's old spellings", is_respelled)
 
     tx.guard_rule(
       "a bank has at most 20 alphabets",

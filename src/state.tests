@@ -133,6 +133,27 @@ test "an index that's searched has every entry" {
   })
 }
 
+test "no index keeps a word's old spellings, even one that's being rebuilt" {
+  key: (Text, Text) = ("words", "daily")
+  var before = sample_state(), tx = tx_of("ed")
+  add_word(edit before, "water")
+  before.redefine_style(edit tx, key, define("Paper", Rules { ignore: ["-"] }))
+  before.continue_rebuild(edit tx, key, batch_size: 1)
+
+  row_key: (Int, Text) = (each(1, 2), "tea")
+  stale = before.index.get(row_key) else panic("both indexes have the first entry")
+  (is_deleted, is_stale) = (each(false, true), each(false, true))
+  expect is_stale != is_allowed_from(before, "sam", state => {
+    if is_deleted {
+      state.remove_entry("words", "tea")
+    } else {
+      state.save_entries("words", [("tea", Entry { word: "milk" })])
+    }
+
+    if is_stale { state.index.put(row_key, stale) }
+  })
+}
+
 test "a bank has at most 20 alphabets" {
   expect is_allowed("ed", state => for i in 1..20 { add_style(edit state, "{i}", "ed") })
   expect not is_allowed("ed", state => for i in 1..21 { add_style(edit state, "{i}", "ed") })
