@@ -32,27 +32,63 @@ pub proof fn anagrams_share_a_key(a: [Square], b: [Square]) {
 
 // Adds or replaces each entry, which comes with its id.
 pub fn State.save_entries(edit self, bank_id: Str, entries: [(Text, Entry)]) {
+  claim if (old self).is_in_step() { @is_in_step() }
+  claim every key: (Text, Text) {
+    key.0 == bank_id or identical(@entries.row(key), (old @entries).row(key))
+  }
+
   styles = @styles.all().under(bank_id).values()
   for (id, entry) in entries {
+    invariant if (old self).is_in_step() { @is_in_step() }
+    invariant every key: (Text, Text) {
+      key.0 == bank_id or identical(@entries.row(key), (old @entries).row(key))
+    }
+
     is_new_word = @entries.get((bank_id, id))?.word != entry.word
     @entries.put((bank_id, id), entry)
     if not is_new_word { continue }
 
-    for style in styles {
-      if style.current is some(current) {
-        @index.put((current.index_id, id), Indexed {
-          spellings: current.alphabet.spell(entry.word),
-        })
+    for done, style in styles {
+      invariant if (old self).is_in_step() { @keeps_indexes_apart() }
+
+      // The only stale rows are this entry's, in the styles that are still to come.
+      invariant if (old self).is_in_step() {
+        every key: (Text, Text) {
+          every at: (Int, Text) {
+            @is_fresh(key, at)
+              or (key.0 == bank_id
+                and at.1 == id
+                and every i in 0..done { not identical(@styles.row(key), some(styles[i])) })
+          }
+        }
       }
 
-      if style.rebuild is some(rebuild) {
-        @index_anew(style.current, rebuild.edition, id, entry.word)
-      }
+      @index_word(style, id, entry.word)
     }
   }
 }
 
-fn State.index_anew(edit self, current: Edition?, next: Edition, id: Str, word: Str) {
+fn State.index_word(edit self, style: HouseStyle, id: Str, word: Word) {
+  claim every at: (Int, Text) {
+    if at.1 == id and style.alphabet_of(at.0) is some(alphabet) {
+      @index.row(at) is some(row) and is_spelled(alphabet, word, row.spellings)
+    } else {
+      identical(@index.row(at), (old @index).row(at))
+    }
+  }
+
+  if style.current is some(current) {
+    @index.put((current.index_id, id), Indexed { spellings: current.alphabet.spell(word) })
+  }
+
+  if style.rebuild is some(rebuild) { @index_anew(style.current, rebuild.edition, id, word) }
+}
+
+fn State.index_anew(edit self, current: Edition?, next: Edition, id: Str, word: Word) {
+  claim @index.differs_only_at(old @index, (next.index_id, id))
+  claim @index.row((next.index_id, id)) is some(saved)
+    and is_spelled(next.alphabet, word, saved.spellings)
+
   var row = Indexed { spellings: next.alphabet.spell(word) }
   if current is some(edition) { row.before = @indexed(edition, id).spellings }
   @index.put((next.index_id, id), row)
@@ -68,9 +104,25 @@ pub fn State.indexed_entry(self, bank_id: Str, id: Str) -> Entry {
 }
 
 pub fn State.remove_entry(edit self, bank_id: Str, id: Str) {
+  claim if (old self).is_in_step() { @is_in_step() }
+  claim @entries.row((bank_id, id)) is none
+    and @entries.differs_only_at(old @entries, (bank_id, id))
+
   @entries.remove((bank_id, id))
-  for style in @styles.all().under(bank_id).values() {
-    for index_id in style.index_ids() { @index.remove((index_id, id)) }
+  styles = @styles.all().under(bank_id).values()
+  for done, style in styles {
+    invariant every at: (Int, Text) {
+      @index.row(at) is none or identical(@index.row(at), (old @index).row(at))
+    }
+
+    invariant every i in 0..done {
+      every at: (Int, Text) {
+        if at.1 == id and styles[i].alphabet_of(at.0) is not none { @index.row(at) is none }
+      }
+    }
+
+    if style.current is some(current) { @index.remove((current.index_id, id)) }
+    if style.rebuild is some(rebuild) { @index.remove((rebuild.edition.index_id, id)) }
   }
 }
 
@@ -85,6 +137,10 @@ pub fn State.add_style(edit self, tx: Tx, key: (Text, Text), new: Definition) {
 // New rules replace any that are still being indexed. The current rules need no new index, so a
 // new name, or a request that's sent twice, keeps the last change's report.
 pub fn State.redefine_style(edit self, edit tx: Tx, key: (Text, Text), new: Definition) {
+  claim if (old self).is_in_step() { @is_in_step() }
+  claim @styles.differs_only_at(old @styles, key)
+  claim @styles.row(key) is some(now) and now.editor == (old @styles).row(key)?.editor
+
   var style = @styles.get(key) else panic("the caller has found this alphabet")
   style.name = new.name
   latest = style.latest()
@@ -97,7 +153,9 @@ pub fn State.redefine_style(edit self, edit tx: Tx, key: (Text, Text), new: Defi
     }
   }
 
+  prove if style.current is some(kept) { (old self).has_index(key, kept.index_id) }
   @styles.put(key, style)
+  proof restyling_stays_in_step(old self, self, key)
 }
 
 fn State.begin_rebuild(edit self, tx: Tx, new: Definition, version: Int) -> Rebuild {
@@ -111,17 +169,19 @@ const batch_time = 50ms
 
 // Indexes the next batch of entries, if the alphabet is being rebuilt.
 pub fn State.continue_rebuild(edit self, edit tx: Tx, key: (Text, Text), batch_size: Size = 1_000) {
+  claim if (old self).is_in_step() { @is_in_step() }
+  claim @styles.differs_only_at(old @styles, key)
+  claim if (old @styles).row(key)?.rebuild is none {
+    identical(@styles, old @styles)
+  } else {
+    is_only_progress((old @styles).row(key), @styles.row(key))
+  }
+
   var style = @styles.get(key) else panic("the caller has found this alphabet")
   var rebuild = style.rebuild else return
   (bank_id, _) = key
-  deadline = Clock.monotonic() + batch_time
-  for (_, id) in @entries_after(bank_id, rebuild.done_through, batch_size) {
-    entry = @entries.get((bank_id, id)) else panic("that key was just listed")
-    @index_anew(style.current, rebuild.edition, id, entry.word)
-    rebuild.done_through = id
-    if Clock.monotonic() >= deadline { break }
-  }
-
+  rebuild.done_through = @index_batch(key, style.current, rebuild, batch_size)
+  spec indexed = self
   if @entries_after(bank_id, rebuild.done_through, 1).is_empty() {
     if style.current is some(replaced) { @discard(edit tx, :index(replaced.index_id)) }
     style.current = rebuild.edition
@@ -132,6 +192,38 @@ pub fn State.continue_rebuild(edit self, edit tx: Tx, key: (Text, Text), batch_s
   }
 
   @styles.put(key, style)
+  proof restyling_stays_in_step(indexed, self, key)
+}
+
+// Returns the id of the last entry that's been indexed.
+fn State.index_batch(
+  edit self,
+  key: (Text, Text),
+  current: Edition?,
+  rebuild: Rebuild,
+  batch_size: Size,
+) -> Text {
+  proved require identical(@styles.row(key)?.rebuild, some(rebuild))
+  claim if (old self).is_in_step() { @is_in_step() }
+
+  (bank_id, _) = key
+  deadline = Clock.monotonic() + batch_time
+  var last = rebuild.done_through
+  for (_, id) in @entries_after(bank_id, rebuild.done_through, batch_size) {
+    invariant every at: (Int, Text) {
+      identical(@index.row(at), (old @index).row(at))
+        or (at.0 == rebuild.edition.index_id and @is_fresh(key, at))
+    }
+
+    entry = @entries.get((bank_id, id)) else panic("that key was just listed")
+    @index_anew(current, rebuild.edition, id, entry.word)
+    last = id
+    if Clock.monotonic() >= deadline { break }
+  }
+
+  prove (old self).has_index(key, rebuild.edition.index_id)
+  prove if (old self).is_in_step() { @keeps_indexes_apart() }
+  last
 }
 
 fn State.entries_after(self, bank_id: Str, id: Str, limit: Size) -> List<(Text, Text)> {

@@ -1,5 +1,5 @@
 // The stored data, and the rules that every change to it follows.
-part indexing
+part in_step, indexing
 
 import server/saved_state { Tx }
 import server/store
@@ -284,6 +284,9 @@ pub State is saved_state.Stored {
     })
 
     tx.guard_rule("no index keeps a word's old spellings", is_respelled)
+    if not tx.skips_proof {
+      proved require if before.is_in_step() { after.is_in_step() }
+    }
 
     tx.guard_rule(
       "a bank has at most 20 alphabets",
