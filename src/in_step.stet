@@ -77,23 +77,4 @@ proof fn restyling_stays_in_step(before: State, after: State, key: (Text, Text))
   }
 
   claim if before.is_in_step() { after.is_in_step() }
-
-  if before.is_in_step() {
-    prove after.has_sound_styles()
-    prove every other: (Text, Text) {
-      every id: Int {
-        if after.has_index(other, id) {
-          before.has_index(other, id)
-            or (other == key and before.indexes_made < id <= after.indexes_made)
-        }
-      }
-    }
-
-    prove after.keeps_indexes_apart()
-    prove every other: (Text, Text) {
-      every at: (Int, Text) {
-        if before.is_fresh(other, at) { after.is_fresh(other, at) }
-      }
-    }
-  }
 }

@@ -155,6 +155,8 @@ pub fn State.redefine_style(edit self, edit tx: Tx, key: (Text, Text), new: Defi
 
   prove if style.current is some(kept) { (old self).has_index(key, kept.index_id) }
   @styles.put(key, style)
+
+  // New rules get an index id that has never been used, so it has no rows yet.
   proof restyling_stays_in_step(old self, self, key)
 }
 

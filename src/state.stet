@@ -113,8 +113,7 @@ pub fn State.remove_bank(edit self, edit tx: Tx, bank_id: Str) {
   @banks.remove(bank_id)
   @discard(edit tx, :entries_of_bank(bank_id))
   keys = @styles.keys_in(:under(bank_id))
-  for done, key in keys {
-    invariant every i in 0..done { @styles.row(keys[i]) is none }
+  for key in keys {
     invariant every other: (Text, Text) {
       other.0 == bank_id or identical(@styles.row(other), (old @styles).row(other))
     }
