@@ -3,7 +3,8 @@
 
 PROGRAM is the server and PORT is a free port. ENTRIES and ALPHABETS set the bank's size.
 """
-import collections, contextlib, http.client, json, os, random, subprocess, time, urllib.parse
+import collections, contextlib, http.client, itertools, json, os, random, subprocess, time
+import urllib.parse
 
 ENTRIES = int(os.environ.get("ENTRIES", 30_000))
 ALPHABETS = int(os.environ.get("ALPHABETS", 3))
@@ -127,6 +128,24 @@ def large_bank(server):
     server.call("DELETE", bank, statuses=[204])
 
 
+def banks_of_alike_words(server):
+    numbers = itertools.islice(itertools.permutations("123456789"), ENTRIES - 2)
+    for what, words in [
+        ("anagrams", ["".join(digits) for digits in numbers]),
+        ("words that each come 100 times", [str(i // 100) for i in range(ENTRIES - 2)]),
+    ]:
+        bank = server.create("/banks", {"name": "Alike"})
+        paper = server.create(f"{bank}/alphabets", {"name": "P", "rules": {}})
+        words += ["x-y", "xy"]
+        for at in range(0, len(words), 500):
+            server.add(bank, [{"word": word} for word in words[at : at + 500]])
+        server.call("PUT", paper, {"name": "P", "rules": {"ignore": ["-"]}}, [202])
+        server.wait_for(paper)
+        with timed(f"the report on a bank of {what}"):
+            assert [item["word"] for item in server.pages(f"{paper}/report")] == ["x-y", "xy"]
+        server.call("DELETE", bank, statuses=[204])
+
+
 def largest_requests(server):
     bank = server.create("/banks", {"name": "Largest"})
     codes = iter(range(0x4E00, 0x9FFF))
@@ -195,6 +214,7 @@ def main():
         login = {"name": "ann", "password": "a long password"}
         server.token = server.call("POST", "/join", login)["token"]
         large_bank(server)
+        banks_of_alike_words(server)
         largest_requests(server)
         runaway_rules(server)
         server.process.terminate()
