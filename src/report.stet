@@ -90,14 +90,15 @@ fn respelling(row: Indexed) -> Respelling? {
 
 // `known` has the answers that took long to find. Without it, many entries for one word would each
 // be compared with all the rest.
-type TwinFinder { index_id: Int, known: Map<Respelling, List<Text>> = Map() }
+type TwinFinder { index_id: Int, known: Map<Respelling, List<Text>> = Map(), compared: Int = 0 }
 
 // Returns the ids of the entries that became identical to one with this change, which may include
 // that entry. They're in order, and it looks for no more of the earliest than an item needs.
 fn TwinFinder.twins(edit self, state: State, change: Respelling) -> List<Text> {
   if @known.get(change) is some(ids) { return ids }
 
-  var ids = List<Text>(), compared = 0
+  var ids = List<Text>()
+  compared_before = @compared
   for key in Set.of(change.after.map(spelling => squares_key(spelling))) {
     for row in state.index.all_with_key(it => it.squares, (@index_id, key)) {
       id = row.key().1
@@ -105,13 +106,13 @@ fn TwinFinder.twins(edit self, state: State, change: Respelling) -> List<Text> {
       if at > max_twins + 1 { break }
       if ids.get(at) == id { continue }
 
-      compared += 1
+      @compared += 1
       if respelling(row.value()) is some(other) and comparing.became_identical(change, other) {
         ids.insert(at, id)
       }
     }
   }
 
-  if compared > 100 { @known[change] = ids }
+  if @compared - compared_before > 100 { @known[change] = ids }
   ids
 }

@@ -82,6 +82,10 @@ test "a large bank's report waits for its rebuild, and has each of many twins" w
 type Symbol = a | b | c | dash
 type Short = List<Symbol> where it.size <= 2
 
+fn text_of(symbols: [Symbol]) -> Text {
+  symbols.map(symbol => if symbol is :dash { "-" } else { symbol.name }).join("")
+}
+
 data Toggles {
   ignores_dash: Bool,
   c_is_a: Bool,
@@ -113,9 +117,7 @@ test "the report agrees with comparing every pair" (
 ) {
   if from == to { return }
 
-  words = drawn.first_items(12).map(((first, rest)) => {
-    ([first] + rest).map(symbol => if symbol is :dash { "-" } else { symbol.name }).join("")
-  })
+  words = drawn.first_items(12).map(((first, rest)) => text_of([first] + rest))
 
   var state = State(), tx = saved_state.fake_tx("ed", Moment.epoch())
   ids = words.map(_ => tx.new_id())
@@ -151,6 +153,49 @@ test "the report agrees with comparing every pair" (
   expect items.map(item => {
     (copy item.id, item.changed_length, item.became_identical_to.map(twin => twin.id).sorted())
   }) == expected
+}
+
+// The ways in which many words can be alike. Each gives the nth word's ending.
+type Likeness = copies | anagrams | same_long_start | same_but_for_dashes
+
+fn Likeness.ending(self, n: Size) -> Text {
+  match self {
+    :copies => "0"
+    :anagrams => "{"0".repeat(n)}1{"0".repeat(100 - n)}"
+    :same_long_start => "{"ש".repeat(110)}ת{n}"
+    :same_but_for_dashes => "0{"-".repeat(n)}"
+  }
+}
+
+type Crowd = Int where 40 <= it <= 100
+
+test "however alike the words are, an entry is compared with few more than its item can name" (
+  from: Toggles,
+  to: Toggles,
+  start: Short,
+  likeness: Likeness,
+  size: Crowd,
+) {
+  if from == to { return }
+
+  var state = State(), tx = saved_state.fake_tx("ed", Moment.epoch())
+  key: (Text, Text) = ("words", "daily")
+  state.add_style(tx, key, definition(from))
+  state.continue_rebuild(edit tx, key)
+  for n in 0..size {
+    word = "{text_of(start)}{likeness.ending(n)}"
+    state.save_entries("words", [(tx.new_id(), Entry { word })])
+  }
+
+  state.redefine_style(edit tx, key, definition(to))
+  state.continue_rebuild(edit tx, key)
+  current = state.styles.get(key)?.current else panic("there are no current rules")
+  changes = state.index.all().under(current.index_id).values().filter_map(row => respelling(row))
+  expect changes.size == size
+
+  var finder = TwinFinder { index_id: current.index_id }
+  for change in changes { _ = finder.twins(state, change) }
+  expect finder.compared <= (max_twins + 2) * changes.sum(change => change.after.size)
 }
 
 fn model_lengths(spellings: Spellings) -> List<Int> {
