@@ -10,16 +10,25 @@ part of state
 pub data Indexed { spellings: Spellings, before: Spellings? = none }
 
 // Each key begins with the index's id. A row has a key once, however many spellings give it.
-pub data IndexKeys { length: store.Index<(Int, Int)>, squares: store.Index<(Int, Text)> }
+// `spelling` is for the report, so it has only the rows that have a `before`.
+pub data IndexKeys {
+  length: store.Index<(Int, Int)>,
+  squares: store.Index<(Int, Text)>,
+  spelling: store.Index<(Int, u64)>,
+}
 
 pub IndexKeys is store.Indexes<(Int, Text), Indexed> {
   fn add_keys(edit self, key: (Int, Text), row: Indexed) {
     for spelling in row.spellings.all {
       @length.add((key.0, spelling.size))
       @squares.add((key.0, squares_key(spelling)))
+      if row.before is not none { @spelling.add((key.0, spelling_key(spelling))) }
     }
   }
 }
+
+// Different spellings seldom have the same key, even if they're anagrams or begin alike.
+pub fn spelling_key(spelling: [Square]) -> u64 { xxh.xxh64(spelling.join("|")) }
 
 // Spellings with the same squares in any order have the same key. A few others do too, so a row
 // that's found by it still has to be tested.

@@ -2,6 +2,7 @@
 // spelled before, so the report is read from there, and an entry leaves it when it's deleted or
 // respelled.
 import json { Json }
+import sha256
 import server/http { Request, SignedIn }
 import server/store
 import server/verbs { Verbs }
@@ -9,7 +10,7 @@ import ./access
 import ./alphabets
 import ./comparing { Respelling }
 import ./paging
-import ./state { Indexed, State, database, squares_key }
+import ./state { Indexed, State, database, spelling_key }
 
 pub fn add_routes(edit router: http.Router<Text>) {
   // A page may have to look at the whole bank, which takes seconds in the largest.
@@ -88,19 +89,19 @@ fn respelling(row: Indexed) -> Respelling? {
   Respelling { before: (try row.before).all, after: row.spellings.all }
 }
 
-// `known` has the answers that took long to find. Without it, many entries for one word would each
-// be compared with all the rest.
-type TwinFinder { index_id: Int, known: Map<Respelling, List<Text>> = Map(), compared: Int = 0 }
+// `known` has the answers so far. Without it, many entries for one word would each be compared with
+// all the rest. They're under a hash of the change, since a page may need one for most of the bank.
+type TwinFinder { index_id: Int, known: Map<[u8; 32], List<Text>> = Map(), compared: Int = 0 }
 
 // Returns the ids of the entries that became identical to one with this change, which may include
 // that entry. They're in order, and it looks for no more of the earliest than an item needs.
 fn TwinFinder.twins(edit self, state: State, change: Respelling) -> List<Text> {
-  if @known.get(change) is some(ids) { return ids }
+  digest = sha256.sha256(json.encode([change.before, change.after]))
+  if @known.get(digest) is some(ids) { return ids }
 
   var ids = List<Text>()
-  compared_before = @compared
-  for key in Set.of(change.after.map(spelling => squares_key(spelling))) {
-    for row in state.index.all_with_key(it => it.squares, (@index_id, key)) {
+  for spelling in change.after {
+    for row in state.index.all_with_key(it => it.spelling, (@index_id, spelling_key(spelling))) {
       id = row.key().1
       at = ids.partition_point(earlier => earlier < id)
       if at > max_twins + 1 { break }
@@ -113,6 +114,6 @@ fn TwinFinder.twins(edit self, state: State, change: Respelling) -> List<Text> {
     }
   }
 
-  if @compared - compared_before > 100 { @known[change] = ids }
+  @known[digest] = ids
   ids
 }

@@ -1,6 +1,7 @@
 // The stored data, and the rules that every change to it follows.
 part in_step, indexing
 
+import xxh
 import server/saved_state { Tx }
 import server/store
 import ./alphabet { Alphabet, Rules, Spellings, Square }
