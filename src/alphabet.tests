@@ -60,6 +60,15 @@ test "an alphabet that was saved without stems goes on spelling as its index doe
   expect saved.as_written("ёё\u{301}") == ["Е", "Ё\u{301}"]
 }
 
+test "an ignored letter takes its marks with it" {
+  vowelless = `{"ignore": ["A", "E", "I", "O", "U"]}`
+  expect squares(vowelless, "Éclair") == "C L R" and squares(vowelless, "café") == "C F"
+  expect squares(`{"ignore": ["ו"]}`, "סוּס") == "ס ס"
+
+  // A tatweel only stretches the letter before it, so its marks are that letter's.
+  expect squares(`{"ignore": ["\u0640"]}`, "ه\u{640}\u{670}ذا") == "ه\u{670} ذ ا"
+}
+
 test "invisible characters never take a square" {
   expect squares(hebrew, "\u{200f}של\u{200d}ום\u{200e}") == squares(hebrew, "שלום")
 }
