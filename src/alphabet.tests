@@ -306,6 +306,25 @@ test "what an alphabet ignores never changes a word's squares, wherever it's put
   }
 }
 
+type Mark = Int where 0x300 <= it <= 0x33f
+
+test "an ignored letter never changes a word's squares, whatever marks it has" (
+  drawn: List<Rule>,
+  word: DrawnWord,
+  marks: List<Mark>,
+) {
+  letter: RuleText = each("o", "ь", "ו", "か", "क")
+  var rules = model.rules_of(drawn), marked = "{letter}"
+  rules.ignore.push(letter)
+  for mark in marks {
+    marked.push_char(Char.of(u32(mark)) else panic("a mark is a character"))
+  }
+
+  made = Alphabet(rules)
+  text = "a{model.text_of(word)}"
+  expect made.as_written("{marked}{text}{marked}{text}{marked}") == made.as_written("{text}{text}")
+}
+
 test "a setter can type any spelling that they're shown" (drawn: List<Rule>, word: DrawnWord) {
   made = Alphabet(model.rules_of(drawn))
   for spelling in made.spell(model.text_of(word)).all {

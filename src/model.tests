@@ -123,17 +123,21 @@ data Unit { text: Text, ignored: List<Char> = [] }
 fn texts(units: [Unit]) -> List<Text> { units.map(unit => unit.text) }
 
 fn letters(rules: Rules, text: Str) -> List<Unit> {
-  var found = List<Unit>()
+  var found = List<Unit>(), has_lost_letter = false
   for c in unicode.nfd(text).chars {
     if c == '\u{200f}' { continue }
 
     last = found.size - 1
     if is_ignored(rules, c) {
       if last >= 0 { found[last].ignored.push(c) }
+      if unicode.is_letter(c) { has_lost_letter = true }
+    } else if is_mark(c) and has_lost_letter {
+      continue
     } else if is_mark(c) and last >= 0 {
       found[last].text = unicode.nfc("{found[last].text}{c}")
     } else {
       found.push(Unit { text: cased(rules, "{c}") })
+      has_lost_letter = false
     }
   }
 
