@@ -76,12 +76,21 @@ pub type Alphabet {
   // The stems that have marks of their own, or whose square has several characters. They're under
   // their first character, with the most marked first.
   stems: Map<Char, List<Stem>> = Map(),
+
+  // Whether an ignored letter takes its marks with it. This is false only in an alphabet that an
+  // earlier release saved, which has to go on spelling as its index does.
+  drops_whole_letters: Bool = false,
 }
 
 pub Alphabet is store.Row
 
 pub fn Alphabet.new(rules: Rules) -> Alphabet {
-  var alphabet = Alphabet { ignores_case: rules.ignore_case, ignored: [] }
+  var alphabet = Alphabet {
+    ignores_case: rules.ignore_case,
+    ignored: [],
+    drops_whole_letters: true,
+  }
+
   for i, item in rules.ignore { alphabet.ignored.push(parse_range(item, "ignore[{i}]")) }
   for i, rule in rules.squares {
     square = alphabet.add_form(rule.square, none, "squares[{i}].square")
@@ -186,13 +195,25 @@ fn visible_chars(text: Str) -> List<Char> {
   unicode.nfd(text).char_list().filter(c => not unicode.is_default_ignorable(c))
 }
 
+fn is_mark(c: Char) -> Bool {
+  unicode.category(c) is :nonspacing_mark | :spacing_mark | :enclosing_mark
+}
+
+// The marks on a modifier letter, such as the Arabic tatweel, belong to the letter before it.
+fn has_own_marks(c: Char) -> Bool {
+  unicode.is_letter(c) and unicode.category(c) is not :modifier_letter
+}
+
 fn Alphabet.letters(self, text: Str) -> List<Cell> {
   var kept = "", marks = Deque<(Int, Char)>()  // Each mark has the size of what was kept before it.
+  var is_in_ignored_letter = false
   for c in visible_chars(text) {
-    if not @ignores(c) {
+    if @ignores(c) {
+      if not kept.is_empty() { marks.push_back((kept.size, @cased(c))) }
+      if @drops_whole_letters and has_own_marks(c) { is_in_ignored_letter = true }
+    } else if not (is_in_ignored_letter and is_mark(c)) {
       kept.push_char(@cased(c))
-    } else if not kept.is_empty() {
-      marks.push_back((kept.size, @cased(c)))
+      is_in_ignored_letter = false
     }
   }
 

@@ -69,6 +69,11 @@ test "an ignored letter takes its marks with it" {
   expect squares(`{"ignore": ["\u0640"]}`, "ه\u{640}\u{670}ذا") == "ه\u{670} ذ ا"
 }
 
+test "an alphabet that was saved before that was so goes on spelling as its index does" {
+  saved = Alphabet { ..alphabet(`{"ignore": ["O"]}`), drops_whole_letters: false }
+  expect saved.as_written("nó") == ["Ń"]
+}
+
 test "invisible characters never take a square" {
   expect squares(hebrew, "\u{200f}של\u{200d}ום\u{200e}") == squares(hebrew, "שלום")
 }
