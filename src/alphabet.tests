@@ -78,6 +78,10 @@ test "invisible characters never take a square" {
   expect squares(hebrew, "\u{200f}של\u{200d}ום\u{200e}") == squares(hebrew, "שלום")
 }
 
+test "nor does a line ending that came with a word from a file" {
+  expect squares("\{}", each("tea\r", "tea\n", "tea\r\n")) == "T E A"
+}
+
 test "case is ignored unless the alphabet says otherwise" {
   expect squares("\{}", "Straße") == "S T R A ß E"
   expect squares("\{}", "σοφός") == "Σ Ο Φ Ό Σ"
