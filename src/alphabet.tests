@@ -82,6 +82,20 @@ test "nor does a line ending that came with a word from a file" {
   expect squares("\{}", each("tea\r", "tea\n", "tea\r\n")) == "T E A"
 }
 
+// Every character of the scripts up to Japanese, with the punctuation and symbols among them.
+fn common_chars() -> List<Char> {
+  List.filled_by(0x3100, n => Char.of(u32(n))).filter_map(c => c)
+}
+
+test "no control character or line break takes a square, under any rules" (drawn: List<Rule>) {
+  made = Alphabet(model.rules_of(drawn))
+  for c in common_chars() {
+    if unicode.category(c) is :control | :line_separator | :paragraph_separator {
+      expect made.spell("{c}a{c}b{c}") == made.spell("ab")
+    }
+  }
+}
+
 test "case is ignored unless the alphabet says otherwise" {
   expect squares("\{}", "Straße") == "S T R A ß E"
   expect squares("\{}", "σοφός") == "Σ Ο Φ Ό Σ"
