@@ -27,8 +27,8 @@
 - The owner adds a member by name, without asking them, and they may leave. An alphabet stays when its
   editor goes.
 - The same word may be added twice. Lists, searches and reports are in the order that entries were added.
-- Invisible characters, such as direction marks and joiners, never take a square. Spaces and hyphens
-  do, unless they're ignored. A word whose every character is ignored is never found.
+- Invisible characters, such as direction marks, joiners, tabs and line endings, never take a square.
+  Spaces and hyphens do, unless they're ignored. A word whose every character is ignored is never found.
 - An ignored letter takes its marks with it, so ignoring E leaves out É too. The marks on an Arabic
   tatweel go to the letter before it.
 - It makes no difference whether an accent was typed as part of its letter or after it.

@@ -53,6 +53,13 @@ pub table Fault   | message: Literal {
 
 data CharRange { first: Char, last: Char }
 
+// Every alphabet ignores control characters and line breaks, which come along with a file's words.
+const controls: List<CharRange> = [
+  CharRange { first: '\u{0}', last: '\u{1f}' },
+  CharRange { first: '\u{7f}', last: '\u{9f}' },
+  CharRange { first: '\u{2028}', last: '\u{2029}' },
+]
+
 // A letter or a square, with the ignored characters that were written in it or just after it.
 data Cell { text: Text, marks: List<Char> }
 
@@ -87,7 +94,7 @@ pub Alphabet is store.Row
 pub fn Alphabet.new(rules: Rules) -> Alphabet {
   var alphabet = Alphabet {
     ignores_case: rules.ignore_case,
-    ignored: [],
+    ignored: controls,
     drops_whole_letters: true,
   }
 
