@@ -138,6 +138,15 @@ test "a rule that can't mean what it says is refused" {
   }
 }
 
+test "so is one that would never apply" {
+  rules = each(
+    `{"squares": [{"square": "\u05b8", "forms": ["\u05b7"]}]}`,
+    `{"alternatives": [{"written": "\u0940", "also": "\u093f"}]}`,
+    `{"ignore": ["À..Å"]}`,
+  )
+  expect alphabet(rules) fails BadRule { .. }
+}
+
 test "how a word's accents were typed makes no difference" (word: Text, is_hebrew: Bool) {
   rules = if is_hebrew { hebrew } else { "\{}" }
   expect squares(rules, unicode.nfc(word)) == squares(rules, unicode.nfd(word))
