@@ -147,6 +147,45 @@ test "so is one that would never apply" {
   expect alphabet(rules) fails BadRule { .. }
 }
 
+test "a rule about any character is refused, or applies to it in a word" {
+  var accepted = 0
+  for c in common_chars() {
+    (text, word) = ("{c}", "字{c}")
+    if Alphabet(Rules { squares: [SquareRule { square: "方", forms: [text] }] }) returns made {
+      expect made.as_written(word) == ["字", "方"]
+      accepted += 1
+    }
+
+    if Alphabet(Rules {
+      alternatives: [AlternativeRule { written: text, also: "方" }],
+    }) returns made {
+      expect made.spell(word).all.has(["字", "方"])
+      accepted += 1
+    }
+
+    if Alphabet(Rules { ignore: ["{c}..{c}"] }) returns made {
+      expect made.as_written(word) == ["字"]
+      accepted += 1
+    }
+  }
+
+  // Most characters are neither marks nor accented.
+  expect accepted > 3 * 10_000
+}
+
+test "a range is refused just when one of its ends wouldn't be left out" {
+  for range in ["À..ÿ", "1..À", "가..힣"] {
+    expect Alphabet(Rules { ignore: [range] }) fails BadRule {
+      field: "ignore[0]",
+      fault: :composed,
+    }
+  }
+
+  for range in ["A..ÿ", "а..ё", "\u{300}..\u{36f}", "\u{2000}..\u{200a}"] {
+    expect Alphabet(Rules { ignore: [range] }) succeeds
+  }
+}
+
 test "how a word's accents were typed makes no difference" (word: Text, is_hebrew: Bool) {
   rules = if is_hebrew { hebrew } else { "\{}" }
   expect squares(rules, unicode.nfc(word)) == squares(rules, unicode.nfd(word))
