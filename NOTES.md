@@ -38,8 +38,9 @@
   separate choice, and one's result isn't changed by another. They match whole squares.
 - If alternatives would give a word over 64 spellings, or one of over 400 squares, it's found only as
   it's written. The report always lists such words, with `too_many_spellings`.
-- A rule that can't mean what it says gets 400, such as a form of two squares, or one with a mark that's
-  ignored.
+- A rule that can't mean what it says gets 400, such as a form of two squares, one with a mark that's
+  ignored, one that begins with a mark, or ignoring À..Å. An accented letter inside a range is left out
+  only if its plain letter is.
 - The report is about the last change of rules alone. It covers the entries that were in the bank when
   that took effect, until they're deleted or their word is changed. Sending the same rules again keeps it.
 - In the report, an entry has changed length if it gained or lost a possible length, or has another as

@@ -45,6 +45,7 @@ pub table Fault   | message: Literal {
   not_a_character | "must be one character, or a range such as 0..9"
   composed        | "is an accented letter or a variant. List the mark or the plain character instead"
   no_letters      | "must have a letter"
+  part_of_letter  | "must begin with a letter, since a mark is part of the letter before it"
   has_ignored     | "has a character that this alphabet ignores"
   stray_mark      | "must begin with a letter, or be only marks that this alphabet ignores"
   no_change       | "fills the same squares as what is written"
@@ -98,7 +99,7 @@ pub fn Alphabet.new(rules: Rules) -> Alphabet {
     drops_whole_letters: true,
   }
 
-  for i, item in rules.ignore { alphabet.ignored.push(parse_range(item, "ignore[{i}]")) }
+  for i, item in rules.ignore { alphabet.add_ignored(item, "ignore[{i}]") }
   for i, rule in rules.squares {
     square = alphabet.add_form(rule.square, none, "squares[{i}].square")
     for j, form in rule.forms {
@@ -111,13 +112,19 @@ pub fn Alphabet.new(rules: Rules) -> Alphabet {
   alphabet
 }
 
-fn parse_range(item: Str, field: Str) -> CharRange {
-  match item.char_list() {
-    // Words are decomposed before anything is ignored, so a composed character would never be met.
+// Words are decomposed before anything is ignored, so a composed character would never be met. One
+// may end a range only if its parts are left out.
+fn Alphabet.add_ignored(edit self, item: Str, field: Str) {
+  range = match item.char_list() {
     [_] if unicode.nfd(item) != item => fail BadRule { field, fault: :composed }
     [only] => CharRange { first: only, last: only }
     [first, '.', '.', last] if first <= last => CharRange { first, last }
     else => fail BadRule { field, fault: :not_a_character }
+  }
+
+  @ignored.push(range)
+  if [range.first, range.last].any(end => not @letters("{end}").is_empty()) {
+    fail BadRule { field, fault: :composed }
   }
 }
 
@@ -132,12 +139,17 @@ fn Alphabet.add_form(edit self, written: Str, square: Square?, field: Str) -> Sq
   if letters.is_empty() { fail BadRule { field, fault: :no_letters } }
 
   form = joined(letters)
+  if joins_letter_before(form) { fail BadRule { field, fault: :part_of_letter } }
+
   wanted = square else copy form
   if @forms.get_or_insert(form, wanted) != wanted { fail BadRule { field, fault: :two_squares } }
 
   @longest_form = max(@longest_form, letters.size)
   wanted
 }
+
+// A mark does, and so do a few letters, such as the Thai vowel ำ.
+fn joins_letter_before(text: Str) -> Bool { unicode.first_graphemes("a{text}", 1) != "a" }
 
 fn stems_of(forms: Map<Text, Square>) -> Map<Char, List<Stem>> {
   var stems = Map<Char, List<Stem>>(), first_forms = Map<Square, Text>()
@@ -173,7 +185,7 @@ fn Alphabet.parse_trigger(self, written: Str, field: Str) -> Trigger {
   if chars.all(c => @ignores(c)) { return :marks(chars.map(c => @cased(c))) }
 
   // No square of a word begins with one of these, so the rule wouldn't do what it says.
-  if @ignores(first) or unicode.category(first) is :nonspacing_mark {
+  if @ignores(first) or joins_letter_before("{first}") {
     fail BadRule { field, fault: :stray_mark }
   }
 

@@ -174,14 +174,14 @@ test "a rule about any character is refused, or applies to it in a word" {
 }
 
 test "a range is refused just when one of its ends wouldn't be left out" {
-  for range in ["À..ÿ", "1..À", "가..힣"] {
+  for range in ["À..ÿ", "¡..À", "가..힣"] {
     expect Alphabet(Rules { ignore: [range] }) fails BadRule {
       field: "ignore[0]",
       fault: :composed,
     }
   }
 
-  for range in ["A..ÿ", "а..ё", "\u{300}..\u{36f}", "\u{2000}..\u{200a}"] {
+  for range in ["1..À", "A..ÿ", "а..ё", "\u{300}..\u{36f}", "\u{2000}..\u{200a}"] {
     expect Alphabet(Rules { ignore: [range] }) succeeds
   }
 }
