@@ -176,6 +176,9 @@ def largest_requests(server):
         (hit,) = server.pages(f"{papers[0]}/search", pattern="?" * 6 + "😀" * 194)
     assert len(hit["matches"]) == 64
 
+    with timed("the same, with its alternatives at the word's end"):
+        server.call("PATCH", entry, {"word": largest["word"][::-1]})
+
     # This is too much work for one change, so it's refused, and none of it is saved.
     with timed("an import of the slowest words"):
         slowest = {"entries": [{"word": largest["word"]}] * 500}
