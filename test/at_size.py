@@ -192,6 +192,30 @@ def largest_requests(server):
     assert len(server.pages(f"{bank}/entries")) == 501
 
 
+def any_one_word(server):
+    """Any word can be added and changed, wherever its choices are and however many there are."""
+    rng = random.Random(2)
+    bank = server.create("/banks", {"name": "Any word"})
+    rules = {"alternatives": [{"written": "a", "also": "b"}, {"written": "c", "also": "d" * 30}]}
+    for _ in range(20):
+        paper = server.create(f"{bank}/alphabets", {"name": "P", "rules": rules})
+
+    def word(choices):
+        letters = ["ש"] * 200
+        for at in rng.sample(range(rng.randrange(190), 200), choices):
+            letters[at] = rng.choice("ac")
+        return "".join(letters)
+
+    with timed("20 of the longest words, each added and changed under 20 alphabets"):
+        for _ in range(20):
+            choices = rng.randint(4, 8)
+            entry = server.create(f"{bank}/entries", {"word": word(choices)})
+            changed = server.call("PATCH", entry, {"word": word(choices)})["word"]
+            spelled = server.call("GET", f"{paper}/spellings?word={urllib.parse.quote(changed)}")
+            assert len(spelled["spellings"]) == (2**choices if choices <= 6 else 1)
+    server.call("DELETE", bank, statuses=[204])
+
+
 def runaway_rules(server):
     bank = server.create("/banks", {"name": "Runaway"})
     server.add(bank, [{"word": "a" * size} for size in range(1, 201)])
@@ -218,6 +242,7 @@ def main():
         server.token = server.call("POST", "/join", login)["token"]
         large_bank(server)
         banks_of_alike_words(server)
+        any_one_word(server)
         largest_requests(server)
         runaway_rules(server)
         server.process.terminate()
