@@ -53,5 +53,5 @@
   1,000 bytes, a field's name 100, and a bank's or an alphabet's name 200.
 - An alphabet has at most 200 rules of each kind. A square has at most 20 forms, of 40 bytes each, and
   each side of an alternative at most 120 bytes.
-- An import has at most 500 entries and 4 MiB. One that takes over about a second to spell gets 422 and
-  saves nothing, so send it in smaller parts.
+- An import has at most 500 entries and 4 MiB. One that takes over about a second to spell gets 422, or
+  413 if its spellings fill its memory first. It saves nothing, so send it in smaller parts.

@@ -396,18 +396,30 @@ fn Alternative.choice(self, rest: [Cell]) -> Choice? {
   }
 }
 
+// Squares by their places in a set. Every ending of a word is copied and compared once for each
+// choice before it, which is far quicker with numbers than with texts.
+type Numbered = List<u16>
+
+fn numbered(edit known: Set<Square>, squares: [Square]) -> Numbered {
+  squares.map(square => {
+    known.add(square)
+    u16(known.position(square) else panic("it was just added"))
+  })
+}
+
 // Returns every spelling that the choices at each square allow, or none if there are too many.
 fn combine(written: [Square], choices: [List<Choice>]) -> List<Spelling>? {
   // `endings[at]` is the ways to spell `written[at..]`, and the written way is the first of them.
-  var endings = List.filled(written.size + 1, List<Spelling>())
+  var endings = List.filled(written.size + 1, List<Numbered>()), known = Set<Square>()
   endings[written.size].push([])
   for at in reverse 0..written.size {
-    var found = Set<Spelling>()
+    var found = Set<Numbered>()
     for choice in [Choice { size: 1, squares: [written[at]] }] + choices[at] {
+      start = numbered(edit known, choice.squares)
       for ending in endings[at + choice.size] {
-        size = at + choice.squares.size + ending.size  // with the written squares before it
+        size = at + start.size + ending.size  // with the written squares before it
         if size > max_squares { return none }
-        if size > 0 { _ = found.add(choice.squares + ending) }
+        if size > 0 { found.put(start + ending) }
       }
 
       // The whole word has at least as many spellings as any ending of it, so it's safe to stop.
@@ -417,5 +429,6 @@ fn combine(written: [Square], choices: [List<Choice>]) -> List<Spelling>? {
     endings[at] = found.keys()
   }
 
-  endings[0]
+  squares = known.keys()
+  endings[0].map(spelling => spelling.map(number => squares[number]))
 }

@@ -179,9 +179,13 @@ def largest_requests(server):
     with timed("the same, with its alternatives at the word's end"):
         server.call("PATCH", entry, {"word": largest["word"][::-1]})
 
-    # This is too much work for one change, so it's refused, and none of it is saved.
+    # These are too much for one change, so they're refused, and none of them is saved. The first
+    # passes the limits on both memory and time, and the machine decides which comes sooner.
+    with timed("an import of the words with the largest spellings"):
+        heaviest = {"entries": [{"word": largest["word"]}] * 500}
+        server.call("POST", f"{bank}/imports", heaviest, [413, 422])
     with timed("an import of the slowest words"):
-        slowest = {"entries": [{"word": largest["word"]}] * 500}
+        slowest = {"entries": [{"word": "a" + "😀" * 193 + "a" * 6}] * 500}
         server.call("POST", f"{bank}/imports", slowest, [422])
     assert len(server.pages(f"{bank}/entries")) == 1
 
