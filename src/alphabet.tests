@@ -216,6 +216,21 @@ test "an alternative can depend on a mark that's ignored" {
   expect alphabet(full).spell("סכה").all == [["ס", "כ", "ה"]]
 }
 
+test "a letter and its mark are separate choices" {
+  full = `
+    {"ignore": ["\u05b0..\u05c7"],
+     "alternatives": [{"written": "ו", "also": "וו"}, {"written": "\u05b4", "also": "י"}]}
+    `
+  expect spellings(full, "הַוִּכּוּחַ").has("ה ו ו י כ ו ח")
+
+  // A mark that one alternative has replaced isn't there for another.
+  german = `
+    {"ignore": ["\u0308"],
+     "alternatives": [{"written": "ö", "also": "oe"}, {"written": "\u0308", "also": "e"}]}
+    `
+  expect spellings(german, "Öl") == ["O L", "O E L"]
+}
+
 test "an alternative sees through points and final forms" {
   var rules = json.decode<Rules>(hebrew)
   rules.alternatives = [AlternativeRule { written: "ימ", also: "יימ" }]
