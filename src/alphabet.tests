@@ -411,6 +411,21 @@ test "an ignored letter never changes a word's squares, whatever marks it has" (
   expect made.as_written("{marked}{text}{marked}{text}{marked}") == made.as_written("{text}{text}")
 }
 
+test "a rule about a mark can add to every spelling of the letter that has it" (
+  drawn: List<Rule>,
+  word: DrawnWord,
+) {
+  var rules = model.rules_of(drawn)
+  without = Alphabet(rules).spell("{model.text_of(word)}a")
+  rules.ignore.push("\u{301}")
+  rules.alternatives.push(AlternativeRule { written: "\u{301}", also: "Z" })
+  marked = Alphabet(rules).spell("{model.text_of(word)}a\u{301}")
+  expect marked.has_too_many == (without.has_too_many or without.all.size > 32)
+  if marked.has_too_many { return }
+
+  expect Set.of(marked.all) == Set.of(without.all + without.all.map(it => it + ["Z"]))
+}
+
 test "a setter can type any spelling that they're shown" (drawn: List<Rule>, word: DrawnWord) {
   made = Alphabet(model.rules_of(drawn))
   for spelling in made.spell(model.text_of(word)).all {

@@ -227,6 +227,14 @@ fn respelled(rules: Rules, rest: [Unit]) -> List<Spelling> {
       if rule.written.chars.all(c => first.ignored.has(c)) { ways.push(([first.text] + also, 1)) }
     } else if begins_with(rest, written) {
       ways.push((also, written.size))
+
+      // A rule about marks may follow it, if this one hasn't taken them.
+      (had, taken) = (rest[written.size - 1].ignored, written[written.size - 1].ignored)
+      for other in rules.alternatives {
+        if unicode.nfd(other.written).chars.all(c => had.has(c) and not taken.has(c)) {
+          ways.push((also + typed(rules, other.also), written.size))
+        }
+      }
     }
   }
 
