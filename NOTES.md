@@ -36,8 +36,11 @@
   letter itself comes first.
 - Alternatives apply to entries, and not to what's typed in a search. They go one way, each place is a
   separate choice, and one's result isn't changed by another. They match whole squares.
-- If alternatives would give a word over 64 spellings, or one of over 400 squares, it's found only as
-  it's written. The report always lists such words, with `too_many_spellings`.
+- What a rule about a mark adds may also follow another rule's `also`, if the mark is on the last square
+  of that rule's `written`, and isn't named in it. Additions to one square go in the order of their rules.
+- If alternatives would give a word over 64 spellings, one of over 400 squares, or over 64 ways to add to
+  one square, it's found only as it's written. The report always lists such words, with
+  `too_many_spellings`.
 - A rule that can't mean what it says gets 400, such as a form of two squares, one with a mark that's
   ignored, one that begins with a mark, or ignoring À..Å. An accented letter inside a range is left out
   only if its plain letter is.

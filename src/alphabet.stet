@@ -69,6 +69,9 @@ fn Cell.has_marks(self, marks: [Char]) -> Bool { marks.all(mark => @marks.has(ma
 type Trigger = cells(List<Cell>) | marks(List<Char>)
 data Alternative { trigger: Trigger, squares: Spelling }
 
+// An alternative that's only about ignored marks. `squares` may follow a square that has them.
+data Addition { marks: List<Char>, squares: Spelling }
+
 // A form of one letter, in NFD, to which a word may add marks. In the grid they go on `shown`,
 // which is its square, or that square's first form of one letter if the square has several.
 data Stem { letter: Text, shown: Text }
@@ -80,6 +83,7 @@ pub type Alphabet {
   forms: Map<Text, Square> = Map(),
   longest_form: Size = 1,  // in letters
   alternatives: List<Alternative> = [],
+  additions: List<Addition> = [],
 
   // The stems that have marks of their own, or whose square has several characters. They're under
   // their first character, with the most marked first.
@@ -176,7 +180,10 @@ fn Alphabet.add_alternative(edit self, rule: AlternativeRule, field: Str) {
   }
 
   if changes_nothing { fail BadRule { field: "{field}.also", fault: :no_change } }
-  @alternatives.push_unique(Alternative { trigger, squares })
+  match trigger {
+    :cells(_) => @alternatives.push_unique(Alternative { trigger, squares })
+    :marks(marks) => @additions.push_unique(Addition { marks, squares })
+  }
 }
 
 fn Alphabet.parse_trigger(self, written: Str, field: Str) -> Trigger {
@@ -360,26 +367,30 @@ pub fn Alphabet.pattern(self, text: Str) -> List<Square?> {
 pub data Spellings { all: List<Spelling>, has_too_many: Bool = false }
 
 // Each place where an alternative applies is a separate choice. The places that are chosen don't
-// overlap, and what one alternative puts in isn't changed by another.
+// overlap, and what one alternative puts in isn't changed by another. Each of a square's ignored
+// marks is a place of its own.
 pub fn Alphabet.spell(self, word: Str) -> Spellings {
   cells = @cells(word)
   written = cells.map(cell => cell.text)
   if written.is_empty() { return Spellings { all: [] } }
 
   choices = List.filled_by(cells.size, at => @alternatives.filter_map(it => it.choice(cells[at..])))
-  if choices.all(here => here.is_empty()) { return Spellings { all: [written] } }
+  may_add = @additions.any(it => cells.any(cell => cell.has_marks(it.marks)))
+  if not may_add and choices.all(here => here.is_empty()) { return Spellings { all: [written] } }
 
-  match combine(written, choices) {
+  match @combine(cells, choices) {
     some(all) => Spellings { all }
     none => Spellings { all: [written], has_too_many: true }
   }
 }
 
-// `squares` may take the place of the next `size` squares.
-data Choice { size: Size, squares: Spelling }
+// `squares` may take the place of the next `size` squares. An addition may follow them for
+// `spare_marks`, which the last of those had.
+data Choice { size: Size, squares: Spelling, spare_marks: List<Char> = [] }
 
 fn Alternative.choice(self, rest: [Cell]) -> Choice? {
   match @trigger {
+    // Only an alphabet that an earlier release saved has these in place of `additions`.
     :marks(marks) => {
       first = try rest.first()
       if not first.has_marks(marks) { return none }
@@ -391,9 +402,31 @@ fn Alternative.choice(self, rest: [Cell]) -> Choice? {
         if rest[i].text != cell.text or not rest[i].has_marks(cell.marks) { return none }
       }
 
-      Choice { size: wanted.size, squares: @squares }
+      last = wanted.size - 1
+      spare_marks = without(rest[last].marks, wanted[last].marks)
+      Choice { size: wanted.size, squares: @squares, spare_marks }
     }
   }
+}
+
+fn without(marks: [Char], taken: [Char]) -> List<Char> { marks.filter(mark => not taken.has(mark)) }
+
+// Returns what may follow a square that has these marks, beginning with nothing, or none if there
+// are too many ways to choose. Additions go in the order of their rules, and no mark is used twice.
+fn Alphabet.additions_for(self, marks: List<Char>) -> Set<Spelling>? {
+  var ways: List<(Spelling, List<Char>)> = [([], marks)]
+  for addition in @additions {
+    for i in 0..ways.size {
+      (added, spare) = ways[i]
+      if addition.marks.all(mark => spare.has(mark)) {
+        ways.push_unique(((copy added) + addition.squares, without(spare, addition.marks)))
+      }
+    }
+
+    if ways.size > max_spellings { return none }
+  }
+
+  Set.of(ways.map(((added, _)) => added))
 }
 
 // Squares by their places in a set. Every ending of a word is copied and compared once for each
@@ -408,18 +441,22 @@ fn numbered(edit known: Set<Square>, squares: [Square]) -> Numbered {
 }
 
 // Returns every spelling that the choices at each square allow, or none if there are too many.
-fn combine(written: [Square], choices: [List<Choice>]) -> List<Spelling>? {
-  // `endings[at]` is the ways to spell `written[at..]`, and the written way is the first of them.
-  var endings = List.filled(written.size + 1, List<Numbered>()), known = Set<Square>()
-  endings[written.size].push([])
-  for at in reverse 0..written.size {
+fn Alphabet.combine(self, cells: [Cell], choices: [List<Choice>]) -> List<Spelling>? {
+  // `endings[at]` is the ways to spell `cells[at..]`, and the written way is the first of them.
+  var endings = List.filled(cells.size + 1, List<Numbered>()), known = Set<Square>()
+  endings[cells.size].push([])
+  for at in reverse 0..cells.size {
+    written = Choice { size: 1, squares: [cells[at].text], spare_marks: cells[at].marks }
     var found = Set<Numbered>()
-    for choice in [Choice { size: 1, squares: [written[at]] }] + choices[at] {
-      start = numbered(edit known, choice.squares)
-      for ending in endings[at + choice.size] {
-        size = at + start.size + ending.size  // with the written squares before it
-        if size > max_squares { return none }
-        if size > 0 { found.put(start + ending) }
+    for choice in [written] + choices[at] {
+      chosen = numbered(edit known, choice.squares)
+      for added in try @additions_for(choice.spare_marks) {
+        start = (copy chosen) + numbered(edit known, added)
+        for ending in endings[at + choice.size] {
+          size = at + start.size + ending.size  // with the written squares before it
+          if size > max_squares { return none }
+          if size > 0 { found.put(start + ending) }
+        }
       }
 
       // The whole word has at least as many spellings as any ending of it, so it's safe to stop.

@@ -231,6 +231,32 @@ test "a letter and its mark are separate choices" {
   expect spellings(german, "Öl") == ["O L", "O E L"]
 }
 
+test "so are two marks on one square, whose additions go in the order of their rules" {
+  rules = `
+    {"ignore": ["\u0301..\u0302"],
+     "alternatives": [{"written": "\u0302", "also": "e"}, {"written": "\u0301", "also": "s"}]}
+    `
+  expect spellings(rules, "ế") == ["E", "E E", "E S", "E E S"]
+}
+
+test "a square with over 64 ways to add to it has too many, even if some come to the same" {
+  marks = "\u{300}\u{301}\u{302}\u{303}\u{304}\u{305}\u{306}".char_list()
+  var rules = Rules { ignore: ["\u{300}..\u{306}"] }
+  for mark in marks {
+    rules.alternatives.push(AlternativeRule { written: "{mark}", also: "B" })
+  }
+
+  word = "A{marks[..6].map(mark => "{mark}").join("")}"
+  expect Alphabet(rules).spell(word).all.size == 7
+  expect Alphabet(rules).spell("{word}{marks[6]}") == Spellings { all: [["A"]], has_too_many: true }
+}
+
+test "an alphabet that was saved without additions goes on spelling as its index does" {
+  var saved = alphabet(`{"ignore": ["-"], "alternatives": [{"written": "A", "also": "B"}]}`)
+  saved.alternatives.push(Alternative { trigger: :marks(['-']), squares: ["C"] })
+  expect saved.spell("a-").all == [["A"], ["B"], ["A", "C"]]
+}
+
 test "an alternative sees through points and final forms" {
   var rules = json.decode<Rules>(hebrew)
   rules.alternatives = [AlternativeRule { written: "ימ", also: "יימ" }]

@@ -45,6 +45,7 @@ pub type Rule =
   | mem_a_may_turn
   | qubuts_may_add_mem
   | both_points_may_add_b
+  | dagesh_may_add_a
 
 pub fn with_rule(take rules: Rules, rule: Rule) -> Rules {
   match rule {
@@ -66,6 +67,7 @@ pub fn with_rule(take rules: Rules, rule: Rule) -> Rules {
     :mem_a_may_turn => add_alternative(edit rules, "מa", "aם")
     :qubuts_may_add_mem => add_alternative(edit rules, "\u{5bb}", "ם")
     :both_points_may_add_b => add_alternative(edit rules, "\u{5bc}\u{5bb}", "b")
+    :dagesh_may_add_a => add_alternative(edit rules, "\u{5bc}", "a")
   }
 
   rules
@@ -220,30 +222,42 @@ pub fn pattern(rules: Rules, text: Str) -> List<Text?> {
 // Tries every choice in turn, beginning with what's written.
 fn respelled(rules: Rules, rest: [Unit]) -> List<Spelling> {
   first = rest.first() else return [[]]
-  var ways: List<(Spelling, Int)> = [([first.text], 1)]
+  var ways: List<(Spelling, Int, List<Char>)> = [([first.text], 1, first.ignored)]
   for rule in rules.alternatives {
-    (written, also) = (units(rules, rule.written), typed(rules, rule.also))
-    if written.is_empty() {
-      if rule.written.chars.all(c => first.ignored.has(c)) { ways.push(([first.text] + also, 1)) }
-    } else if begins_with(rest, written) {
-      ways.push((also, written.size))
-
-      // A rule about marks may follow it, if this one hasn't taken them.
-      (had, taken) = (rest[written.size - 1].ignored, written[written.size - 1].ignored)
-      for other in rules.alternatives {
-        if unicode.nfd(other.written).chars.all(c => had.has(c) and not taken.has(c)) {
-          ways.push((also + typed(rules, other.also), written.size))
-        }
-      }
+    written = units(rules, rule.written)
+    if not written.is_empty() and begins_with(rest, written) {
+      last = written.size - 1
+      left = rest[last].ignored.filter(c => not written[last].ignored.has(c))
+      ways.push((typed(rules, rule.also), written.size, left))
     }
   }
 
+  about_marks = rules.alternatives.filter(rule => units(rules, rule.written).is_empty())
   var found = Set<Spelling>()
-  for (start, size) in ways {
-    for ending in respelled(rules, rest[size..]) { _ = found.add(start + ending) }
+  for (start, size, marks) in ways {
+    for added in additions(rules, about_marks, marks) {
+      for ending in respelled(rules, rest[size..]) { _ = found.add(start + added + ending) }
+    }
   }
 
   found.keys()
+}
+
+// Tries every set of the rules about marks, and keeps those that use each of `marks` at most once.
+fn additions(rules: Rules, about_marks: [AlternativeRule], marks: [Char]) -> List<Spelling> {
+  var found = List<Spelling>()
+  for set in 0..(1 << about_marks.size) {
+    var used = List<Char>(), added = List<Text>()
+    for i, rule in about_marks {
+      if ((set >> i) & 1) == 0 { continue }
+      used += rule.written.char_list()
+      added += typed(rules, rule.also)
+    }
+
+    if used.all(c => marks.has(c)) and Set.of(used).size == used.size { found.push(added) }
+  }
+
+  found
 }
 
 fn begins_with(word: [Unit], start: [Unit]) -> Bool {
