@@ -67,3 +67,16 @@ test "a large bank is indexed in the background, even across a power failure" {
     expect ann.get("{paper}/spellings?word=a-b").json_at("spellings") == `[["A","B"]]`
   })
 }
+
+test "rules that were withdrawn don't share their version with the next" {
+  with_server(() => {
+    ann = sign_up("ann")
+    bank = new_bank(ann)
+    paper = add_alphabet(ann, bank, `{}`)
+    for _ in 0..10 { _ = import_words(ann, bank, List.filled(500, "a-b")) }
+
+    expect set_rules(ann, paper, `{"ignore":["-"]}`).int_at("version") == 2
+    expect set_rules(ann, paper, `{}`).int_at("version") == 1
+    expect set_rules(ann, paper, `{"ignore":["a"]}`).int_at("version") == 3
+  })
+}
