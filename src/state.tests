@@ -236,6 +236,23 @@ test "whatever happens during a rebuild, searches see every entry under one set 
   expect state.styles.get(key)?.current?.rules == asked and state.index.size() == words.size
 }
 
+test "a version never stands for two sets of rules" (steps: List<Step>) {
+  var state = sample_state(), tx = tx_of("ed"), seen = Map<Int, Rules>()
+  key: (Text, Text) = ("words", "daily")
+  for step in steps {
+    match step {
+      :redefine(choice) => state.redefine_style(edit tx, key, define("Paper", sample_rules(choice)))
+      :batch => state.continue_rebuild(edit tx, key)
+      else => {}
+    }
+
+    style = state.styles.get(key) else panic("the alphabet has gone")
+    for edition in style.editions() {
+      expect seen.get_or_insert(edition.version, edition.rules) == edition.rules
+    }
+  }
+}
+
 fn expect_index_as_in_model(state: State, paper: Paper) {
   style = state.styles.get((histories.bank, paper.id)) else panic("the alphabet has gone")
   current = style.current else panic("there are no current rules")
