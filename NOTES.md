@@ -50,7 +50,7 @@
   it's written, which is the first of `lengths`. It names the first 20 entries that it became identical
   to, and `has_more_identical` says if there are more.
 - New rules replace a rebuild that's under way, and the report then compares them with the rules that
-  searches were using.
+  searches were using. Going back to those keeps their `version`, which no other rules ever get.
 - A member owns at most 20 banks. A bank has at most 500,000 entries, 20 alphabets and 100 people.
 - A word has at most 200 characters, 100 clues and 50 fields. A clue or a field's value has at most
   1,000 bytes, a field's name 100, and a bank's or an alphabet's name 200.

@@ -154,11 +154,15 @@ pub fn State.redefine_style(edit self, edit tx: Tx, key: (Text, Text), new: Defi
   style.name = new.name
   latest = style.latest()
   if new.rules != latest.rules {
-    if style.rebuild is some(abandoned) { @discard(edit tx, :index(abandoned.edition.index_id)) }
+    if style.rebuild is some(abandoned) {
+      @discard(edit tx, :index(abandoned.edition.index_id))
+      style.abandoned_version = abandoned.edition.version
+    }
+
     style.rebuild = if style.current?.rules == new.rules {
       none
     } else {
-      @begin_rebuild(tx, new, latest.version + 1)
+      @begin_rebuild(tx, new, max(latest.version, style.abandoned_version) + 1)
     }
   }
 

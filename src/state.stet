@@ -50,8 +50,15 @@ pub data Edition { version: Int, rules: Rules, alphabet: Alphabet, index_id: Int
 pub data Rebuild { edition: Edition, done_through: Text, due: Moment }
 
 // A publication's alphabet. `editor` is the id of the member who made it. Searches use `current`,
-// which is none until the first index is complete.
-pub data HouseStyle { name: Name, editor: Text, current: Edition?, rebuild: Rebuild? }
+// which is none until the first index is complete. `abandoned_version` is that of the last rebuild
+// to be given up, so that it isn't used again.
+pub data HouseStyle {
+  name: Name,
+  editor: Text,
+  current: Edition?,
+  rebuild: Rebuild?,
+  abandoned_version: Int = 0,
+}
 
 // The rules that the editor last asked for.
 pub fn HouseStyle.latest(self) -> Edition {
