@@ -113,5 +113,14 @@ pub fn Query.matches(self, spellings: [Spelling]) -> List<Match> {
     }
   }
 
+  // Nor is a position left out, or offered when another was asked for.
+  claim if @crossing is some(crossing) {
+    every found in result {
+      every position in 1..=found.squares.size {
+        found.crosses_at.has(position) == crosses(found.squares, position, crossing)
+      }
+    }
+  }
+
   spellings.filter_map(squares => @try_spelling(squares))
 }
