@@ -156,7 +156,13 @@ test "the report agrees with comparing every pair" (
 }
 
 // The ways in which many words can be alike. Each gives the nth word's ending.
-type Likeness = copies | anagrams | same_long_start | same_but_for_dashes
+type Likeness =
+  | copies
+  | anagrams
+  | same_long_start
+  | same_but_for_dashes
+  | same_but_for_optional_letters
+  | same_but_for_replaceable_letters
 
 fn Likeness.ending(self, n: Size) -> Text {
   match self {
@@ -164,12 +170,30 @@ fn Likeness.ending(self, n: Size) -> Text {
     :anagrams => "{"0".repeat(n)}1{"0".repeat(100 - n)}"
     :same_long_start => "{"ש".repeat(110)}ת{n}"
     :same_but_for_dashes => "0{"-".repeat(n)}"
+    :same_but_for_optional_letters => "0{optional[n / 10]}{optional[n % 10]}"
+    :same_but_for_replaceable_letters => "0{replaceable[n / 10]}{replaceable[n % 10]}"
   }
+}
+
+const optional = "DEFGHIJKLM".char_list()
+const replaceable = "NOPQRSTUVW".char_list()
+
+fn with_loose_letters(toggles: Toggles) -> Definition {
+  var rules = definition(toggles).rules
+  for c in optional {
+    rules.alternatives.push(AlternativeRule { written: "{c}", also: "" })
+  }
+
+  for c in replaceable {
+    rules.alternatives.push(AlternativeRule { written: "{c}", also: "X" })
+  }
+
+  Definition { name: "Paper", rules, alphabet: Alphabet(rules) }
 }
 
 type Crowd = Int where 40 <= it <= 100
 
-test "however alike the words are, an entry is compared with few more than its item can name" (
+test "however alike the words are, an entry is compared with few but the twins that it names" (
   from: Toggles,
   to: Toggles,
   start: Short,
@@ -180,24 +204,26 @@ test "however alike the words are, an entry is compared with few more than its i
 
   var state = State(), tx = saved_state.fake_tx("ed", Moment.epoch())
   key: (Text, Text) = ("words", "daily")
-  state.add_style(tx, key, definition(from))
+  state.add_style(tx, key, with_loose_letters(from))
   state.continue_rebuild(edit tx, key)
   for n in 0..size {
     word = "{text_of(start)}{likeness.ending(n)}"
     state.save_entries("words", [(tx.new_id(), Entry { word })])
   }
 
-  state.redefine_style(edit tx, key, definition(to))
+  state.redefine_style(edit tx, key, with_loose_letters(to))
   state.continue_rebuild(edit tx, key)
   current = state.styles.get(key)?.current else panic("there are no current rules")
   changes = state.index.all().under(current.index_id).values().filter_map(row => respelling(row))
   expect changes.size == size
 
-  var finder = TwinFinder { index_id: current.index_id }
-  for change in changes { _ = finder.twins(state, change) }
+  var finder = TwinFinder { index_id: current.index_id }, allowed = 0
+  for change in changes {
+    // An entry also meets itself, one twin that shows there are more, and one to spare.
+    allowed += change.after.size * (min(finder.twins(state, change).size, max_twins + 2) + 1)
+  }
 
-  // An entry also meets itself, one twin that shows there are more, and one to spare.
-  expect finder.compared <= (max_twins + 3) * changes.sum(change => change.after.size)
+  expect finder.compared <= allowed
 }
 
 fn model_lengths(spellings: Spellings) -> List<Int> {
