@@ -10,11 +10,12 @@ part of state
 pub data Indexed { spellings: Spellings, before: Spellings? = none }
 
 // Each key begins with the index's id. A row has a key once, however many spellings give it.
-// `spelling` is for the report, so it has only the rows that have a `before`.
+// The last two are for the report, so they have only the rows that have a `before`.
 pub data IndexKeys {
   length: store.Index<(Int, Int)>,
   squares: store.Index<(Int, Text)>,
   spelling: store.Index<(Int, u64)>,
+  origin: store.Index<(Int, u64)>,
 }
 
 pub IndexKeys is store.Indexes<(Int, Text), Indexed> {
@@ -22,13 +23,22 @@ pub IndexKeys is store.Indexes<(Int, Text), Indexed> {
     for spelling in row.spellings.all {
       @length.add((key.0, spelling.size))
       @squares.add((key.0, squares_key(spelling)))
-      if row.before is not none { @spelling.add((key.0, spelling_key(spelling))) }
+      if row.before is some(before) {
+        @spelling.add((key.0, spelling_key(spelling)))
+        if origin_key(spelling, before.all) is some(origin) { @origin.add((key.0, origin)) }
+      }
     }
   }
 }
 
 // Different spellings seldom have the same key, even if they're anagrams or begin alike.
 pub fn spelling_key(spelling: [Square]) -> u64 { xxh.xxh64(spelling.join("|")) }
+
+// Rows with the same key share this spelling, and shared one before. The last of those is used,
+// since it has every alternative applied, and so is the likeliest to be shared.
+pub fn origin_key(spelling: [Square], before: [Spelling]) -> u64? {
+  xxh.xxh64((try before.last()).join("|"), seed: spelling_key(spelling))
+}
 
 // Spellings with the same squares in any order have the same key. A few others do too, so a row
 // that's found by it still has to be tested.

@@ -10,7 +10,7 @@ import ./access
 import ./alphabets
 import ./comparing { Respelling }
 import ./paging
-import ./state { Indexed, State, database, spelling_key }
+import ./state { Indexed, State, database, origin_key, spelling_key }
 
 pub fn add_routes(edit router: http.Router<Text>) {
   // A page may have to look at the whole bank, which takes seconds in the largest.
@@ -101,7 +101,15 @@ fn TwinFinder.twins(edit self, state: State, change: Respelling) -> List<Text> {
 
   var ids = List<Text>()
   for spelling in change.after {
-    for row in state.index.all_with_key(it => it.spelling, (@index_id, spelling_key(spelling))) {
+    // Usually, every entry that has this spelling was identical to this one already.
+    key = (@index_id, spelling_key(spelling))
+    sharers = state.index.count_by(it => it.spelling, key)
+    if origin_key(spelling, change.before) is some(origin)
+        and state.index.count_by(it => it.origin, (@index_id, origin)) == sharers {
+      continue
+    }
+
+    for row in state.index.all_with_key(it => it.spelling, key) {
       id = row.key().1
       at = ids.partition_point(earlier => earlier < id)
       if at > max_twins + 1 { break }

@@ -4,7 +4,7 @@ part in_step, indexing
 import xxh
 import server/saved_state { Tx }
 import server/store
-import ./alphabet { Alphabet, Rules, Spellings, Square }
+import ./alphabet { Alphabet, Rules, Spelling, Spellings, Square }
 
 pub type Name = Text where 1 <= it.size <= 200
 
