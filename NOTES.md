@@ -1,6 +1,21 @@
 # Notes
 
 ## Open questions about the spec
+- **Should anyone be able to sign up, and store as much as they like?** Here they can, and quotas count
+  rows and not bytes. One account filled a 1 GB server with 600 KB of long words and one alphabet, and
+  everyone's writes got 507 until it deleted them. Slow rules can also keep other writers waiting, for up
+  to a second at a time. A quota that fits the largest bank wouldn't stop that, so either close sign-up,
+  or give a new account a small quota in bytes. Until then, let only people you trust reach the service.
+- **Should a release rebuild the alphabets that are already saved?** Here it doesn't, since that would
+  replace each one's report. So they miss its fixes to spelling until their rules next change, and the
+  same rules again don't count. Any change does, such as repeating an item of `ignore`.
+- **Should someone have to agree to join a bank?** Here they don't. So a stranger can learn that a name
+  is taken, and put a bank in that member's list. If the stranger then removes them, their retries of
+  earlier writes, in any bank, get 409 `already_done` in place of the first reply.
+- **Are 64 spellings enough?** Seven places with an alternative pass that, and the word is then found
+  only as it's written. The report says so, but the reply to adding the word doesn't.
+- **Does a form of several letters hold when they have marks that count?** Here it doesn't, since DŽ
+  isn't DZ. So if יי is a square, ייַ takes two unless it's listed too.
 - **Who shares a word bank?** The spec doesn't say. Here a bank is private to its owner and the
   people they add, as editors or as setters. An editor can change only the alphabets that they made,
   so one paper can't change another's house style.
@@ -46,6 +61,8 @@
   only if its plain letter is.
 - The report is about the last change of rules alone. It covers the entries that were in the bank when
   that took effect, until they're deleted or their word is changed. Sending the same rules again keeps it.
+- A search can't name a square that's `|`, nor a pattern one that's `?`, unless it has another form.
+- A page of large entries may have fewer than `limit`. Only a null `next` means that it's the last.
 - In the report, an entry has changed length if it gained or lost a possible length, or has another as
   it's written, which is the first of `lengths`. It names the first 20 entries that it became identical
   to, and `has_more_identical` says if there are more.
