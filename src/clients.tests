@@ -3,10 +3,15 @@ import json
 import server/scenarios { TestClient, anonymous, as_user }
 import ./main
 
-pub fn with_server(scene: fn()) { scenarios.run(main.main, scene) }
+pub const join_code = "sixteen-or-more-letters"
+
+pub fn with_server(scene: fn()) {
+  scenarios.run(main.main, settings: ["JOIN_CODE={join_code}"], scene)
+}
 
 pub fn sign_up(name: Str) -> TestClient {
-  as_user(name).with_login(anonymous().post("/join", "name={name}&password={name}+password", :form))
+  form = "name={name}&password={name}+password&code={join_code}"
+  as_user(name).with_login(anonymous().post("/join", form, :form))
 }
 
 pub fn log_in(name: Str) -> TestClient {
