@@ -98,3 +98,72 @@ test "the code is never in a reply, a log or the saved data" {
     expect count_writes_containing(join_code) == 0 and count_writes_containing("annabel") > 0
   })
 }
+
+// What someone who hasn't been given the code might send as `code`.
+type Guess =
+  | nothing
+  | text(Text)
+  | start_of_code(u8)
+  | end_of_code(u8)
+  | code_and_more(Char)
+  | code_with_a_slip(u8, Char)
+  | code_in_capitals
+  | code_in_a_list
+  | null
+  | yes
+  | number(Int)
+
+type Guesses = List<Guess> where it.size <= 6
+
+// Returns the body's last field, as JSON.
+fn Guess.field(self) -> Text {
+  value: Text = match self {
+    :nothing => return ""
+    :text(text) => json.quote(text)
+    :start_of_code(at) => json.quote(join_code[..Int(at) % join_code.size])
+    :end_of_code(at) => json.quote(join_code[Int(at) % join_code.size + 1..])
+    :code_and_more(c) => json.quote("{join_code}{c}")
+    :code_with_a_slip(at, c) => {
+      i = Int(at) % join_code.size
+      json.quote("{join_code[..i]}{c}{join_code[i + 1..]}")
+    }
+    :code_in_capitals => json.quote(join_code.upper_ascii())
+    :code_in_a_list => json.encode([join_code])
+    :null => "null"
+    :yes => "true"
+    :number(n) => "{n}"
+  }
+
+  ",\"code\":{value}"
+}
+
+// This finds a new route by itself.
+test "without the code, no route saves anything for a stranger, and joining gets one reply" (
+  guesses: Guesses,
+  is_closed: Bool,
+) {
+  with_server(() => {
+    _ = sign_up("ann")
+    if is_closed { start(["JOIN_CODE="]) }
+
+    saved = stored_rows()
+    refusal = try_to_join("bo", none)
+    expect refusal.status() == 403
+    for guess in guesses {
+      if not is_closed and guess.field() == Guess.text(join_code).field() { continue }
+
+      login = "\"password\":\"a long password\"{guess.field()}"
+      for name in ["ann", "bo", ""] {
+        reply = anonymous().post("/join", "\{\"name\":\"{name}\",{login}}")
+        expect reply.status() == 403 and reply.body == refusal.body
+      }
+    }
+
+    body = "\{\"name\":\"bo\",\"password\":\"a long password\"{guesses.first()?.field() else ""}}"
+    for (method, pattern) in scenarios.served_routes() {
+      if pattern != "/join" { _ = anonymous().call(method, pattern, body) }
+    }
+
+    expect stored_rows() == saved
+  })
+}
