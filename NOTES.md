@@ -1,11 +1,6 @@
 # Notes
 
 ## Open questions about the spec
-- **Should anyone be able to sign up, and store as much as they like?** Here they can, and quotas count
-  rows and not bytes. One account filled a 1 GB server with 600 KB of long words and one alphabet, and
-  everyone's writes got 507 until it deleted them. Slow rules can also keep other writers waiting, for up
-  to a second at a time. A quota that fits the largest bank wouldn't stop that, so either close sign-up,
-  or give a new account a small quota in bytes. Until then, let only people you trust reach the service.
 - **Should a release rebuild the alphabets that are already saved?** Here it doesn't, since that would
   replace each one's report. So they miss its fixes to spelling until their rules next change, and the
   same rules again don't count. Any change does, such as repeating an item of `ignore`.
@@ -36,8 +31,11 @@
    length.
 7. Only a bank's people can see or change it, and only its editor or the bank's owner can change an
    alphabet.
+8. Nobody becomes a member without the code, and the code is never in a reply, a log or the saved data.
 
 ## Other rules that a user would notice
+- A sign-up without the right code gets the same 403 whatever else it has, even a name that's taken or a
+  body that can't be read. The code has to match exactly, case and spaces included.
 - Everyone in a bank may add, change and delete any of its entries, and search under any alphabet.
 - The owner adds a member by name, without asking them, and they may leave. An alphabet stays when its
   editor goes.

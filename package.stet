@@ -6,5 +6,10 @@ limits src/main.stet
   may read $BACKUP_SENT
   // `including` lets an operator link a subfolder to another disk, which they name in MORE_DATA.
   may edit ($DATA or data) including $MORE_DATA
+  // These would make a member without asking for the join code.
+  nobody may use members.sign_up, members.sign_up_and_log_in, members.sign_up_with_identity
+  nobody may use members.sign_up_as_guest, members.add_account
+  nobody may use members.add_admin_from_env, members.add_admin_from_env_with
+  only src/access may use settings.Secret.expose
   // A change that skipped the proofs in State.rules could leave an index out of step.
   nobody may use saved_state.Tx.skip_proof

@@ -1,6 +1,26 @@
 // Who may do what. A handler reaches a bank's rows only by the id in a Seat.
 import error
+import settings
+import sha256
 import ./state { Bank, State }
+
+// The code that the service's owner hands out to new members. With none, nobody can join.
+pub type JoinCode { secret: settings.Secret? }
+
+pub fn JoinCode.from_settings() -> JoinCode {
+  secret = settings.secret("JOIN_CODE")
+  if secret is some(code) and code.expose().char_count() < 16 {
+    fail settings.invalid("JOIN_CODE", "must have at least 16 characters")
+  }
+
+  JoinCode { secret }
+}
+
+pub fn JoinCode.admits(self, sent: Str) -> Bool {
+  claim result == (@secret is some(code) and code.expose().bytes == sent.bytes)
+
+  @secret is some(code) and sha256.constant_time_eq(code.expose(), sent)
+}
 
 // Someone's place in a bank. Anyone who has one may read and search the bank, and edit its entries.
 pub check Seat { pub readonly bank_id: Text, pub readonly bank: Bank, user_id: Text }

@@ -1,8 +1,11 @@
 // Signing up, logging in and leaving.
+import error
+import settings
 import server/account
 import server/http { Anyone, NoLimit, Request, Response, SignedIn }
 import server/members
 import server/verbs { Verbs }
+import ./access { JoinCode }
 import ./state { database, State }
 
 pub fn add_routes(edit router: http.Router<Text>) {
@@ -20,6 +23,15 @@ pub fn add_routes(edit router: http.Router<Text>) {
 
 // server/members limits these two itself.
 fn join(_: Anyone<NoLimit>, request: Request) -> Response {
+  claim before members.sign_up_by_name(_, _) { JoinCode.admits returned true }
+
+  // This comes first, so that a stranger learns nothing about a name. A code that's missing or
+  // can't be read counts as a wrong one.
+  is_invited = settings.Given<JoinCode>.get().admits(account.text_in(request, "code")) catch _ {
+    false
+  }
+
+  if not is_invited { fail error.forbidden("joining needs the right code") }
   members.sign_up_by_name(request, database)
 }
 

@@ -10,6 +10,7 @@ import server/http
 import server/jobs
 import server/members
 import server/saved_state
+import ./access { JoinCode }
 import ./accounts
 import ./alphabets
 import ./banks
@@ -17,6 +18,9 @@ import ./entries
 import ./report
 import ./search
 import ./state { State, database }
+
+// The only way to become a member is by `join`, which asks for the code.
+claim never uses members.sign_up_by_name except [accounts.join]
 
 fn add_routes(edit router: http.Router<Text>) {
   accounts.add_routes(edit router)
@@ -35,11 +39,13 @@ fn sign_in(request: http.SignInRequest) -> auth.SignIn<Text> {
   members.identify_caller(request, database.members())
 }
 
-// HOSTS lists the names that the server answers to, and DATA is the folder for its data.
+// HOSTS lists the names that the server answers to, DATA is the folder for its data, and JOIN_CODE
+// is what someone has to send to sign up.
 fn main() {
   system.private_file_modes()  // so that this machine's other users can't read what it saves
   host = settings.host("HOST") else "127.0.0.1"
   port = settings.port("PORT") else 8080
+  join_code = JoinCode.from_settings()
 
   http_config = http.Config {
     max_body: 1 << 20,
@@ -48,7 +54,7 @@ fn main() {
 
   // Check the settings first, since opening the data may upgrade it, and that can't be undone.
   http_config.validate(host)
-  with saved_state.Store = database.open() {
+  with saved_state.Store = database.open(), settings.Given = settings.give(join_code) {
     // Up to four cores serve requests. They share what's provided above, and each has its own
     // copy of anything that's created inside this call.
     cores.each(config.core_count(port), _ => {

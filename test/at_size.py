@@ -8,6 +8,7 @@ import urllib.parse
 
 ENTRIES = int(os.environ.get("ENTRIES", 30_000))
 ALPHABETS = int(os.environ.get("ALPHABETS", 3))
+JOIN_CODE = "sixteen-or-more-letters"
 LETTERS, POINTS = "אבגדהוזחטיכלמנסעפצקרשת", "\u05b0\u05b4\u05b5\u05b7\u05b8\u05b9"
 FINALS = dict(zip("כמנפצ", "ךםןףץ"))
 HEBREW = {
@@ -20,7 +21,8 @@ class Server:
     token = None
 
     def start(self):
-        self.process = subprocess.Popen([os.environ["PROGRAM"]], stdout=subprocess.PIPE)
+        env = {**os.environ, "JOIN_CODE": JOIN_CODE}
+        self.process = subprocess.Popen([os.environ["PROGRAM"]], stdout=subprocess.PIPE, env=env)
         assert self.process.stdout.readline(), "the server didn't start"
         self.connection = http.client.HTTPConnection("127.0.0.1", int(os.environ["PORT"]))
 
@@ -242,7 +244,7 @@ def main():
     server = Server()
     server.start()
     try:
-        login = {"name": "ann", "password": "a long password"}
+        login = {"name": "ann", "password": "a long password", "code": JOIN_CODE}
         server.token = server.call("POST", "/join", login)["token"]
         large_bank(server)
         banks_of_alike_words(server)
