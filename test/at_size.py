@@ -3,64 +3,18 @@
 
 PROGRAM is the server and PORT is a free port. ENTRIES and ALPHABETS set the bank's size.
 """
-import collections, contextlib, http.client, itertools, json, os, random, subprocess, time
-import urllib.parse
+import collections, contextlib, itertools, os, random, time, urllib.parse
+
+from server import JOIN_CODE, Server
 
 ENTRIES = int(os.environ.get("ENTRIES", 30_000))
 ALPHABETS = int(os.environ.get("ALPHABETS", 3))
-JOIN_CODE = "sixteen-or-more-letters"
 LETTERS, POINTS = "אבגדהוזחטיכלמנסעפצקרשת", "\u05b0\u05b4\u05b5\u05b7\u05b8\u05b9"
 FINALS = dict(zip("כמנפצ", "ךםןףץ"))
 HEBREW = {
     "ignore": ["\u0591..\u05c7", " "],
     "squares": [{"square": usual, "forms": [final]} for usual, final in FINALS.items()],
 }
-
-
-class Server:
-    token = None
-
-    def start(self):
-        env = {**os.environ, "JOIN_CODE": JOIN_CODE}
-        self.process = subprocess.Popen([os.environ["PROGRAM"]], stdout=subprocess.PIPE, env=env)
-        assert self.process.stdout.readline(), "the server didn't start"
-        self.connection = http.client.HTTPConnection("127.0.0.1", int(os.environ["PORT"]))
-
-    def kill(self):
-        self.process.kill()
-        self.process.wait()
-
-    def call(self, method, path, body=None, statuses=(200,)):
-        headers = {"content-type": "application/json"}
-        if self.token:
-            headers["authorization"] = f"Bearer {self.token}"
-        sent = None if body is None else json.dumps(body, ensure_ascii=False).encode()
-        self.connection.request(method, path, sent, headers)
-        reply = self.connection.getresponse()
-        text = reply.read()
-        assert reply.status in statuses, (method, path[:200], reply.status, text[:300])
-        return json.loads(text) if text else None
-
-    def create(self, path, body):
-        return f"{path}/{self.call('POST', path, body, [201])['id']}"
-
-    def add(self, bank, entries):
-        return self.call("POST", f"{bank}/imports", {"entries": entries}, [201])["ids"]
-
-    def pages(self, path, **terms):
-        found, after = [], ""
-        while after is not None:
-            query = urllib.parse.urlencode({**terms, "limit": 200, "after": after})
-            page = self.call("GET", f"{path}?{query}")
-            found += page["entries"]
-            after = page["next"]
-        return found
-
-    def wait_for(self, alphabet):
-        deadline = time.time() + 600
-        while self.call("GET", alphabet)["rebuilding"]:
-            assert time.time() < deadline, "the rebuild didn't end"
-            time.sleep(0.05)
 
 
 @contextlib.contextmanager

@@ -1,0 +1,50 @@
+"""The built server, for the scripts to run and call. PROGRAM is its path, and PORT is a free port."""
+import http.client, json, os, subprocess, time, urllib.parse
+
+JOIN_CODE = "sixteen-or-more-letters"
+
+
+class Server:
+    token = None
+
+    def start(self):
+        env = {**os.environ, "JOIN_CODE": JOIN_CODE}
+        self.process = subprocess.Popen([os.environ["PROGRAM"]], stdout=subprocess.PIPE, env=env)
+        assert self.process.stdout.readline(), "the server didn't start"
+        self.connection = http.client.HTTPConnection("127.0.0.1", int(os.environ["PORT"]))
+
+    def kill(self):
+        self.process.kill()
+        self.process.wait()
+
+    def call(self, method, path, body=None, statuses=(200,)):
+        headers = {"content-type": "application/json"}
+        if self.token:
+            headers["authorization"] = f"Bearer {self.token}"
+        sent = None if body is None else json.dumps(body, ensure_ascii=False).encode()
+        self.connection.request(method, path, sent, headers)
+        reply = self.connection.getresponse()
+        text = reply.read()
+        assert reply.status in statuses, (method, path[:200], reply.status, text[:300])
+        return json.loads(text) if text else None
+
+    def create(self, path, body):
+        return f"{path}/{self.call('POST', path, body, [201])['id']}"
+
+    def add(self, bank, entries):
+        return self.call("POST", f"{bank}/imports", {"entries": entries}, [201])["ids"]
+
+    def pages(self, path, **terms):
+        found, after = [], ""
+        while after is not None:
+            query = urllib.parse.urlencode({**terms, "limit": 200, "after": after})
+            page = self.call("GET", f"{path}?{query}")
+            found += page["entries"]
+            after = page["next"]
+        return found
+
+    def wait_for(self, alphabet):
+        deadline = time.time() + 600
+        while self.call("GET", alphabet)["rebuilding"]:
+            assert time.time() < deadline, "the rebuild didn't end"
+            time.sleep(0.05)
