@@ -1,0 +1,72 @@
+#!/usr/bin/env python3
+"""Runs the built server on data that earlier releases really saved, which is in old_data/.
+
+At commit eba171f, Ann made a bank with the words "tea\\r" and "tea", an alphabet with no rules, and
+one that ignores À..Å. At 7c26c85, whose spelling was different, she made another with no rules.
+"""
+import os, shutil
+
+from server import Server
+
+SAME_RULES = {"name": "Paper of ann", "rules": {}}
+
+
+def words_of_three(server, paper):
+    return [hit["word"] for hit in server.pages(f"{paper}/search", length=3)]
+
+
+def status(alphabet):
+    return alphabet["version"], alphabet["outdated"]
+
+
+def check(server):
+    server.token = server.call("POST", "/login", {"name": "ann", "password": "ann password"})["token"]
+    alphabets = f"/banks/{server.call('GET', '/banks')['banks'][0]['id']}/alphabets"
+    old, with_refused_rules, recent = [
+        f"{alphabets}/{each['id']}" for each in server.call("GET", alphabets)["alphabets"]
+    ]
+    new = server.create(alphabets, SAME_RULES)
+
+    # Starting a release, even twice, rebuilds nothing.
+    for _ in range(2):
+        assert words_of_three(server, old) == ["tea"]
+        assert words_of_three(server, recent) == words_of_three(server, new) == ["tea\r", "tea"]
+        listed = server.call("GET", alphabets)["alphabets"]
+        assert [status(each) for each in listed] == [(1, True), (1, True), (1, False), (1, False)]
+        assert [server.call("GET", each) for each in [old, with_refused_rules, recent, new]] == listed
+        server.kill()
+        server.start()
+
+    # The first of these rebuilds it, and the second keeps its version and its report.
+    for _ in range(2):
+        assert status(server.call("PUT", old, SAME_RULES)) == (2, False)
+        assert words_of_three(server, old) == ["tea\r", "tea"]
+        assert [
+            (
+                item["word"],
+                [twin["word"] for twin in item["became_identical_to"]],
+                item["changed_length"],
+                item["lengths_before"],
+                item["lengths"],
+            )
+            for item in server.pages(f"{old}/report")
+        ] == [("tea\r", ["tea"], True, [4], [3]), ("tea", ["tea\r"], False, [3], [3])]
+
+    assert status(server.call("PUT", recent, SAME_RULES)) == (1, False)
+
+    server.call("PUT", with_refused_rules, {**SAME_RULES, "rules": {"ignore": ["À..Å"]}}, [400])
+    assert status(server.call("GET", with_refused_rules)) == (1, True)
+    assert status(server.call("PUT", with_refused_rules, SAME_RULES)) == (2, False)
+
+
+def main():
+    shutil.copytree(os.path.join(os.path.dirname(__file__), "old_data"), "data")
+    server = Server()
+    server.start()
+    try:
+        check(server)
+    finally:
+        server.kill()
+
+
+main()
