@@ -1,4 +1,6 @@
+import server/saved_state
 import ./model { DrawnWord, Piece, Rule }
+import ./state { Bank, Definition, Entry, State }
 
 fn alphabet(rules: Str) -> Alphabet { Alphabet(json.decode_strict<Rules>(rules)) }
 
@@ -477,4 +479,73 @@ test "a Hebrew word's nth square is its nth letter, however that's written" (wor
   for text in [written, unicode.nfc(written)] {
     expect alphabet(hebrew).as_written(text) == word.map(it => "{ordinary[it.letter]}")
   }
+}
+
+// The rest are about saved alphabets, and are here because only this file can make an old one.
+type Release = earlier | this
+type RulesId = Int where 0 <= it < 3
+type Step = send(RulesId) | batch
+
+// The first releases kept control characters, and an ignored letter's marks.
+fn definition(choice: RulesId, release: Release) -> Definition {
+  rules = [Rules {}, Rules { ignore: ["O"] }, Rules { ignore: ["-"] }][choice]
+  var made = Alphabet(rules) catch _ { panic("the rules are bad") }
+  if release is :earlier {
+    made = Alphabet { ..made, ignored: made.ignored[controls.size..], drops_whole_letters: false }
+  }
+
+  Definition { name: "Paper", rules, alphabet: made }
+}
+
+test "once rules are sent, an alphabet spells as a new one does, whichever release saved it" (
+  first: (RulesId, Release),
+  being_built: (RulesId, Release)?,
+  steps: List<Step>,
+  last: RulesId,
+) {
+  words: List<state.Word> = ["tea\r", "tea", "nó", "a-b"]
+  key: (Text, Text) = ("words", "daily")
+  var saved = State(), tx = saved_state.fake_tx("ann", Moment.epoch())
+  saved.banks.put("words", Bank { name: "Words", owner: "ann" })
+  saved.save_entries("words", words.map(word => (tx.new_id(), Entry { word })))
+  saved.add_style(tx, key, definition(first.0, first.1))
+  if each(true, false) { saved.continue_rebuild(edit tx, key) }
+  if being_built is some((choice, release)) {
+    saved.redefine_style(edit tx, key, definition(choice, release))
+  }
+
+  var versions = Map<Int, Alphabet>()
+  for step in steps + [Step.send(last)] + List.filled(words.size, Step.batch) {
+    before = saved.styles.get(key) else panic("the alphabet has gone")
+    match step {
+      :send(choice) => saved.redefine_style(edit tx, key, definition(choice, :this))
+      :batch => saved.continue_rebuild(edit tx, key, batch_size: 1)
+    }
+
+    after = saved.styles.get(key) else panic("the alphabet has gone")
+    if step is :send(choice) {
+      wanted = definition(choice, :this).alphabet
+      expect after.latest().alphabet == wanted and after.current == before.current
+
+      // Rules that already spell as they should need no new version.
+      if before.latest().alphabet == wanted {
+        expect after == before
+      } else if before.current?.alphabet == wanted {
+        expect after.rebuild is none
+      }
+    }
+
+    for edition in [before.latest(), after.latest()] {
+      expect versions.get_or_insert(edition.version, edition.alphabet) == edition.alphabet
+    }
+
+    // When new rules take effect, the report compares them with what searches were finding.
+    if after.current is some(now) and after.current != before.current {
+      rows = saved.index.all().under(now.index_id).values()
+      expect rows.map(row => (row.spellings, row.before))
+        == words.map(word => (now.alphabet.spell(word), before.current?.alphabet.spell(word)))
+    }
+  }
+
+  expect saved.styles.get(key)?.current?.alphabet == definition(last, :this).alphabet
 }
