@@ -1,9 +1,6 @@
 # Notes
 
 ## Open questions about the spec
-- **Should a release rebuild the alphabets that are already saved?** Here it doesn't, since that would
-  replace each one's report. So they miss its fixes to spelling until their rules next change, and the
-  same rules again don't count. Any change does, such as repeating an item of `ignore`.
 - **Should someone have to agree to join a bank?** Here they don't. So a stranger can learn that a name
   is taken, and put a bank in that member's list. If the stranger then removes them, their retries of
   earlier writes, in any bank, get 409 `already_done` in place of the first reply.
@@ -32,6 +29,8 @@
 7. Only a bank's people can see or change it, and only its editor or the bank's owner can change an
    alphabet.
 8. Nobody becomes a member without the code, and the code is never in a reply, a log or the saved data.
+9. An alphabet that isn't outdated spells every word just as a new one with the same rules does, once
+   any rebuild is done. A release never rebuilds one by itself.
 
 ## Other rules that a user would notice
 - A sign-up without the right code gets the same 403 whatever else it has, even a name that's taken or a
@@ -58,14 +57,19 @@
   ignored, one that begins with a mark, or ignoring À..Å. An accented letter inside a range is left out
   only if its plain letter is.
 - The report is about the last change of rules alone. It covers the entries that were in the bank when
-  that took effect, until they're deleted or their word is changed. Sending the same rules again keeps it.
+  that took effect, until they're deleted or their word is changed. Sending the same rules again keeps it,
+  unless they're outdated.
 - A search can't name a square that's `|`, nor a pattern one that's `?`, unless it has another form.
 - A page of large entries may have fewer than `limit`. Only a null `next` means that it's the last.
 - In the report, an entry has changed length if it gained or lost a possible length, or has another as
   it's written, which is the first of `lengths`. It names the first 20 entries that it became identical
   to, and `has_more_identical` says if there are more.
 - New rules replace a rebuild that's under way, and the report then compares them with the rules that
-  searches were using. Going back to those keeps their `version`, which no other rules ever get.
+  searches were using. Going back to those keeps their `version`, which no other rules ever get. If
+  they're outdated, going back is a change like any other.
+- `outdated` is about the release, even if the fix touches none of an alphabet's words. Newer Unicode
+  tables count as a fix. It's false as soon as a PUT is accepted, though searches wait for the rebuild.
+- Outdated rules that would be refused today get 400 when they're sent again, and have to be mended.
 - A member owns at most 20 banks. A bank has at most 500,000 entries, 20 alphabets and 100 people.
 - A word has at most 200 characters, 100 clues and 50 fields. A clue or a field's value has at most
   1,000 bytes, a field's name 100, and a bank's or an alphabet's name 200.

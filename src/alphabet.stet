@@ -76,6 +76,10 @@ data Addition { marks: List<Char>, squares: Spelling }
 // which is its square, or that square's first form of one letter if the square has several.
 data Stem { letter: Text, shown: Text }
 
+// Raise this in any release that spells a word differently, so that saved alphabets are outdated.
+// They have to go on spelling as their indexes do, so make the change depend on `revision` too.
+const spelling_revision = 1
+
 // Rules that have been checked, in the form that's quickest to apply.
 pub type Alphabet {
   ignores_case: Bool,
@@ -92,15 +96,30 @@ pub type Alphabet {
   // Whether an ignored letter takes its marks with it. This is false only in an alphabet that an
   // earlier release saved, which has to go on spelling as its index does.
   drops_whole_letters: Bool = false,
+
+  // How the release that made this alphabet spelled. The defaults are for those that were saved
+  // without these, so they must never change.
+  revision: Int = 1,
+  unicode_version: Text = "17.0.0",
 }
 
 pub Alphabet is store.Row
 
+// Whether it was made by a release that spelled differently from this one. The releases before
+// revision 1 are known by their lack of `drops_whole_letters`.
+pub fn Alphabet.is_outdated(self) -> Bool {
+  not @drops_whole_letters or @revision != spelling_revision or @unicode_version != unicode.version
+}
+
 pub fn Alphabet.new(rules: Rules) -> Alphabet {
+  claim if succeeds { not result.is_outdated() }
+
   var alphabet = Alphabet {
     ignores_case: rules.ignore_case,
     ignored: controls,
     drops_whole_letters: true,
+    revision: spelling_revision,
+    unicode_version: unicode.version,
   }
 
   for i, item in rules.ignore { alphabet.add_ignored(item, "ignore[{i}]") }

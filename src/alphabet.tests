@@ -482,7 +482,7 @@ test "a Hebrew word's nth square is its nth letter, however that's written" (wor
 }
 
 // The rest are about saved alphabets, and are here because only this file can make an old one.
-type Release = earlier | this
+type Release = first | other_revision | other_unicode | this
 type RulesId = Int where 0 <= it < 3
 type Step = send(RulesId) | batch
 
@@ -490,10 +490,16 @@ type Step = send(RulesId) | batch
 fn definition(choice: RulesId, release: Release) -> Definition {
   rules = [Rules {}, Rules { ignore: ["O"] }, Rules { ignore: ["-"] }][choice]
   var made = Alphabet(rules) catch _ { panic("the rules are bad") }
-  if release is :earlier {
-    made = Alphabet { ..made, ignored: made.ignored[controls.size..], drops_whole_letters: false }
+  match release {
+    :first => {
+      made = Alphabet { ..made, ignored: made.ignored[controls.size..], drops_whole_letters: false }
+    }
+    :other_revision => made.revision += 1
+    :other_unicode => made.unicode_version = "16.0.0"
+    :this => {}
   }
 
+  expect made.is_outdated() == (release != :this)
   Definition { name: "Paper", rules, alphabet: made }
 }
 

@@ -45,13 +45,14 @@ pub fn finished(state: State, seat: Seat, id: Str) -> Edition {
 
 data Progress is Json { indexed: Int, entries: Int }
 
-// `version` and `rules` are the latest. Searches use them once `rebuilding` is null.
+// `version`, `rules` and `outdated` are the latest. Searches use them once `rebuilding` is null.
 data AlphabetView {
   id: Text,
   name: Text,
   editor: Text,
   version: Int,
   rules: Rules,
+  outdated: Bool,
   rebuilding: Progress?,
 }
 
@@ -59,13 +60,14 @@ AlphabetView is Json { writes_null = true }
 
 fn view(state: State, seat: Seat, id: Str) -> AlphabetView {
   style = find(state, seat, id)
-  Edition { version, rules, .. } = style.latest()
+  Edition { version, rules, alphabet, .. } = style.latest()
   rebuilding = style.rebuild.map(it => Progress {
     indexed: state.index.count_under(it.edition.index_id),
     entries: state.entries.count_under(seat.bank_id),
   })
 
-  AlphabetView { id, name: style.name, editor: style.editor, version, rules, rebuilding }
+  outdated = alphabet.is_outdated()
+  AlphabetView { id, name: style.name, editor: style.editor, version, rules, outdated, rebuilding }
 }
 
 data NewAlphabet is Json { name: Name, rules: Rules }

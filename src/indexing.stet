@@ -153,23 +153,26 @@ pub fn State.add_style(edit self, tx: Tx, key: (Text, Text), new: Definition) {
   @styles.insert(key, HouseStyle { name: new.name, editor: tx.user_id, current: none, rebuild })
 }
 
-// New rules replace any that are still being indexed. The current rules need no new index, so a
-// new name, or a request that's sent twice, keeps the last change's report.
+// New rules replace any that are still being indexed. The current rules need no new index unless
+// they're outdated, so a new name, or a request that's sent twice, keeps the last change's report.
 pub fn State.redefine_style(edit self, edit tx: Tx, key: (Text, Text), new: Definition) {
   claim if (old self).is_in_step() { @is_in_step() }
   claim @styles.differs_only_at(old @styles, key)
   claim @styles.row(key) is some(now) and now.editor == (old @styles).row(key)?.editor
+  claim @styles.row(key) is some(now)
+    and now.latest().rules == new.rules
+    and (new.alphabet.is_outdated() or not now.latest().alphabet.is_outdated())
 
   var style = @styles.get(key) else panic("the caller has found this alphabet")
   style.name = new.name
   latest = style.latest()
-  if new.rules != latest.rules {
+  if not latest.serves(new.rules) {
     if style.rebuild is some(abandoned) {
       @discard(edit tx, :index(abandoned.edition.index_id))
       style.abandoned_version = abandoned.edition.version
     }
 
-    style.rebuild = if style.current?.rules == new.rules {
+    style.rebuild = if style.current is some(current) and current.serves(new.rules) {
       none
     } else {
       @begin_rebuild(tx, new, max(latest.version, style.abandoned_version) + 1)

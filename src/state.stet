@@ -46,6 +46,9 @@ pub data Entry { word: Word, clues: Clues = [], fields: Fields = Map() }
 // One version of an alphabet's rules, which has an index of its own.
 pub data Edition { version: Int, rules: Rules, alphabet: Alphabet, index_id: Int }
 
+// Whether its index already spells as a new one for these rules would.
+fn Edition.serves(self, rules: Rules) -> Bool { @rules == rules and not @alphabet.is_outdated() }
+
 // An edition whose index has every entry up to the id `done_through`, and maybe some after it.
 pub data Rebuild { edition: Edition, done_through: Text, due: Moment }
 
