@@ -1,3 +1,4 @@
+import xxh
 import server/saved_state
 import ./model { DrawnWord, Piece, Rule }
 import ./state { Bank, Definition, Entry, State }
@@ -479,6 +480,31 @@ test "a Hebrew word's nth square is its nth letter, however that's written" (wor
   for text in [written, unicode.nfc(written)] {
     expect alphabet(hebrew).as_written(text) == word.map(it => "{ordinary[it.letter]}")
   }
+}
+
+// If this fails, saved alphabets no longer spell as new ones do. Raise `spelling_revision`, unless
+// it's the Unicode tables that have changed, and only then record the new hash here.
+test "spelling changes only with its revision" {
+  crowded = alphabet(`
+    {"ignore": ["-", "O", "\u0640", "\u05b0..\u05c7"],
+     "squares": [{"square": "IJ", "forms": ["Y"]}, {"square": "Е", "forms": ["Ё"]},
+                 {"square": "מ", "forms": ["ם"]}],
+     "alternatives": [{"written": "ו", "also": "וו"}, {"written": "\u05b4", "also": "י"},
+                      {"written": "\u05bb", "also": "ו"}, {"written": "IJ", "also": "I|J"},
+                      {"written": "J", "also": ""}]}
+    `)
+  pieces = "ijyoёםו- \r\u{301}\u{5b4}\u{5bb}\u{640}\u{200d}".char_list()
+  var spelled = List<Spellings>()
+  for made in [crowded, alphabet(`{"ignore_case": false}`)] {
+    for c in common_chars() { spelled.push(made.spell("y{c}\u{301}")) }
+    for a in pieces {
+      for size in [6, 7] { spelled.push(made.spell("{a}".repeat(size))) }
+      for b in pieces { spelled += pieces.map(c => made.spell("{a}{b}{c}")) }
+    }
+  }
+
+  hash = xxh.xxh64(json.encode(spelled.map(it => it.all)))
+  expect (spelling_revision, unicode.version, hash) == (1, "17.0.0", 9_078_959_597_526_381_138)
 }
 
 // The rest are about saved alphabets, and are here because only this file can make an old one.
