@@ -2,8 +2,7 @@
 
 ## Open questions about the spec
 - **Should someone have to agree to join a bank?** Here they don't. So a stranger can learn that a name
-  is taken, and put a bank in that member's list. If the stranger then removes them, their retries of
-  earlier writes, in any bank, get 409 `already_done` in place of the first reply.
+  is taken, and put a bank in that member's list.
 - **Are 64 spellings enough?** Seven places with an alternative pass that, and the word is then found
   only as it's written. The report says so, but the reply to adding the word doesn't.
 - **Does a form of several letters hold when they have marks that count?** Here it doesn't, since DŽ
@@ -31,6 +30,7 @@
 8. Nobody becomes a member without the code, and the code is never in a reply, a log or the saved data.
 9. An alphabet that isn't outdated spells every word just as a new one with the same rules does, once
    any rebuild is done. A release never rebuilds one by itself.
+10. A retry never does a write twice, and never shows a bank to someone who isn't in it.
 
 ## Other rules that a user would notice
 - A sign-up without the right code gets the same 403 whatever else it has, even a name that's taken or a
@@ -38,6 +38,10 @@
 - Everyone in a bank may add, change and delete any of its entries, and search under any alphabet.
 - The owner adds a member by name, without asking them, and they may leave. An alphabet stays when its
   editor goes.
+- A key is remembered for a day. After that, the same request is a new write and not a retry.
+- A retry gets its first reply while its sender is in that bank, whatever happens in any other, and even
+  if they were out of it in between. Otherwise it gets 404, as it does once the bank is deleted. But a
+  retry of leaving a bank, or of deleting it, gets its empty 204 again.
 - The same word may be added twice. Lists, searches and reports are in the order that entries were added.
 - Invisible characters, such as direction marks, joiners, tabs and line endings, never take a square.
   Spaces and hyphens do, unless they're ignored. A word whose every character is ignored is never found.

@@ -2,7 +2,7 @@
 import error
 import settings
 import sha256
-import ./state { Bank, State }
+import ./state { Bank, State, database }
 
 // The code that the service's owner hands out to new members. With none, nobody can join.
 pub type JoinCode { secret: settings.Secret? }
@@ -36,6 +36,10 @@ pub fn seat(state: State, user_id: Str, bank_id: Str) -> Seat {
   if not bank.admits(user_id) { fail error.not_found() }
   Seat { bank_id, bank, user_id }
 }
+
+// A retry gets its stored reply without running its change, and so without the `seat` that's asked
+// for there. So a write in a bank calls this first.
+pub fn require_seat(user_id: Str, bank_id: Str) { _ = seat(database.state(), user_id, bank_id) }
 
 // The key of one of the bank's rows.
 pub fn Seat.key(self, id: Str) -> (Text, Text) { (@bank_id, id) }

@@ -83,6 +83,7 @@ fn NewAlphabet.checked(self) -> Definition {
 // This and `redefine` index the first batch themselves, so a small bank is ready by their reply.
 fn create(caller: SignedIn<Text>, request: Request, bank: Str, new: NewAlphabet) -> Response {
   definition = request.compute(() => new.checked())
+  access.require_seat(caller.id, bank)
   database.write(request, caller, (state, tx) => {
     seat = access.seat(state, tx.user_id, bank)
     seat.require_editor_of(tx.user_id)
@@ -115,6 +116,7 @@ fn redefine(
   new: NewAlphabet,
 ) -> Response {
   definition = request.compute(() => new.checked())
+  access.require_seat(caller.id, bank)
   database.write(request, caller, (state, tx) => {
     seat = access.seat(state, tx.user_id, bank)
     seat.require_editor_of(find(state, seat, id).editor)
@@ -126,6 +128,7 @@ fn redefine(
 }
 
 fn delete(caller: SignedIn<Text>, request: Request, bank: Str, id: Str) -> Response {
+  access.require_seat(caller.id, bank)
   database.write(request, caller, (state, tx) => {
     seat = access.seat(state, tx.user_id, bank)
     seat.require_editor_of(find(state, seat, id).editor)

@@ -51,6 +51,7 @@ fn show(caller: SignedIn<Text>, bank: Str) -> BankView {
   BankView { id: bank, name: seat.bank.name, people }
 }
 
+// The reply is empty, so a retry can have it although the bank has gone.
 fn delete(caller: SignedIn<Text>, request: Request, bank: Str) -> Response {
   database.write(request, caller, (state, tx) => {
     access.seat(state, tx.user_id, bank).require_owner()
@@ -64,6 +65,7 @@ data NewPerson is Json { name: Name, role: Role }
 // Adds a member to the bank, or changes their role.
 fn add_person(caller: SignedIn<Text>, request: Request, bank: Str, new: NewPerson) -> Response {
   found = database.members().by_name(new.name)
+  access.require_seat(caller.id, bank)
   database.write(request, caller, (state, tx) => {
     seat = access.seat(state, tx.user_id, bank)
     seat.require_owner()
@@ -76,6 +78,8 @@ fn add_person(caller: SignedIn<Text>, request: Request, bank: Str, new: NewPerso
 }
 
 fn remove_person(caller: SignedIn<Text>, request: Request, bank: Str, id: Str) -> Response {
+  // Someone who leaves can retry that, and get its empty reply again.
+  if id != caller.id { access.require_seat(caller.id, bank) }
   database.write(request, caller, (state, tx) => {
     seat = access.seat(state, tx.user_id, bank)
     seat.require_may_remove(id)
@@ -86,7 +90,6 @@ fn remove_person(caller: SignedIn<Text>, request: Request, bank: Str, id: Str) -
     if not seat.bank.people.has(id) { fail error.not_found() }
 
     state.remove_person(bank, id)
-    tx.withhold_stored_responses(id)
     http.empty(204)
   })
 }

@@ -41,6 +41,7 @@ fn NewEntry.entry(self) -> Entry {
 }
 
 fn create(caller: SignedIn<Text>, request: Request, bank: Str, new: NewEntry) -> Response {
+  access.require_seat(caller.id, bank)
   database.write(request, caller, (state, tx) => {
     seat = access.seat(state, tx.user_id, bank)
     id = tx.new_id()
@@ -53,6 +54,7 @@ data Import is Json { entries: List<NewEntry> where it.size <= 500 }
 data Imported is Json { ids: List<Text> }
 
 fn create_many(caller: SignedIn<Text>, request: Request, bank: Str, batch: Import) -> Response {
+  access.require_seat(caller.id, bank)
   database.write(request, caller, (state, tx) => {
     seat = access.seat(state, tx.user_id, bank)
     entries = batch.entries.map(new => (tx.new_id(), new.entry()))
@@ -110,6 +112,7 @@ fn change(
   id: Str,
   changes: Changes,
 ) -> Response {
+  access.require_seat(caller.id, bank)
   database.write(request, caller, (state, tx) => {
     seat = access.seat(state, tx.user_id, bank)
     entry = changes.applied_to(error.found(state.entries.get(seat.key(id))))
@@ -128,6 +131,7 @@ fn add_clue(
   id: Str,
   new: NewClue,
 ) -> Response {
+  access.require_seat(caller.id, bank)
   database.write(request, caller, (state, tx) => {
     seat = access.seat(state, tx.user_id, bank)
     var entry = error.found(state.entries.get(seat.key(id)))
@@ -139,6 +143,7 @@ fn add_clue(
 }
 
 fn delete(caller: SignedIn<Text>, request: Request, bank: Str, id: Str) -> Response {
+  access.require_seat(caller.id, bank)
   database.write(request, caller, (state, tx) => {
     seat = access.seat(state, tx.user_id, bank)
     if not state.entries.has(seat.key(id)) { fail error.not_found() }

@@ -1,5 +1,6 @@
 // Ann sends every kind of write to two banks, each with a key. The banks' people then change, and
 // she retries them all after each change.
+import tasks
 import server/scenarios { Call, Reply, TestClient, kill, start, stored_rows, wait }
 import ./clients { add_alphabet, add_word, invite, new_bank, sign_up, with_server }
 
@@ -113,5 +114,22 @@ test "so it does on every route that writes in a bank, however she goes" {
         expect tried.has("{method} {pattern}")
       }
     }
+  })
+}
+
+test "a write and its retry that race with Ann's removal are done at most once" {
+  with_server(() => {
+    (ann, eve) = (sign_up("ann"), sign_up("eve"))
+    bank = new_bank(eve)
+    removal = eve.new_request("DELETE", "{bank}/people/{invite(eve, bank, ann, "setter")}", "")
+    entry = "{bank}/entries/{add_word(eve, bank, "secret")}"
+    adding = ann.with_header("idempotency-key", "k")
+      .new_request("POST", "{entry}/clues", `{"clue":"Hush-hush"}`)
+    calls = [adding, removal, adding]
+    replies = simulate(only: [], () => tasks.map_index(3, i => calls[i].send()))
+
+    was_added = replies.any(reply => reply.status() == 200)
+    expect eve.get(entry).int_at("clues.size") == if was_added { 1 } else { 0 }
+    expect adding.send().status() == 404
   })
 }
