@@ -1,20 +1,7 @@
 # Notes
 
 ## Open questions about the spec
-- **Should someone have to agree to join a bank?** Here they don't. So a stranger can learn that a name
-  is taken, and put a bank in that member's list.
-- **Are 64 spellings enough?** Seven places with an alternative pass that, and the word is then found
-  only as it's written. The report says so, but the reply to adding the word doesn't.
-- **Does a form of several letters hold when they have marks that count?** Here it doesn't, since DŽ
-  isn't DZ. So if יי is a square, ייַ takes two unless it's listed too.
-- **Who shares a word bank?** The spec doesn't say. Here a bank is private to its owner and the
-  people they add, as editors or as setters. An editor can change only the alphabets that they made,
-  so one paper can't change another's house style.
-- **Are alternative spellings rules or exceptions?** Here they're an alphabet's rules, which apply
-  to every word. An exception for one word is a rule that spells out that word.
-- **When are two entries identical, if each has several spellings?** Here, when they share any one.
-- **Does a crossing word bring its alternative spellings?** Here it doesn't. It's already in the
-  grid, so it's read just as it's typed.
+None.
 
 ## Rules that must always hold
 1. A word comes back exactly as I typed it, whatever an alphabet does to it.
@@ -36,12 +23,14 @@
 - A sign-up without the right code gets the same 403 whatever else it has, even a name that's taken or a
   body that can't be read. The code has to match exactly, case and spaces included.
 - Everyone in a bank may add, change and delete any of its entries, and search under any alphabet.
-- The owner adds a member by name, without asking them, and they may leave. An alphabet stays when its
-  editor goes.
+- A bank is private to its owner and the people they add, as editors or as setters. The owner adds a
+  member by name, without asking them, and they may leave. An editor can change only the alphabets that
+  they made, and an alphabet stays when its editor goes.
 - A key is remembered for a day. After that, the same request is a new write and not a retry.
 - A retry gets its first reply while its sender is in that bank, whatever happens in any other, and even
   if they were out of it in between. Otherwise it gets 404, as it does once the bank is deleted. But a
-  retry of leaving a bank, or of deleting it, gets its empty 204 again.
+  retry of leaving a bank, or of deleting it, gets its empty 204 again, and one of making a bank still gets
+  its id and the name that was sent.
 - The same word may be added twice. Lists, searches and reports are in the order that entries were added.
 - Invisible characters, such as direction marks, joiners, tabs and line endings, never take a square.
   Spaces and hyphens do, unless they're ignored. A word whose every character is ignored is never found.
@@ -50,6 +39,10 @@
 - It makes no difference whether an accent was typed as part of its letter or after it.
 - Letters that share a square still do when they carry the same marks. A rule that names the marked
   letter itself comes first.
+- A form of several letters matches only as it's listed, with any marks that count. So DŽ isn't DZ.
+- Alternatives are an alphabet's rules, and apply to every word. So כל to כול also turns כלב into כולב.
+- A crossing word is read just as it's typed, without its alternatives, since it's already in the grid.
+- Two entries are identical when they share any one spelling.
 - Alternatives apply to entries, and not to what's typed in a search. They go one way, each place is a
   separate choice, and one's result isn't changed by another. They match whole squares.
 - What a rule about a mark adds may also follow another rule's `also`, if the mark is on the last square

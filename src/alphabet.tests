@@ -116,6 +116,16 @@ test "the longest form fills a square, from the word's start" {
     == "IJ S V R IJ IJ"
 }
 
+test "a form of several letters matches only as it's listed, marks included" {
+  expect squares(`{"squares": [{"square": "יי"}]}`, "ווייַן") == "ו ו י יַ ן"
+  for rules in [
+    `{"squares": [{"square": "יי", "forms": ["ייַ"]}]}`,
+    `{"squares": [{"square": "יי"}], "ignore": ["\u05b7"]}`,
+  ] {
+    expect squares(rules, each("וויין", "ווייַן")) == "ו ו יי ן"
+  }
+}
+
 test "a pattern has one item for each square" {
   dutch = alphabet(`{"ignore": ["?"], "squares": [{"square": "IJ"}]}`)
   expect dutch.pattern("?ij??") == [none, some("IJ"), none, none]
