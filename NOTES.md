@@ -1,7 +1,11 @@
 # Notes
 
 ## Open questions about the spec
-None.
+- Should a `not_on` text that's only marks stop a rule whose place is several squares, if one of them has
+  the marks? For now it doesn't, since that text matches one square, and `not_on` has to match the whole
+  place.
+- Should an exception's own texts get 400 when they're sent again, if later rules have left one with no
+  squares? For now they do, as outdated rules that would be refused do. The exception stays as it was.
 
 ## Rules that must always hold
 1. A word comes back exactly as I typed it, whatever an alphabet does to it.
@@ -13,11 +17,14 @@ None.
 6. After an alphabet changes, its report has every entry that became identical to another or changed
    length.
 7. Only a bank's people can see or change it, and only its editor or the bank's owner can change an
-   alphabet.
+   alphabet, or set or delete its exceptions.
 8. Nobody becomes a member without the code, and the code is never in a reply, a log or the saved data.
 9. An alphabet that isn't outdated spells every word just as a new one with the same rules does, once
    any rebuild is done. A release never rebuilds one by itself.
 10. A retry never does a write twice, and never shows a bank to someone who isn't in it.
+11. Under an alphabet, an entry with an exception is found by just those spellings, through edits, rebuilds
+    and restarts. No other entry or alphabet spells differently for it.
+12. An alternative is used at every place that it matches and its conditions allow, and nowhere else.
 
 ## Other rules that a user would notice
 - A sign-up without the right code gets the same 403 whatever else it has, even a name that's taken or a
@@ -40,7 +47,11 @@ None.
 - Letters that share a square still do when they carry the same marks. A rule that names the marked
   letter itself comes first.
 - A form of several letters matches only as it's listed, with any marks that count. So DŽ isn't DZ.
-- Alternatives are an alphabet's rules, and apply to every word. So כל to כול also turns כלב into כולב.
+- Alternatives are an alphabet's rules, and apply to every entry that has no exception. So כל to כול also
+  turns כלב into כולב, unless a condition stops it.
+- A condition looks at the word as it's written, with all of its marks, whatever other alternatives do to
+  it. That's so even where a rule about a mark adds to another rule's `also`. Past either end of the word,
+  no text matches. A condition that can never match is accepted.
 - A crossing word is read just as it's typed, without its alternatives, since it's already in the grid.
 - Two entries are identical when they share any one spelling.
 - Alternatives apply to entries, and not to what's typed in a search. They go one way, each place is a
@@ -48,14 +59,18 @@ None.
 - What a rule about a mark adds may also follow another rule's `also`, if the mark is on the last square
   of that rule's `written`, and isn't named in it. Additions to one square go in the order of their rules.
 - If alternatives would give a word over 64 spellings, one of over 400 squares, or over 64 ways to add to
-  one square, it's found only as it's written. The report always lists such words, with
-  `too_many_spellings`.
+  one square, it's found only as it's written. Only what the conditions allow is counted. The report
+  always lists such words, with `too_many_spellings`, unless they have an exception.
+- An exception's text may be just spaces if those take squares, and a `?` in it is a square like any other.
+  If later rules leave all of its texts with no squares, the entry isn't found under that alphabet.
+- During a rebuild, an exception is checked and shown under the new rules, while searches read its texts
+  under the old.
 - A rule that can't mean what it says gets 400, such as a form of two squares, one with a mark that's
   ignored, one that begins with a mark, or ignoring À..Å. An accented letter inside a range is left out
   only if its plain letter is.
 - The report is about the last change of rules alone. It covers the entries that were in the bank when
-  that took effect, until they're deleted or their word is changed. Sending the same rules again keeps it,
-  unless they're outdated.
+  that took effect, until they're deleted, their word is changed, or their exception in that alphabet is
+  set, changed or deleted. Sending the same rules again keeps it, unless they're outdated.
 - A search can't name a square that's `|`, nor a pattern one that's `?`, unless it has another form.
 - A page of large entries may have fewer than `limit`. Only a null `next` means that it's the last.
 - In the report, an entry has changed length if it gained or lost a possible length, or has another as
@@ -71,6 +86,6 @@ None.
 - A word has at most 200 characters, 100 clues and 50 fields. A clue or a field's value has at most
   1,000 bytes, a field's name 100, and a bank's or an alphabet's name 200.
 - An alphabet has at most 200 rules of each kind. A square has at most 20 forms, of 40 bytes each, and
-  each side of an alternative at most 120 bytes.
+  each side of an alternative at most 120 bytes, as has each text of its conditions.
 - An import has at most 500 entries and 4 MiB. One that takes over about a second to spell gets 422, or
   413 if its spellings fill its memory first. It saves nothing, so send it in smaller parts.
