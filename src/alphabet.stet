@@ -20,6 +20,7 @@ const max_squares = 400
 
 pub type RuleText = Text where it.size <= 120
 pub type Form = Text where it.size <= 40
+pub type ConditionTexts = List<RuleText> where it.size <= 20
 
 // An alphabet as its editor wrote it. Each item of `ignore` is a character, or a range like "0..9".
 pub data Rules is Json {
@@ -36,7 +37,16 @@ pub data SquareRule { square: Form, forms: List<Form> where it.size <= 20 = [] }
 // Wherever a word has `written`, the grid may have `also` instead. A mark in `written` has to be in
 // the word too, even if it's ignored. If `written` is only ignored marks, `also` may be added after
 // any square that has them.
-pub data AlternativeRule { written: RuleText, also: RuleText }
+//
+// It doesn't apply where a text of `not_on` matches just the squares of the place, one of
+// `not_before` those that come next, or one of `not_after` those that end just before it.
+pub data AlternativeRule {
+  written: RuleText,
+  also: RuleText,
+  not_on: ConditionTexts = [],
+  not_before: ConditionTexts = [],
+  not_after: ConditionTexts = [],
+}
 
 // `field` is a path into the Rules, such as "squares[2].forms[0]".
 pub data BadRule { field: Text, fault: Fault }
@@ -67,10 +77,24 @@ data Cell { text: Text, marks: List<Char> }
 fn Cell.has_marks(self, marks: [Char]) -> Bool { marks.all(mark => @marks.has(mark)) }
 
 type Trigger = cells(List<Cell>) | marks(List<Char>)
-data Alternative { trigger: Trigger, squares: Spelling }
+data Alternative { trigger: Trigger, squares: Spelling, conditions: Conditions = Conditions {} }
 
 // An alternative that's only about ignored marks. `squares` may follow a square that has them.
-data Addition { marks: List<Char>, squares: Spelling }
+data Addition { marks: List<Char>, squares: Spelling, conditions: Conditions = Conditions {} }
+
+data Conditions {
+  not_on: List<Condition> = [],
+  not_before: List<Condition> = [],
+  not_after: List<Condition> = [],
+}
+
+// One text of a condition, which matches `size` squares. An alphabet may have 12,000 of these and
+// is read by every search, so its cells are packed. `squares` is as `lined` writes it, and lists
+// none if the text is only marks. `marks` has each square's in turn, with a `gap` between.
+data Condition { size: Size, squares: Text, marks: Text }
+
+// This is invisible, so it's never among a cell's marks.
+const gap = '\u{ad}'
 
 // A form of one letter, in NFD, to which a word may add marks. In the grid they go on `shown`,
 // which is its square, or that square's first form of one letter if the square has several.
@@ -199,10 +223,45 @@ fn Alphabet.add_alternative(edit self, rule: AlternativeRule, field: Str) {
   }
 
   if changes_nothing { fail BadRule { field: "{field}.also", fault: :no_change } }
-  match trigger {
-    :cells(_) => @alternatives.push_unique(Alternative { trigger, squares })
-    :marks(marks) => @additions.push_unique(Addition { marks, squares })
+
+  conditions = Conditions {
+    not_on: @parse_conditions(rule.not_on, "{field}.not_on"),
+    not_before: @parse_conditions(rule.not_before, "{field}.not_before"),
+    not_after: @parse_conditions(rule.not_after, "{field}.not_after"),
   }
+
+  match trigger {
+    :cells(_) => @alternatives.push_unique(Alternative { trigger, squares, conditions })
+    :marks(marks) => @additions.push_unique(Addition { marks, squares, conditions })
+  }
+}
+
+fn Alphabet.parse_conditions(self, texts: ConditionTexts, field: Str) -> List<Condition> {
+  List.filled_by(texts.size, i => match @parse_trigger(texts[i], "{field}[{i}]") {
+    :cells(cells) => Condition {
+      size: cells.size,
+      squares: lined(cells),
+      marks: packed(cells.map(cell => cell.marks)),
+    }
+    :marks(marks) => Condition { size: 1, squares: lined([]), marks: packed([marks]) }
+  })
+}
+
+// Puts a line break on both sides of each square. No square has one, so one such text begins or
+// ends with another only by whole squares.
+fn lined(cells: [Cell]) -> Text {
+  var text = "\n"
+  for cell in cells {
+    text.add(cell.text)
+    text.push('\n')
+  }
+
+  text
+}
+
+fn packed(marks_of_squares: [List<Char>]) -> Text {
+  last = marks_of_squares.find_last_where(marks => not marks.is_empty()) else return ""
+  marks_of_squares[..=last].map(marks => marks.map(c => "{c}").join("")).join("{gap}")
 }
 
 fn Alphabet.parse_trigger(self, written: Str, field: Str) -> Trigger {
@@ -387,17 +446,19 @@ pub data Spellings { all: List<Spelling>, has_too_many: Bool = false }
 
 // Each place where an alternative applies is a separate choice. The places that are chosen don't
 // overlap, and what one alternative puts in isn't changed by another. Each of a square's ignored
-// marks is a place of its own.
+// marks is a place of its own. Conditions look only at the word as it's written.
 pub fn Alphabet.spell(self, word: Str) -> Spellings {
   cells = @cells(word)
   written = cells.map(cell => cell.text)
   if written.is_empty() { return Spellings { all: [] } }
 
-  choices = List.filled_by(cells.size, at => @alternatives.filter_map(it => it.choice(cells[at..])))
-  may_add = @additions.any(it => cells.any(cell => cell.has_marks(it.marks)))
-  if not may_add and choices.all(here => here.is_empty()) { return Spellings { all: [written] } }
+  choices = List.filled_by(cells.size, at => @alternatives.filter_map(it => it.choice(cells, at)))
+  additions = List.filled_by(cells.size, at => @additions.filter_map(it => it.offered(cells, at)))
+  if additions.all(here => here.is_empty()) and choices.all(here => here.is_empty()) {
+    return Spellings { all: [written] }
+  }
 
-  match @combine(cells, choices) {
+  match combine(cells, choices, additions) {
     some(all) => Spellings { all }
     none => Spellings { all: [written], has_too_many: true }
   }
@@ -407,7 +468,8 @@ pub fn Alphabet.spell(self, word: Str) -> Spellings {
 // `spare_marks`, which the last of those had.
 data Choice { size: Size, squares: Spelling, spare_marks: List<Char> = [] }
 
-fn Alternative.choice(self, rest: [Cell]) -> Choice? {
+fn Alternative.choice(self, cells: [Cell], at: Size) -> Choice? {
+  rest = cells[at..]
   match @trigger {
     // Only an alphabet that an earlier release saved has these in place of `additions`.
     :marks(marks) => {
@@ -421,6 +483,8 @@ fn Alternative.choice(self, rest: [Cell]) -> Choice? {
         if rest[i].text != cell.text or not rest[i].has_marks(cell.marks) { return none }
       }
 
+      if not @conditions.allow(cells, at, at + wanted.size) { return none }
+
       last = wanted.size - 1
       spare_marks = without(rest[last].marks, wanted[last].marks)
       Choice { size: wanted.size, squares: @squares, spare_marks }
@@ -428,13 +492,49 @@ fn Alternative.choice(self, rest: [Cell]) -> Choice? {
   }
 }
 
+// This addition, with no more conditions to meet, if it applies to the square `cells[at]`.
+fn Addition.offered(self, cells: [Cell], at: Size) -> Addition? {
+  if not (cells[at].has_marks(@marks) and @conditions.allow(cells, at, at + 1)) { return none }
+  Addition { marks: @marks, squares: @squares, conditions: Conditions {} }
+}
+
+// Whether a rule may apply at the place `cells[start..end]`.
+fn Conditions.allow(self, cells: [Cell], start: Size, end: Size) -> Bool {
+  if self == Conditions {} { return true }
+
+  (before, place, after) = (lined(cells[..start]), lined(cells[start..end]), lined(cells[end..]))
+  is_on = @not_on.any(it => {
+    it.size == end - start and place.starts_with(it.squares) and it.finds_marks(cells[start..end])
+  })
+
+  is_before = @not_before.any(it => {
+    it.size <= cells.size - end and after.starts_with(it.squares) and it.finds_marks(cells[end..])
+  })
+
+  is_after = @not_after.any(it => {
+    it.size <= start and before.ends_with(it.squares) and it.finds_marks(cells[start - it.size..])
+  })
+
+  not (is_on or is_before or is_after)
+}
+
+// Whether the first of `cells` have the marks that this text needs on each.
+fn Condition.finds_marks(self, cells: [Cell]) -> Bool {
+  var at = 0
+  for c in @marks.chars {
+    if c == gap { at += 1 } else if not cells[at].marks.has(c) { return false }
+  }
+
+  true
+}
+
 fn without(marks: [Char], taken: [Char]) -> List<Char> { marks.filter(mark => not taken.has(mark)) }
 
 // Returns what may follow a square that has these marks, beginning with nothing, or none if there
 // are too many ways to choose. Additions go in the order of their rules, and no mark is used twice.
-fn Alphabet.additions_for(self, marks: List<Char>) -> Set<Spelling>? {
+fn additions_for(offered: [Addition], marks: List<Char>) -> Set<Spelling>? {
   var ways: List<(Spelling, List<Char>)> = [([], marks)]
-  for addition in @additions {
+  for addition in offered {
     for i in 0..ways.size {
       (added, spare) = ways[i]
       if addition.marks.all(mark => spare.has(mark)) {
@@ -460,7 +560,7 @@ fn numbered(edit known: Set<Square>, squares: [Square]) -> Numbered {
 }
 
 // Returns every spelling that the choices at each square allow, or none if there are too many.
-fn Alphabet.combine(self, cells: [Cell], choices: [List<Choice>]) -> List<Spelling>? {
+fn combine(cells: [Cell], choices: [List<Choice>], additions: [List<Addition>]) -> List<Spelling>? {
   // `endings[at]` is the ways to spell `cells[at..]`, and the written way is the first of them.
   var endings = List.filled(cells.size + 1, List<Numbered>()), known = Set<Square>()
   endings[cells.size].push([])
@@ -469,7 +569,7 @@ fn Alphabet.combine(self, cells: [Cell], choices: [List<Choice>]) -> List<Spelli
     var found = Set<Numbered>()
     for choice in [written] + choices[at] {
       chosen = numbered(edit known, choice.squares)
-      for added in try @additions_for(choice.spare_marks) {
+      for added in try additions_for(additions[at + choice.size - 1], choice.spare_marks) {
         start = (copy chosen) + numbered(edit known, added)
         for ending in endings[at + choice.size] {
           size = at + start.size + ending.size  // with the written squares before it

@@ -1,5 +1,6 @@
 import xxh
 import server/saved_state
+import ./clients { full_spelling }
 import ./model { DrawnWord, Piece, Rule }
 import ./state { Bank, Definition, Entry, State }
 
@@ -330,6 +331,87 @@ test "an alternative that can't mean what it says is refused" {
   }
 }
 
+test "conditions keep Hebrew full spelling to real words" {
+  for word in ["שָׁלוֹם", "רֹאשׁ", "שִׁיר", "מִכְתָּב", "מִיקְרוֹבִּיוֹלוֹגִיָּה"] {
+    expect alphabet(full_spelling).spell(word)
+      == Spellings { all: [alphabet(full_spelling).as_written(word)] }
+  }
+
+  expect spellings(full_spelling, "חֹדֶשׁ") == ["ח ד ש", "ח ו ד ש"]
+  expect spellings(full_spelling, "סִפּוּר") == ["ס פ ו ר", "ס י פ ו ר"]
+}
+
+test "a condition looks at the word as it's written" {
+  rules = `
+    {"alternatives": [{"written": "A", "also": "E"},
+                      {"written": "B", "also": "P", "not_after": ["E"]}]}
+    `
+  expect spellings(rules, "ab") == ["A B", "A P", "E B", "E P"]
+  expect spellings(rules, "eb") == ["E B"]
+  expect spellings(rules, "beb") == ["B E B", "P E B"]
+}
+
+test "a condition matches whole squares, and needs its marks" {
+  rules = `
+    {"ignore": ["\u0301"], "squares": [{"square": "IJ", "forms": ["Y"]}],
+     "alternatives": [{"written": "A", "also": "B", "not_before": ["I", "tét"], "not_after": ["J", "ty"]}]}
+    `
+  for word in ["aij", "ija", "atet", "até", "at\u{301}et"] {
+    expect spellings(rules, word).size == 2
+  }
+
+  for word in ["ai", "ja", "atéts", "at\u{301}ét", "stija"] {
+    expect spellings(rules, word).size == 1
+  }
+}
+
+test "not_on has to match the whole place" {
+  rules = `
+    {"ignore": ["\u0301..\u0302"],
+     "alternatives": [{"written": "AE", "also": "X", "not_on": ["A", "aé", "AEB", "\u0302"]},
+                      {"written": "O", "also": "X", "not_on": ["\u0301\u0302"]}]}
+    `
+  for word in ["ae", "aeb", "âe", "aê", "ó"] { expect spellings(rules, word).size == 2 }
+  for word in ["aé", "ố"] { expect spellings(rules, word).size == 1 }
+}
+
+test "a rule about a mark looks at that mark's square, even after another rule's letters" {
+  rules = `
+    {"ignore": ["\u0301"],
+     "alternatives": [{"written": "AE", "also": "X"}, {"written": "AO", "also": "X"},
+                      {"written": "\u0301", "also": "S", "not_on": ["O", "X"], "not_after": ["BA"]}]}
+    `
+  expect spellings(rules, "aé") == ["A E", "A E S", "X", "X S"]
+  expect spellings(rules, "aó") == ["A O", "X"]
+  expect spellings(rules, "baé") == ["B A E", "B X"]
+}
+
+test "rules that differ only in their conditions each apply where they may" {
+  rules = `
+    {"alternatives": [{"written": "A", "also": "X", "not_before": ["B", "C"]},
+                      {"written": "A", "also": "X", "not_before": ["C"]}]}
+    `
+  expect spellings(rules, "abac") == ["A B A C", "X B A C"]
+}
+
+test "the limit counts only the spellings that the conditions leave" {
+  made = alphabet(`{"alternatives": [{"written": "A", "also": "B", "not_after": ["A"]}]}`)
+  expect made.spell("AAA-".repeat(6)).all.size == 64 and made.spell("AAA-".repeat(7)).has_too_many
+}
+
+test "a condition's text is refused as what's written would be" {
+  list = each("not_on", "not_before", "not_after")
+  (text, fault) = each(("", Fault.no_letters), ("\u{5bb}", :stray_mark), ("-A", :stray_mark))
+  rules =
+    `{"ignore": ["-"], "alternatives": [{"written": "A", "also": "B", "LIST": ["-", "TEXT"]}]}`
+  _ = alphabet(rules.replace("LIST", list).replace("TEXT", text)) catch BadRule(bad) {
+    expect bad == BadRule { field: "alternatives[0].{list}[1]", fault }
+    return
+  }
+
+  panic("it was accepted")
+}
+
 type Letter = a | b | c
 type Few = List<Letter> where it.size <= 2
 
@@ -399,6 +481,63 @@ test "every pair of pieces agrees with the model under crowded alphabets" {
   expect_as_in_model(model.rules_of(drawn), pairs + pairs.map(pair => "a{pair}a"))
 }
 
+type Side = on | before | after
+type ShortText = List<Piece> where 1 <= it.size <= 2
+data DrawnCondition { rule: u8, side: Side, text: ShortText }
+type DrawnConditions = List<DrawnCondition> where it.size <= 8
+
+fn with_condition(take rules: Rules, condition: DrawnCondition) -> Rules {
+  edit rule = rules.alternatives[Int(condition.rule) % rules.alternatives.size]
+  text = model.text_of(condition.text)
+  match condition.side {
+    :on => rule.not_on.push(text)
+    :before => rule.not_before.push(text)
+    :after => rule.not_after.push(text)
+  }
+
+  rules
+}
+
+// A rule about one square, one about two, and one about a mark, which may follow either.
+const one_of_each: List<Rule> = [:ignore_points, :a_may_be_bb, :mem_a_may_turn, :dagesh_may_add_a]
+
+test "conditions are checked and applied as in the model" (
+  drawn: List<Rule>,
+  conditions: DrawnConditions,
+  words: List<DrawnWord>,
+) {
+  var rules = model.rules_of(one_of_each + drawn)
+  var texts = words.first_items(4).map(word => model.text_of(word))
+  for condition in conditions {
+    more = with_condition(rules, condition)
+    if not model.makes_sense(more) {
+      expect Alphabet(more) fails BadRule { .. }
+      continue
+    }
+
+    // A drawn word seldom has the text beside a place where its rule applies.
+    text = model.text_of(condition.text)
+    place = rules.alternatives[Int(condition.rule) % rules.alternatives.size].written
+    texts += ["b{text}{place}", "b{place}{text}", "b{text}b{place}b{text}"]
+    rules = more
+  }
+
+  expect_as_in_model(rules, texts)
+}
+
+test "so is each piece as a condition, on each side of each kind of rule" {
+  rules = with_condition(model.rules_of(one_of_each), DrawnCondition {
+    rule: each(0, 1, 2),
+    side: each(Side.all),
+    text: [each(Piece.all)],
+  })
+
+  if not model.makes_sense(rules) { return }
+  words =
+    Piece.all.map(it => it.written).flat_map(it => ["{it}מa\u{5bc}{it}", "b{it}a\u{5bc}b{it}"])
+  expect_as_in_model(rules, words)
+}
+
 type Keystroke = piece(Piece) | unknown | bar
 
 test "a typed pattern agrees with the model" (drawn: List<Rule>, keys: List<Keystroke>) {
@@ -463,6 +602,21 @@ test "a rule about a mark can add to every spelling of the letter that has it" (
   if marked.has_too_many { return }
 
   expect Set.of(marked.all) == Set.of(without.all + without.all.map(it => it + ["Z"]))
+}
+
+test "a condition never adds a spelling, nor takes away the written one" (
+  drawn: List<Rule>,
+  condition: DrawnCondition,
+  word: DrawnWord,
+) {
+  rules = model.rules_of(one_of_each + drawn)
+  text = "{model.text_of(word)}a\u{5bc}{model.text_of(condition.text)}"
+  without = Alphabet(rules).spell(text)
+  narrowed = (Alphabet(with_condition(rules, condition)) catch _ { return }).spell(text)
+  expect narrowed.all[0] == without.all[0]
+  if without.has_too_many { return }
+
+  expect not narrowed.has_too_many and Set.of(without.all).has_all(Set.of(narrowed.all))
 }
 
 test "a setter can type any spelling that they're shown" (drawn: List<Rule>, word: DrawnWord) {

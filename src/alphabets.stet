@@ -10,10 +10,14 @@ import ./alphabet { Alphabet, Rules, Spellings }
 import ./state { Definition, Edition, HouseStyle, Name, State, Word, database }
 
 pub fn add_routes(edit router: http.Router<Text>) {
-  router.write("POST /banks/:bank/alphabets", create)
+  // The largest rules take 1.7 MB, or three times that if their letters are sent as \u escapes.
+  router.with(http.Options { max_body: 6 << 20 }, group => {
+    group.write("POST /banks/:bank/alphabets", create)
+    group.write("PUT /banks/:bank/alphabets/:id", redefine)
+  })
+
   router.read("GET /banks/:bank/alphabets", list)
   router.read("GET /banks/:bank/alphabets/:id", show)
-  router.write("PUT /banks/:bank/alphabets/:id", redefine)
   router.write("DELETE /banks/:bank/alphabets/:id", delete)
   router.read("GET /banks/:bank/alphabets/:id/spellings", spell)
   router.background(() => jobs.when_due(database, s => s.styles.times(it => it.rebuilds), rebuild))

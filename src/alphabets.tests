@@ -1,6 +1,7 @@
 import server/scenarios { becomes_true, power_loss, start }
 import ./clients {
-  add_alphabet, hebrew, import_words, invite, new_bank, set_rules, sign_up, with_server,
+  add_alphabet, add_word, full_spelling, hebrew, import_words, invite, new_bank, set_rules, sign_up,
+  with_server,
 }
 
 with scenarios
@@ -25,6 +26,47 @@ test "a bad rule is refused by its place, and changes nothing" {
     refusal = set_rules(ann, paper, `{"ignore":["-","é"]}`)
     expect refusal.status() == 400 and refusal.text_at("field") == "rules.ignore[1]"
     expect ann.get(paper).int_at("version") == 1
+  })
+}
+
+test "so is a bad condition" {
+  with_server(() => {
+    ann = sign_up("ann")
+    paper = add_alphabet(ann, new_bank(ann), full_spelling)
+    shown = ann.get(paper).body
+    refusal = set_rules(ann, paper, full_spelling.replace(`["א", "ה"]`, `[""]`))
+    expect refusal.status() == 400
+      and refusal.text_at("field") == "rules.alternatives[0].not_before[0]"
+
+    twenty = List.filled(20, `"א"`).join(",")
+    expect set_rules(ann, paper, full_spelling.replace(`"א"`, twenty)).status() == 400
+    expect ann.get(paper).body == shown
+    expect set_rules(ann, paper, full_spelling.replace(`"א", "ה"`, twenty)).status() == 200
+  })
+}
+
+test "adding conditions is a change of rules like any other" {
+  with_server(() => {
+    ann = sign_up("ann")
+    bank = new_bank(ann)
+    without = full_spelling
+      .replace(`, "not_on": ["ו"], "not_before": ["א", "ה"]`, "")
+      .replace(`, "not_before": ["י", "\u05b0"]`, "")
+    paper = add_alphabet(ann, bank, without)
+    _ = add_word(ann, bank, "שָׁלוֹם")
+    expect ann.get("{paper}/search?length=5").int_at("entries.size") == 1
+
+    for _ in 0..2 {
+      changed = set_rules(ann, paper, full_spelling)
+      expect changed.int_at("version") == 2
+        and changed.json_at("rules.alternatives.0.not_on") == `["ו"]`
+      report = ann.get("{paper}/report")
+      expect report.text_at("entries.0.word") == "שָׁלוֹם"
+      expect report.json_at("entries.0.lengths_before") == "[4,5]"
+        and report.json_at("entries.0.lengths") == "[4]"
+    }
+
+    expect ann.get("{paper}/search?length=5").int_at("entries.size") == 0
   })
 }
 

@@ -51,6 +51,16 @@ pub const hebrew = `
                {"square": "צ", "forms": ["ץ"]}]}
   `
 
+// Hebrew full spelling, which adds a vav or a yod for some points, where there isn't one already.
+pub const full_spelling = `
+  {"ignore": ["\u0591..\u05c7", " "],
+   "squares": [{"square": "מ", "forms": ["ם"]}],
+   "alternatives": [
+     {"written": "\u05b9", "also": "ו", "not_on": ["ו"], "not_before": ["א", "ה"]},
+     {"written": "\u05b4", "also": "י", "not_before": ["י", "\u05b0"]},
+     {"written": "\u05bb", "also": "ו"}]}
+  `
+
 fn definition(editor: TestClient, rules: Str) -> Text {
   "\{\"name\":\"Paper of {editor.name}\",\"rules\":{rules}}"
 }

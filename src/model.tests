@@ -46,6 +46,8 @@ pub type Rule =
   | qubuts_may_add_mem
   | both_points_may_add_b
   | dagesh_may_add_a
+  | b_may_be_mem_in_places
+  | qubuts_may_add_a_in_places
 
 pub fn with_rule(take rules: Rules, rule: Rule) -> Rules {
   match rule {
@@ -68,6 +70,18 @@ pub fn with_rule(take rules: Rules, rule: Rule) -> Rules {
     :qubuts_may_add_mem => add_alternative(edit rules, "\u{5bb}", "ם")
     :both_points_may_add_b => add_alternative(edit rules, "\u{5bc}\u{5bb}", "b")
     :dagesh_may_add_a => add_alternative(edit rules, "\u{5bc}", "a")
+    :b_may_be_mem_in_places => rules.alternatives.push_unique(AlternativeRule {
+      written: "b",
+      also: "מ",
+      not_before: ["b"],
+      not_after: ["a", "ם"],
+    })
+    :qubuts_may_add_a_in_places => rules.alternatives.push_unique(AlternativeRule {
+      written: "\u{5bb}",
+      also: "a",
+      not_on: ["מ"],
+      not_before: ["\u{5bc}", "b"],
+    })
   }
 
   rules
@@ -104,9 +118,20 @@ pub fn makes_sense(rules: Rules) -> Bool {
 
   rules.alternatives.all(rule => {
     written = squares(rules, rule.written)
-    written != typed(rules, rule.also) and not written.any(square => square.chars.all(is_mark))
+    written != typed(rules, rule.also)
+      and not written.any(square => square.chars.all(is_mark))
+      and (rule.not_on + rule.not_before + rule.not_after).all(text => can_be_matched(rules, text))
   })
 }
+
+// It has to begin with a letter that counts, or be only what's ignored.
+fn can_be_matched(rules: Rules, text: Str) -> Bool {
+  chars = visible(text)
+  first = chars.first() else return false
+  chars.all(c => is_ignored(rules, c)) or not (is_mark(first) or is_ignored(rules, first))
+}
+
+fn visible(text: Str) -> List<Char> { unicode.nfd(text).char_list().filter(c => c != '\u{200f}') }
 
 fn is_mark(c: Char) -> Bool { c is '\u{308}' | '\u{5bb}' | '\u{5bc}' }
 
@@ -126,9 +151,7 @@ fn texts(units: [Unit]) -> List<Text> { units.map(unit => unit.text) }
 
 fn letters(rules: Rules, text: Str) -> List<Unit> {
   var found = List<Unit>(), has_lost_letter = false
-  for c in unicode.nfd(text).chars {
-    if c == '\u{200f}' { continue }
-
+  for c in visible(text) {
     last = found.size - 1
     if is_ignored(rules, c) {
       if last >= 0 { found[last].ignored.push(c) }
@@ -220,12 +243,15 @@ pub fn pattern(rules: Rules, text: Str) -> List<Text?> {
 }
 
 // Tries every choice in turn, beginning with what's written.
-fn respelled(rules: Rules, rest: [Unit]) -> List<Spelling> {
+fn respelled(rules: Rules, word: [Unit], at: Int) -> List<Spelling> {
+  rest = word[at..]
   first = rest.first() else return [[]]
   var ways: List<(Spelling, Int, List<Char>)> = [([first.text], 1, first.ignored)]
   for rule in rules.alternatives {
     written = units(rules, rule.written)
-    if not written.is_empty() and begins_with(rest, written) {
+    if not written.is_empty()
+        and begins_with(rest, written)
+        and is_allowed(rules, rule, word, at, at + written.size) {
       last = written.size - 1
       left = rest[last].ignored.filter(c => not written[last].ignored.has(c))
       ways.push((typed(rules, rule.also), written.size, left))
@@ -235,12 +261,34 @@ fn respelled(rules: Rules, rest: [Unit]) -> List<Spelling> {
   about_marks = rules.alternatives.filter(rule => units(rules, rule.written).is_empty())
   var found = Set<Spelling>()
   for (start, size, marks) in ways {
-    for added in additions(rules, about_marks, marks) {
-      for ending in respelled(rules, rest[size..]) { _ = found.add(start + added + ending) }
+    end = at + size
+    allowed = about_marks.filter(rule => is_allowed(rules, rule, word, end - 1, end))
+    endings = respelled(rules, word, end)
+    for added in additions(rules, allowed, marks) {
+      for ending in endings { _ = found.add(start + added + ending) }
     }
   }
 
   found.keys()
+}
+
+// Tries each of the rule's texts on every run of squares that it could be about.
+fn is_allowed(rules: Rules, rule: AlternativeRule, word: [Unit], start: Size, end: Size) -> Bool {
+  next = List.filled_by(Size(word.size - end), more => (Int(end), end + 1 + more))
+  earlier = List.filled_by(start, from => (from, Int(start)))
+  not rule.not_on.any(text => matches_any(rules, text, word, [(start, end)]))
+    and not rule.not_before.any(text => matches_any(rules, text, word, next))
+    and not rule.not_after.any(text => matches_any(rules, text, word, earlier))
+}
+
+// Whether a condition's text matches just the squares of one of these runs.
+fn matches_any(rules: Rules, text: Str, word: [Unit], runs: [(Int, Int)]) -> Bool {
+  wanted = units(rules, text)
+  runs.any(((from, to)) => if wanted.is_empty() {
+    to - from == 1 and visible(text).all(c => word[from].ignored.has(c))
+  } else {
+    to - from == wanted.size and begins_with(word[from..to], wanted)
+  })
 }
 
 // Tries every set of the rules about marks, and keeps those that use each of `marks` at most once.
@@ -269,6 +317,6 @@ fn begins_with(word: [Unit], start: [Unit]) -> Bool {
 }
 
 pub fn spell(rules: Rules, word: Str) -> Spellings {
-  all = respelled(rules, units(rules, word)).filter(spelling => not spelling.is_empty())
+  all = respelled(rules, units(rules, word), 0).filter(spelling => not spelling.is_empty())
   if all.size > 64 { Spellings { all: [all[0]], has_too_many: true } } else { Spellings { all } }
 }
