@@ -464,6 +464,25 @@ pub fn Alphabet.spell(self, word: Str) -> Spellings {
   }
 }
 
+// The different spellings that an exception's texts make, in order. Each is read as a search's is,
+// and one with no squares is skipped.
+pub fn Alphabet.spell_as(self, texts: [Text]) -> Spellings {
+  claim not result.has_too_many
+  claim every spelling in result.all {
+    not spelling.is_empty() and any text in texts { @typed(text) == spelling }
+  }
+
+  claim every text in texts { @typed(text).is_empty() or result.all.has(@typed(text)) }
+
+  var all = List<Spelling>()
+  for text in texts {
+    spelling = @typed(text)
+    if not spelling.is_empty() { all.push_unique(spelling) }
+  }
+
+  Spellings { all }
+}
+
 // `squares` may take the place of the next `size` squares. An addition may follow them for
 // `spare_marks`, which the last of those had.
 data Choice { size: Size, squares: Spelling, spare_marks: List<Char> = [] }

@@ -3,7 +3,7 @@
 import server/saved_state { Tx }
 import ./alphabet { Alphabet, Rules, Spellings }
 import ./model { Piece, Rule }
-import ./state { Bank, Definition, Entry, State }
+import ./state { Bank, Definition, Entry, Exception, State }
 
 pub type Slot = Int where 0 <= it < 6
 pub type Choice = Int where 0 <= it < 3
@@ -12,12 +12,19 @@ pub type PaperId = daily | weekly
 // Short words are likelier to become identical.
 pub type ShortWord = List<Piece> where 1 <= it.size <= 3
 
+// An exception's texts, each in parts that have a | between.
+pub type Parts = List<ShortWord> where 1 <= it.size <= 2
+pub type DrawnTexts = List<Parts> where 1 <= it.size <= 3
+
 pub type Step =
   | add(ShortWord)
   | add_longer(Slot, Piece)
   | reword(Slot, ShortWord)
   | add_clue(Slot)
   | remove(Slot)
+  | except(PaperId, Slot, DrawnTexts)
+  | resend_exception(PaperId, Slot)
+  | delete_exception(PaperId, Slot)
   | redefine(PaperId, Choice)
   | batch(PaperId)
   | finish(PaperId)
@@ -31,7 +38,17 @@ pub data History {
 }
 
 // `before` is none if the last change of rules didn't cover this word.
-pub data ModelEntry { id: Text, word: Text, spellings: Spellings, before: Spellings? = none }
+pub data ModelEntry {
+  id: Text,
+  word: Text,
+  spellings: Spellings,
+  before: Spellings? = none,
+  exception: List<Text>? = none,
+}
+
+fn ModelEntry.spelled_under(self, rules: Rules) -> Spellings {
+  if @exception is some(texts) { model.spell_as(rules, texts) } else { model.spell(rules, @word) }
+}
 
 // The bank as one paper should see it. `asked` is the rules that are still being indexed.
 pub data Paper {
@@ -109,6 +126,13 @@ fn World.apply(edit self, step: Step, choices: [List<Rule>]) {
       @state.remove_entry(bank, entry.id)
       for edit paper in @papers { paper.entries.retain(it => it.id != entry.id) }
     }
+    :except(id, slot, texts) => {
+      @except(id, slot, texts.map(parts => parts.map(part => model.text_of(part)).join("|")))
+    }
+    :resend_exception(id, slot) => if @entry(slot, id) is some(entry) {
+      @except(id, slot, entry.exception)
+    }
+    :delete_exception(id, slot) => @except(id, slot, none)
     :redefine(id, choice) => {
       rules = model.rules_of(choices.get(choice) else [])
       @state.redefine_style(edit @tx, (bank, id.name), definition(rules))
@@ -124,8 +148,8 @@ fn World.apply(edit self, step: Step, choices: [List<Rule>]) {
   }
 }
 
-fn World.entry(self, slot: Slot) -> ModelEntry? {
-  entries = @papers[0].entries
+fn World.entry(self, slot: Slot, id: PaperId = :daily) -> ModelEntry? {
+  entries = @papers[Int(id)].entries
   if entries.is_empty() { none } else { entries[slot % entries.size] }
 }
 
@@ -140,6 +164,20 @@ fn World.save(edit self, id: Text, entry: Entry) {
   }
 }
 
+fn World.except(edit self, id: PaperId, slot: Slot, texts: List<Text>?) {
+  edit paper = @papers[Int(id)]
+  if paper.entries.is_empty() { return }
+
+  edit entry = paper.entries[slot % paper.entries.size]
+  exception = texts.map(all => Exception { texts: all.map(text => state.ExceptionText(text)) })
+  @state.save_exception((bank, id.name, entry.id), exception)
+  if entry.exception == texts { return }
+
+  entry.exception = texts
+  entry.spellings = entry.spelled_under(paper.rules)
+  entry.before = none
+}
+
 // It's up to the program which batch is the last. The new rules take effect with that one.
 fn World.index_batch(edit self, id: PaperId) {
   key: (Text, Text) = (bank, id.name)
@@ -151,7 +189,7 @@ fn World.index_batch(edit self, id: PaperId) {
   paper.rules = rules
   for edit entry in paper.entries {
     entry.before = entry.spellings
-    entry.spellings = model.spell(rules, entry.word)
+    entry.spellings = entry.spelled_under(rules)
   }
 }
 
@@ -177,6 +215,38 @@ pub fn busy() -> History {
       :reword(0, [:a]),
       :redefine(:daily, 0),
       :batch(:daily),
+      :redefine(:daily, 1),
+    ],
+  }
+}
+
+// The same with exceptions, which the two papers give to some of the same entries. Once dashes are
+// ignored, one of the first entry's texts has no squares, and the fifth is left with no spelling.
+pub fn busy_with_exceptions() -> History {
+  History {
+    ..busy(),
+    steps: [
+      :except(:daily, 0, [[[:dash]], [[:a], [:b]], [[:a, :b]]]),
+      :except(:weekly, 0, [[[:c]]]),
+      :except(:weekly, 1, [[[:c]]]),
+      :batch(:daily),
+      :except(:daily, 1, [[[:b, :dash]], [[:b]]]),
+      :except(:daily, 4, [[[:dash]]]),
+      :except(:daily, 5, [[[:c]]]),
+      :add_clue(0),
+      :redefine(:daily, 1),
+      :batch(:daily),
+      :reword(1, [:mem]),
+      :except(:daily, 1, [[[:a]]]),
+      :except(:daily, 2, [[[:a]]]),
+      :delete_exception(:daily, 1),
+      :remove(5),
+      :finish(:daily),
+      :resend_exception(:daily, 0),
+      :except(:daily, 4, [[[:a, :dash]]]),
+      :redefine(:daily, 0),
+      :batch(:daily),
+      :delete_exception(:daily, 0),
       :redefine(:daily, 1),
     ],
   }

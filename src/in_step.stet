@@ -2,10 +2,19 @@
 // every route and job keeps them so. None of this runs.
 part of state
 
-// Whether these are the spellings that the alphabet gives the word.
-pub spec fn is_spelled(alphabet: Alphabet, word: Word, spellings: Spellings) -> Bool {
+// Whether these are the spellings that the alphabet gives the exception's texts, or the word if it
+// has no exception.
+pub spec fn is_spelled(
+  alphabet: Alphabet,
+  word: Word,
+  exception: Exception?,
+  spellings: Spellings,
+) -> Bool {
   opaque
-  if alphabet.spell(word) returns expected { spellings == expected }
+  match exception {
+    some(it) => if alphabet.spell_as(it.texts) returns expected { spellings == expected }
+    none => if alphabet.spell(word) returns expected { spellings == expected }
+  }
 }
 
 // The alphabet of the style's index with this id, whether that's searched or still being built.
@@ -20,12 +29,13 @@ spec fn State.has_index(self, key: (Text, Text), index_id: Int) -> Bool {
 }
 
 // If the style has an index with this row, it's for one of the bank's entries, and has the
-// spellings of the word that's there now.
+// spellings of the word that's there now, or of its exception in this style.
 spec fn State.is_fresh(self, key: (Text, Text), at: (Int, Text)) -> Bool {
   if @styles.row(key) is some(style)
       and style.alphabet_of(at.0) is some(alphabet)
       and @index.row(at) is some(row) {
-    @entries.row((key.0, at.1)) is some(entry) and is_spelled(alphabet, entry.word, row.spellings)
+    @entries.row((key.0, at.1)) is some(entry)
+      and is_spelled(alphabet, entry.word, @exceptions.row((key.0, key.1, at.1)), row.spellings)
   }
 }
 
@@ -64,6 +74,7 @@ pub proof fn a_new_state_is_in_step() { claim State {}.is_in_step() }
 proof fn restyling_stays_in_step(before: State, after: State, key: (Text, Text)) {
   require identical(after.banks, before.banks), identical(after.entries, before.entries)
   require identical(after.index, before.index), before.indexes_made <= after.indexes_made
+  require identical(after.exceptions, before.exceptions)
   require after.styles.differs_only_at(before.styles, key)
   require if before.is_in_step() {
     before.styles.row(key) is some(was)

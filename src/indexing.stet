@@ -49,14 +49,15 @@ pub proof fn anagrams_share_a_key(a: [Square], b: [Square]) {
   claim if is_permutation(a, b) { squares_key(a) == squares_key(b) }
 }
 
-// Adds or replaces each entry, which comes with its id.
+// Adds or replaces each entry, which comes with its id. One whose word changes loses its
+// exceptions.
 pub fn State.save_entries(edit self, bank_id: Str, entries: [(Text, Entry)]) {
   claim if (old self).is_in_step() { @is_in_step() }
   claim every key: (Text, Text) {
     key.0 == bank_id or identical(@entries.row(key), (old @entries).row(key))
   }
 
-  styles = @styles.all().under(bank_id).values()
+  styles = @styles.all().under(bank_id).to_list()
   for (id, entry) in entries {
     invariant if (old self).is_in_step() { @is_in_step() }
     invariant every key: (Text, Text) {
@@ -67,7 +68,7 @@ pub fn State.save_entries(edit self, bank_id: Str, entries: [(Text, Entry)]) {
     @entries.put((bank_id, id), entry)
     if not is_new_word { continue }
 
-    for done, style in styles {
+    for done, ((_, style_id), style) in styles {
       invariant if (old self).is_in_step() { @keeps_indexes_apart() }
 
       // The only stale rows are this entry's, in the styles that are still to come.
@@ -75,40 +76,65 @@ pub fn State.save_entries(edit self, bank_id: Str, entries: [(Text, Entry)]) {
         every key: (Text, Text) {
           every at: (Int, Text) {
             @is_fresh(key, at)
-              or (key.0 == bank_id
-                and at.1 == id
-                and every i in 0..done { not identical(@styles.row(key), some(styles[i])) })
+              or (key.0 == bank_id and at.1 == id and every i in 0..done { key != styles[i].0 })
           }
         }
       }
 
-      @index_word(style, id, entry.word)
+      @exceptions.remove((bank_id, style_id, id))
+      @index_word(style, id, entry.word, none)
     }
   }
 }
 
-fn State.index_word(edit self, style: HouseStyle, id: Str, word: Word) {
+// Sets or replaces an entry's exception in one style, or deletes it if `exception` is none. To that
+// style's indexes, it's a new word.
+pub fn State.save_exception(edit self, key: ExceptionKey, exception: Exception?) {
+  claim if (old self).is_in_step() { @is_in_step() }
+  claim @exceptions.row(key) == exception and @exceptions.differs_only_at(old @exceptions, key)
+
+  if @exceptions.get(key) == exception { return }
+
+  (bank_id, style_id, id) = key
+  style = @styles.get((bank_id, style_id)) else panic("the caller has found this alphabet")
+  entry = @entries.get((bank_id, id)) else panic("the caller has found this entry")
+  if exception is some(it) { @exceptions.put(key, it) } else { @exceptions.remove(key) }
+  @index_word(style, id, entry.word, exception)
+}
+
+fn State.index_word(edit self, style: HouseStyle, id: Str, word: Word, exception: Exception?) {
   claim every at: (Int, Text) {
     if at.1 == id and style.alphabet_of(at.0) is some(alphabet) {
-      @index.row(at) is some(row) and is_spelled(alphabet, word, row.spellings)
+      @index.row(at) is some(row) and is_spelled(alphabet, word, exception, row.spellings)
     } else {
       identical(@index.row(at), (old @index).row(at))
     }
   }
 
   if style.current is some(current) {
-    @index.put((current.index_id, id), Indexed { spellings: current.alphabet.spell(word) })
+    @index.put((current.index_id, id), Indexed {
+      spellings: spell_entry(current.alphabet, word, exception),
+    })
   }
 
-  if style.rebuild is some(rebuild) { @index_anew(style.current, rebuild.edition, id, word) }
+  if style.rebuild is some(rebuild) {
+    @index_anew(style.current, rebuild.edition, id, word, exception)
+  }
 }
 
-fn State.index_anew(edit self, current: Edition?, next: Edition, id: Str, word: Word) {
+fn State.index_anew(
+  edit self,
+  current: Edition?,
+  next: Edition,
+  id: Str,
+  word: Word,
+  exception: Exception?,
+) {
   claim @index.differs_only_at(old @index, (next.index_id, id))
   claim @index.row((next.index_id, id)) is some(saved)
-    and is_spelled(next.alphabet, word, saved.spellings)
+    and is_spelled(next.alphabet, word, exception, saved.spellings)
 
-  var row = Indexed { spellings: next.alphabet.spell(word) }
+  var row = Indexed { spellings: spell_entry(next.alphabet, word, exception) }
   if current is some(edition) { row.before = @indexed(edition, id).spellings }
   @index.put((next.index_id, id), row)
 }
@@ -117,9 +143,9 @@ fn State.indexed(self, current: Edition, id: Str) -> Indexed {
   @index.get((current.index_id, id)) else panic("a current index has every entry")
 }
 
-// The entry that a row of one of the bank's indexes is for.
+// The entry that an exception, or a row of one of the bank's indexes, is for.
 pub fn State.indexed_entry(self, bank_id: Str, id: Str) -> Entry {
-  @entries.get((bank_id, id)) else panic("an index has no row for a deleted entry")
+  @entries.get((bank_id, id)) else panic("a deleted entry has no exception and no row in an index")
 }
 
 pub fn State.remove_entry(edit self, bank_id: Str, id: Str) {
@@ -128,18 +154,23 @@ pub fn State.remove_entry(edit self, bank_id: Str, id: Str) {
     and @entries.differs_only_at(old @entries, (bank_id, id))
 
   @entries.remove((bank_id, id))
-  styles = @styles.all().under(bank_id).values()
-  for done, style in styles {
+  styles = @styles.all().under(bank_id).to_list()
+  for done, ((_, style_id), style) in styles {
+    invariant every key: ExceptionKey {
+      (key.0, key.2) == (bank_id, id) or identical(@exceptions.row(key), (old @exceptions).row(key))
+    }
+
     invariant every at: (Int, Text) {
       @index.row(at) is none or identical(@index.row(at), (old @index).row(at))
     }
 
     invariant every i in 0..done {
       every at: (Int, Text) {
-        if at.1 == id and styles[i].alphabet_of(at.0) is not none { @index.row(at) is none }
+        if at.1 == id and styles[i].1.alphabet_of(at.0) is not none { @index.row(at) is none }
       }
     }
 
+    @exceptions.remove((bank_id, style_id, id))
     if style.current is some(current) { @index.remove((current.index_id, id)) }
     if style.rebuild is some(rebuild) { @index.remove((rebuild.edition.index_id, id)) }
   }
@@ -234,7 +265,7 @@ fn State.index_batch(
   proved require identical(@styles.row(key)?.rebuild, some(rebuild))
   claim if (old self).is_in_step() { @is_in_step() }
 
-  (bank_id, _) = key
+  (bank_id, style_id) = key
   deadline = Clock.monotonic() + batch_time
   var last = rebuild.done_through
   for (_, id) in @entries_after(bank_id, rebuild.done_through, batch_size) {
@@ -244,7 +275,7 @@ fn State.index_batch(
     }
 
     entry = @entries.get((bank_id, id)) else panic("that key was just listed")
-    @index_anew(current, rebuild.edition, id, entry.word)
+    @index_anew(current, rebuild.edition, id, entry.word, @exceptions.get((bank_id, style_id, id)))
     last = id
     if Clock.monotonic() >= deadline { break }
   }
@@ -263,5 +294,6 @@ pub fn State.remove_style(edit self, edit tx: Tx, key: (Text, Text)) {
 
   style = @styles.get(key) else panic("the caller has found this alphabet")
   for index_id in style.index_ids() { @discard(edit tx, :index(index_id)) }
+  @discard(edit tx, :exceptions_of_style(key))
   @styles.remove(key)
 }

@@ -320,3 +320,9 @@ pub fn spell(rules: Rules, word: Str) -> Spellings {
   all = respelled(rules, units(rules, word), 0).filter(spelling => not spelling.is_empty())
   if all.size > 64 { Spellings { all: [all[0]], has_too_many: true } } else { Spellings { all } }
 }
+
+// What an exception's texts make.
+pub fn spell_as(rules: Rules, texts: [Text]) -> Spellings {
+  all = texts.map(text => typed(rules, text)).filter(spelling => not spelling.is_empty())
+  Spellings { all: Set.of(all).keys() }
+}

@@ -292,7 +292,9 @@ test "whatever happens around a rebuild, the report's pages agree with the model
   history.replay(expect_report_as_in_model)
 }
 
-test "so they do after a busy rebuild" { histories.busy().replay(expect_report_as_in_model) }
+test "so they do after a busy rebuild" {
+  each(histories.busy(), histories.busy_with_exceptions()).replay(expect_report_as_in_model)
+}
 
 test "an entry's twins are in the order that they were added, whichever spelling they share" {
   History {

@@ -255,7 +255,7 @@ test "so does each way through the index, in a busy rebuild" {
   term = each(Term.length(1), :pattern(2), :anagram, :crossing(0, none), :crossing(0, 2))
   searches =
     List.filled_by(6, n => DrawnSearch { source: :spelling(u8(n)), terms: [term], limit: 1 })
-  expect_searches_as_in_scan(histories.busy(), searches)
+  expect_searches_as_in_scan(each(histories.busy(), histories.busy_with_exceptions()), searches)
 }
 
 fn query_string(wanted: Wanted) -> Text {

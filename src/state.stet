@@ -43,6 +43,22 @@ pub type FieldValue = Text where it.size <= 1_000
 pub type Fields = Map<FieldName, FieldValue> where it.size <= 50
 pub data Entry { word: Word, clues: Clues = [], fields: Fields = Map() }
 
+// Unlike a word, one of these may be blank, since a space can take a square.
+pub type ExceptionText = Text where it.char_count() <= 200, "must have at most 200 characters"
+pub type ExceptionTexts = List<ExceptionText> where 1 <= it.size <= 64
+
+// The texts that an entry is spelled by under one alphabet, in place of its word. They're stored as
+// they were sent, so that each edition can read them afresh.
+pub data Exception { texts: ExceptionTexts }
+
+// The ids of a bank, one of its alphabets and one of its entries.
+pub type ExceptionKey = (Text, Text, Text)
+
+// How an alphabet spells an entry, given its exception there if it has one.
+fn spell_entry(alphabet: Alphabet, word: Word, exception: Exception?) -> Spellings {
+  if exception is some(it) { alphabet.spell_as(it.texts) } else { alphabet.spell(word) }
+}
+
 // One version of an alphabet's rules, which has an index of its own.
 pub data Edition { version: Int, rules: Rules, alphabet: Alphabet, index_id: Int }
 
@@ -83,7 +99,7 @@ pub StyleIndexes is store.Indexes<(Text, Text), HouseStyle> {
 }
 
 // Rows that nothing leads to any more. There may be too many to remove in one change.
-pub type Leftovers = index(Int) | entries_of_bank(Text)
+pub type Leftovers = index(Int) | entries_of_bank(Text) | exceptions_of_style((Text, Text))
 pub data Cleanup { leftovers: Leftovers, due: Moment }
 pub data CleanupIndexes { due: store.Due }
 
@@ -92,12 +108,14 @@ pub CleanupIndexes is store.Indexes<Text, Cleanup> {
 }
 
 // Entries and styles are keyed by their bank and their id, and `index` by an index's id and an
-// entry's. Those three have to agree, so only this module's methods can change them.
+// entry's. Those three and the exceptions have to agree, so only this module's methods can change
+// them.
 pub type State {
   pub banks: store.Table<Text, Bank, store.InMemory, BankIndexes> = store.Table(),
   pub readonly entries: store.Table<(Text, Text), Entry> = store.Table(),
   pub readonly styles: store.Table<(Text, Text), HouseStyle, store.InMemory, StyleIndexes> =
     store.Table(),
+  pub readonly exceptions: store.Table<ExceptionKey, Exception> = store.Table(),
   pub readonly index: store.Table<(Int, Text), Indexed, store.InMemory, IndexKeys> = store.Table(),
   indexes_made: Int = 0,
   pub readonly cleanups: store.Table<Text, Cleanup, store.InMemory, CleanupIndexes> = store.Table(),
@@ -120,7 +138,8 @@ pub fn State.remove_bank(edit self, edit tx: Tx, bank_id: Str) {
   }
 
   // A new table won't compile until it's listed here.
-  State { banks: _, entries: _, styles: _, index: _, indexes_made: _, cleanups: _ } = self
+  State { banks: _, entries: _, styles: _, exceptions: _, index: _, indexes_made: _, cleanups: _ } =
+    self
   @banks.remove(bank_id)
   @discard(edit tx, :entries_of_bank(bank_id))
   keys = @styles.keys_in(:under(bank_id))
@@ -147,6 +166,10 @@ pub fn State.clean_up(edit self, edit tx: Tx, id: Str) {
     :entries_of_bank(bank_id) => {
       if @banks.has(bank_id) { panic("a bank is deleted before its entries are") }
       @entries.remove_range(:under(bank_id), batch_size).size
+    }
+    :exceptions_of_style(key) => {
+      if @styles.has(key) { panic("an alphabet is deleted before its exceptions are") }
+      @exceptions.remove_range(:under(key), batch_size).size
     }
   }
 
@@ -239,18 +262,31 @@ fn changed_banks(before: State, after: State) -> Set<Text> {
 // Whether each index that the bank's searches use has as many rows as the bank has entries.
 fn State.is_fully_indexed(self, bank_id: Str) -> Bool {
   size = @entries.count_under(bank_id)
-  editions = @styles.all().under(bank_id).values().filter_map(style => style.current)
-  editions.all(edition => @index.count_under(edition.index_id) == size)
+  index_ids = @styles.all().under(bank_id).map(row => row.value().current?.index_id)
+  index_ids.filter_map(id => id).all(id => @index.count_under(id) == size)
 }
 
 // Whether each of the bank's indexes has the spellings of `word` for this entry, or no row for it
-// if that's none.
+// if that's none, and no alphabet has an exception for it.
 fn State.is_indexed_as(self, bank_id: Str, id: Str, word: Text?) -> Bool {
-  @styles.all().under(bank_id).values().all(style => {
-    style.editions().all(edition => {
+  @styles.all().under(bank_id).to_list().all((((_, style_id), style)) => {
+    not @exceptions.has((bank_id, style_id, id)) and style.editions().all(edition => {
       @index.get((edition.index_id, id))?.spellings == word.map(it => edition.alphabet.spell(it))
     })
   })
+}
+
+// Whether a user may set or delete the exception with this key.
+fn State.lets_except(self, user_id: Str, key: ExceptionKey) -> Bool {
+  @banks.get(key.0) is some(bank)
+    and @styles.get((key.0, key.1)) is some(style)
+    and bank.lets_define(user_id, style.editor)
+}
+
+// Whether the word or the alphabet that an exception was for has gone.
+fn has_lapsed(before: State, after: State, key: ExceptionKey) -> Bool {
+  not after.styles.has((key.0, key.1))
+    or before.entries.get((key.0, key.2))?.word != after.entries.get((key.0, key.2))?.word
 }
 
 pub State is saved_state.Stored {
@@ -260,7 +296,7 @@ pub State is saved_state.Stored {
   // saved. A rule with a message is one that a request may break, and it gets 409.
   fn rules(before: State, after: State, edit tx: Tx) {
     // A new table won't compile until it's listed here.
-    State { banks, entries, styles, index: _, indexes_made: _, cleanups: _ } = after
+    State { banks, entries, styles, exceptions, index: _, indexes_made: _, cleanups: _ } = after
 
     by_owner =
       banks.all_changes(before.banks, (_, was, now) => may_change_bank(tx.user_id, was, now))
@@ -284,6 +320,25 @@ pub State is saved_state.Stored {
       tx.keeps_rule("only its editor or the bank's owner changes an alphabet", by_its_editor)
     proved require kept_by_its_editor
 
+    set_by_its_editor = exceptions.all_changes(before.exceptions, (key, _, now) => {
+      now is none or before.lets_except(tx.user_id, key)
+    })
+
+    kept_set_by_its_editor = tx.keeps_rule(
+      "only an alphabet's editor or the bank's owner sets an exception",
+      set_by_its_editor,
+    )
+    proved require kept_set_by_its_editor
+
+    is_rightly_dropped = exceptions.all_changes(before.exceptions, (key, _, now) => {
+      now is not none or has_lapsed(before, after, key) or before.lets_except(tx.user_id, key)
+    })
+
+    tx.guard_rule(
+      "anyone else drops an exception only with its word or alphabet",
+      is_rightly_dropped,
+    )
+
     changed = changed_banks(before, after)
     is_indexed = changed.all(bank_id => after.is_fully_indexed(bank_id))
     tx.guard_rule("an index that's searched has every entry", is_indexed)
@@ -293,7 +348,7 @@ pub State is saved_state.Stored {
       was is none or was?.word == now?.word or after.is_indexed_as(bank_id, id, now?.word)
     })
 
-    tx.guard_rule("no index keeps a word's old spellings", is_respelled)
+    tx.guard_rule("no index or exception keeps a word's old spellings", is_respelled)
     if not tx.skips_proof {
       proved require if before.is_in_step() { after.is_in_step() }
     }

@@ -154,6 +154,57 @@ test "no index keeps a word's old spellings, even one that's being rebuilt" {
   })
 }
 
+const tea_in_daily: ExceptionKey = ("words", "daily", "tea")
+
+fn state_with_exception() -> State {
+  var state = sample_state()
+  state.save_exception(tea_in_daily, Exception { texts: ["tee"] })
+  state
+}
+
+test "only an alphabet's editor or the bank's owner sets, changes or deletes an exception" {
+  user = each("ann", "ed", "rival", "sam", "bo", "")
+  var before = each(sample_state(), state_with_exception())
+  set_role(edit before, "rival", :editor)
+  exception: Exception? = each(none, some(Exception { texts: ["chai"] }))
+  expect is_allowed_from(before, user, state => state.save_exception(tea_in_daily, exception))
+    == (user == "ann" or user == "ed" or before.exceptions.get(tea_in_daily) == exception)
+}
+
+test "an exception goes with its word, whoever changes or deletes that" {
+  (is_deleted, is_kept) = (each(false, true), each(false, true))
+  expect is_kept != is_allowed_from(state_with_exception(), "sam", state => {
+    if is_deleted {
+      state.remove_entry("words", "tea")
+    } else {
+      state.save_entries("words", [("tea", Entry { word: "milk" })])
+    }
+
+    if is_kept {
+      state.exceptions.put(tea_in_daily, Exception { texts: ["tee"] })
+    }
+  })
+}
+
+test "a deleted alphabet's exceptions go too, and no other's do" {
+  var state = state_with_exception(), tx = tx_of("ed")
+  add_style(edit state, "daily too", "ed")
+  state.save_exception(("words", "daily too", "tea"), Exception { texts: ["chai"] })
+  for i in 0..2_500 {
+    add_word(edit state, "{i}")
+    state.save_exception(("words", "daily", "{i}"), Exception { texts: ["x"] })
+  }
+
+  state.remove_style(edit tx, ("words", "daily"))
+  expect is_allowed_from(state, "", after => finish_cleanups(edit after))
+  finish_cleanups(edit state)
+  expect state.exceptions.all().keys() == [("words", "daily too", "tea")]
+
+  state.remove_bank(edit tx, "words")
+  finish_cleanups(edit state)
+  expect state.exceptions.size() == 0
+}
+
 test "a bank has at most 20 alphabets" {
   expect is_allowed("ed", state => for i in 1..20 { add_style(edit state, "{i}", "ed") })
   expect not is_allowed("ed", state => for i in 1..21 { add_style(edit state, "{i}", "ed") })
@@ -261,6 +312,10 @@ fn expect_index_as_in_model(state: State, paper: Paper) {
   rows = state.index.all().under(current.index_id).to_list()
   expect rows.map((((_, id), row)) => (id, row.spellings, row.before))
     == paper.entries.map(entry => (entry.id, entry.spellings, entry.before))
+
+  exceptions = state.exceptions.all().under((histories.bank, paper.id)).to_list()
+  expect exceptions.map(((key, exception)) => (key.2, exception.texts.map(text => "{text}")))
+    == paper.entries.filter_map(entry => (entry.id, try entry.exception))
 }
 
 test "each index has its entries' spellings under its own rules, and those before" (
@@ -269,4 +324,6 @@ test "each index has its entries' spellings under its own rules, and those befor
   history.replay(expect_index_as_in_model)
 }
 
-test "so it does after a busy rebuild" { histories.busy().replay(expect_index_as_in_model) }
+test "so it does after a busy rebuild" {
+  each(histories.busy(), histories.busy_with_exceptions()).replay(expect_index_as_in_model)
+}
