@@ -2,7 +2,7 @@
 import error
 import settings
 import sha256
-import ./state { Bank, State, database }
+import ./state { Bank, ExceptionKey, State, database }
 
 // The code that the service's owner hands out to new members. With none, nobody can join.
 pub type JoinCode { secret: settings.Secret? }
@@ -44,13 +44,18 @@ pub fn require_seat(user_id: Str, bank_id: Str) { _ = seat(database.state(), use
 // The key of one of the bank's rows.
 pub fn Seat.key(self, id: Str) -> (Text, Text) { (@bank_id, id) }
 
+pub fn Seat.exception_key(self, alphabet_id: Str, entry_id: Str) -> ExceptionKey {
+  (@bank_id, alphabet_id, entry_id)
+}
+
 pub fn Seat.require_owner(self) {
   claim succeeds == (@user_id == @bank.owner)
 
   if @user_id != @bank.owner { fail error.forbidden("only the bank's owner can do that") }
 }
 
-// For making, changing or deleting an alphabet whose editor is `editor_id`.
+// For making, changing or deleting an alphabet whose editor is `editor_id`, or one of its
+// exceptions.
 pub fn Seat.require_editor_of(self, editor_id: Str) {
   claim if @user_id == @bank.owner {
     succeeds

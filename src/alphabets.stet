@@ -27,7 +27,7 @@ fn rebuild(edit state: State, edit tx: Tx, key: (Text, Text)) {
   state.continue_rebuild(edit tx, key)
 }
 
-fn find(state: State, seat: Seat, id: Str) -> HouseStyle {
+pub fn find(state: State, seat: Seat, id: Str) -> HouseStyle {
   error.found(state.styles.get(seat.key(id)))
 }
 

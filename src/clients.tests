@@ -73,3 +73,12 @@ pub fn add_alphabet(editor: TestClient, bank: Str, rules: Str) -> Text {
 pub fn set_rules(editor: TestClient, alphabet: Str, rules: Str) -> scenarios.Reply {
   editor.put(alphabet, definition(editor, rules))
 }
+
+pub fn set_exception(
+  editor: TestClient,
+  alphabet: Str,
+  entry_id: Str,
+  texts: List<Text>,
+) -> scenarios.Reply {
+  editor.put("{alphabet}/exceptions/{entry_id}", json.object().put("spellings", texts).finish())
+}

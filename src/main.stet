@@ -15,6 +15,7 @@ import ./accounts
 import ./alphabets
 import ./banks
 import ./entries
+import ./exceptions
 import ./report
 import ./search
 import ./state { State, database }
@@ -27,6 +28,7 @@ fn add_routes(edit router: http.Router<Text>) {
   banks.add_routes(edit router)
   entries.add_routes(edit router)
   alphabets.add_routes(edit router)
+  exceptions.add_routes(edit router)
   search.add_routes(edit router)
   report.add_routes(edit router)
   router.background(
@@ -49,7 +51,7 @@ fn main() {
 
   http_config = http.Config {
     max_body: 1 << 20,
-    logged_params: ["bank", "id"],  // The log shows these for each write.
+    logged_params: ["bank", "id", "entry"],  // The log shows these for each write.
   }
 
   // Check the settings first, since opening the data may upgrade it, and that can't be undone.

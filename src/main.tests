@@ -5,8 +5,8 @@ import server/request_search
 import server/scenarios { anonymous, day, kill, start, wait }
 import server/two_worlds
 import ./clients {
-  add_alphabet, add_word, hebrew, import_words, invite, log_in, new_bank, set_rules, sign_up,
-  with_server,
+  add_alphabet, add_word, hebrew, import_words, invite, log_in, new_bank, set_exception, set_rules,
+  sign_up, with_server,
 }
 
 test "a bank is made once for each idempotency key, even across a crash" with scenarios {
@@ -60,6 +60,7 @@ fn set_up_customer(name: Str) -> Customer {
   _ = add_word(setter, bank, "tea of {name}")
   paper = add_alphabet(owner, bank, `{}`)
   _ = set_rules(owner, paper, hebrew)
+  expect set_exception(owner, paper, first, ["{name} tee"]).status() == 200
   terms = "length={name.size + 5}&pattern=%3Feaof{name}&anagram={name}oftea&crosses=tea&at=1"
   found = owner.get("{paper}/search?{terms}&position=1&after={first}&limit=1")
   expect found.text_at("entries.0.word") == "tea of {name}"

@@ -14,10 +14,10 @@ data Sent { bank: Text?, route: Text, call: Call, reply: Reply }
 
 type Writer { client: TestClient, sent: List<Sent> = [] }
 
-fn Writer.send(edit self, bank: Str, route: Str, id: Str = "", body: Str = "") {
+fn Writer.send(edit self, bank: Str, route: Str, id: Str = "", body: Str = "", entry_id: Str = "") {
   [method, pattern] = route.words().list() else panic("a route is a method and a path")
-  call = @client.with_header("idempotency-key", "{@sent.size}")
-    .new_request(method, pattern.replace("/banks/:bank", bank).replace(":id", id), body)
+  path = pattern.replace("/banks/:bank", bank).replace(":id", id).replace(":entry", entry_id)
+  call = @client.with_header("idempotency-key", "{@sent.size}").new_request(method, path, body)
   reply = call.send()
   expect reply.status() < 300
   is_in_bank = @client.get(bank).status() == 200
@@ -31,6 +31,9 @@ fn Writer.send_an_editors_writes(edit self, bank: Str) {
   @send(bank, "POST /banks/:bank/imports", body: `{"entries":[{"word":"milk"}]}`)
   @send(bank, "POST /banks/:bank/entries/:id/clues", entry, `{"clue":"Hush-hush"}`)
   @send(bank, "PATCH /banks/:bank/entries/:id", entry, `{"fields":{"score":"50"}}`)
+  exception = "/banks/:bank/alphabets/:id/exceptions/:entry"
+  @send(bank, "PUT {exception}", paper, `{"spellings":["sekret"]}`, entry_id: entry)
+  @send(bank, "DELETE {exception}", paper, entry_id: entry)
   @send(bank, "DELETE /banks/:bank/entries/:id", entry)
   @send(bank, "POST /banks/:bank/alphabets", body: `{"name":"Daily","rules":{}}`)
   @send(bank, "PUT /banks/:bank/alphabets/:id", paper, `{"name":"Daily","rules":{"ignore":["-"]}}`)

@@ -1,0 +1,232 @@
+import tasks
+import server/scenarios { Reply, TestClient, becomes_true, kill, start }
+import ./clients {
+  add_alphabet, add_word, full_spelling, import_words, invite, new_bank, set_exception, set_rules,
+  sign_up, with_server,
+}
+
+with scenarios
+
+fn words(reply: Reply) -> List<Text> {
+  List.filled_by(Size(reply.int_at("entries.size")), i => reply.text_at("entries.{i}.word"))
+}
+
+fn found(setter: TestClient, alphabet: Str, query: Str) -> List<Text> {
+  words(setter.get("{alphabet}/search?{query}"))
+}
+
+test "an exception respells one entry under one alphabet, until it's deleted" {
+  with_server(() => {
+    ann = sign_up("ann")
+    bank = new_bank(ann)
+    dutch = `{"squares":[{"square":"IJ"}]}`
+    (first, second) = (add_alphabet(ann, bank, dutch), add_alphabet(ann, bank, dutch))
+    id = add_word(ann, bank, "bijectie")
+    expect ann.get("{first}/exceptions/{id}").status() == 404
+
+    reply = set_exception(ann, first, id, ["bi|jectie"])
+    expect reply.status() == 200 and reply.body == ann.get("{first}/exceptions/{id}").body
+    expect reply.body
+      == `{"id":"ID","word":"bijectie","spellings":["bi|jectie"],"squares":[["B","I","J","E","C","T","I","E"]]}`.replace(
+        "ID",
+        id,
+      )
+
+    queries = ["length=8", "length=7", "crosses=ijs&at=1"]
+    expect queries.map(it => found(ann, first, it)) == [["bijectie"], [], []]
+    expect queries.map(it => found(ann, second, it)) == [[], ["bijectie"], ["bijectie"]]
+    for paper in [first, second] {
+      expect ann.get("{paper}/spellings?word=bijectie").int_at("spellings.0.size") == 7
+    }
+
+    // As a crossing word, it still has its IJ.
+    expect found(ann, first, "crosses=bijectie&at=2").is_empty()
+
+    expect ann.delete("{first}/exceptions/{id}").status() == 204
+    expect queries.map(it => found(ann, first, it)) == [[], ["bijectie"], ["bijectie"]]
+    expect ann.get(first).int_at("version") == 1
+    expect ann.delete("{first}/exceptions/{id}").status() == 404
+  })
+}
+
+test "an exception's texts replace all of an entry's spellings" {
+  with_server(() => {
+    ann = sign_up("ann")
+    bank = new_bank(ann)
+    paper = add_alphabet(ann, bank, full_spelling)
+    ids = import_words(ann, bank, ["כל", "כלב", "עִם"])
+    pattern = "pattern={"ע??".percent_encode()}"
+    expect found(ann, paper, pattern) == ["עִם"]
+    _ = set_exception(ann, paper, ids[2], ["עם"])
+    expect found(ann, paper, pattern).is_empty()
+
+    reply = set_exception(ann, paper, ids[0], ["כל", "כול", "כָּל"])
+    expect reply.json_at("spellings") == `["כל","כול","כָּל"]`
+    expect reply.json_at("squares") == `[["כ","ל"],["כ","ו","ל"]]`
+
+    crossing = ann.get("{paper}/search?crosses={"כף".percent_encode()}&at=1")
+    expect words(crossing) == ["כל", "כלב"]
+    expect crossing.int_at("entries.0.matches.size") == 2
+      and crossing.int_at("entries.1.matches.size") == 1
+
+    expect words(ann.get("{paper}/exceptions")) == ["כל", "עִם"]
+    page = ann.get("{paper}/exceptions?limit=1")
+    expect page.json_at("entries") == "[{reply.body}]"
+    last = ann.get("{paper}/exceptions?limit=1&after={page.text_at("next")}")
+    expect words(last) == ["עִם"] and last.json_at("next") == "null"
+
+    // No alternative applies to a text.
+    expect set_exception(ann, paper, ids[2], ["עִם"]).json_at("squares") == `[["ע","מ"]]`
+  })
+}
+
+test "the report compares an exception's spellings, until that's changed" {
+  with_server(() => {
+    ann = sign_up("ann")
+    bank = new_bank(ann)
+    paper = add_alphabet(ann, bank, `{}`)
+    ids = import_words(ann, bank, ["NY", "newyork"])
+    _ = set_exception(ann, paper, ids[0], ["new york"])
+    _ = set_rules(ann, paper, `{"ignore":[" "]}`)
+
+    report = ann.get("{paper}/report")
+    expect words(report) == ["NY", "newyork"]
+    for i in 0..2 {
+      expect report.text_at("entries.{i}.became_identical_to.0.id") == ids[1 - i]
+    }
+
+    expect report.json_at("entries.0.lengths_before") == "[8]"
+      and report.json_at("entries.0.lengths") == "[7]"
+
+    expect set_exception(ann, paper, ids[0], ["new york"]).status() == 200
+    expect ann.get("{paper}/report").body == report.body
+
+    _ = set_exception(ann, paper, ids[0], ["NYC"])
+    expect ann.get("{paper}/report").body == `{"version":2,"entries":[],"next":null}`
+  })
+}
+
+test "an entry with an exception never has too many spellings" {
+  with_server(() => {
+    ann = sign_up("ann")
+    bank = new_bank(ann)
+    paper = add_alphabet(ann, bank, `{"alternatives":[{"written":"A","also":"B"}]}`)
+    id = add_word(ann, bank, "aaaaaaa")
+    texts = List.filled_by(64, n => "aaaaaaa{n}")
+    expect set_exception(ann, paper, id, texts).int_at("squares.size") == 64
+    expect words(ann.get("{paper}/report")).is_empty()
+
+    _ = ann.delete("{paper}/exceptions/{id}")
+    expect ann.get("{paper}/report").json_at("entries.0.too_many_spellings") == "true"
+  })
+}
+
+test "a text that later rules leave with no squares is skipped, and kept" {
+  with_server(() => {
+    ann = sign_up("ann")
+    bank = new_bank(ann)
+    paper = add_alphabet(ann, bank, `{}`)
+    id = add_word(ann, bank, "tea")
+    expect set_exception(ann, paper, id, [" ", "--"]).status() == 200
+
+    for (ignored, squares) in [
+      (`" "`, `[["-","-"]]`),
+      (`" ","-"`, "[]"),
+      ("", `[[" "],["-","-"]]`),
+    ] {
+      _ = set_rules(ann, paper, "\{\"ignore\":[{ignored}]}")
+      shown = ann.get("{paper}/exceptions/{id}")
+      expect shown.json_at("spellings") == `[" ","--"]` and shown.json_at("squares") == squares
+      expect found(ann, paper, "length=2").is_empty() == (squares == "[]")
+      expect found(ann, paper, "length=3").is_empty()
+      expect set_exception(ann, paper, id, [" ", "--"]).status()
+        == if ignored == "" { 200 } else { 400 }
+    }
+  })
+}
+
+test "a bad exception is refused, and changes nothing" {
+  with_server(() => {
+    ann = sign_up("ann")
+    bank = new_bank(ann)
+    paper = add_alphabet(ann, bank, `{"ignore":["-"]}`)
+    id = add_word(ann, bank, "tea")
+    longest = set_exception(ann, paper, id, ["ש".repeat(200)])
+    bad: List<List<Text>> = [
+      [],
+      ["tea", "-"],
+      List.filled(65, "tea"),
+      [""],
+      ["|"],
+      ["ש".repeat(201)],
+    ]
+    for texts in bad { expect set_exception(ann, paper, id, texts).status() == 400 }
+    expect set_exception(ann, paper, id, ["tea", "-"]).text_at("field") == "spellings[1]"
+
+    expect set_exception(ann, paper, add_word(ann, new_bank(ann), "tea"), ["tee"]).status() == 404
+    expect set_exception(ann, "{bank}/alphabets/none", id, ["tee"]).status() == 404
+    expect ann.get("{paper}/exceptions").json_at("entries") == "[{longest.body}]"
+  })
+}
+
+test "only the alphabet's editor or the bank's owner changes an exception, and the bank may read it" {
+  with_server(() => {
+    (ann, ed, rival, sam) = (sign_up("ann"), sign_up("edna"), sign_up("rival"), sign_up("sam"))
+    bank = new_bank(ann)
+    for editor in [ed, rival] { _ = invite(ann, bank, editor, "editor") }
+    _ = invite(ann, bank, sam, "setter")
+    paper = add_alphabet(ed, bank, `{"ignore":["-"]}`)
+    id = add_word(sam, bank, "color")
+    path = "{paper}/exceptions/{id}"
+    expect set_exception(ed, paper, id, ["colour"]).status() == 200
+
+    for (other, read, write) in [
+      (sam, 200, 403),
+      (rival, 200, 403),
+      (sign_up("stranger"), 404, 404),
+    ] {
+      expect other.get(path).status() == read and other.get("{paper}/exceptions").status() == read
+      expect set_exception(other, paper, id, ["hue"]).status() == write
+      expect other.delete(path).status() == write
+    }
+
+    _ = invite(ann, bank, ed, "setter")
+    expect ed.delete(path).status() == 403 and ann.delete(path).status() == 204
+  })
+}
+
+test "an exception lasts as long as its entry's word, and its alphabet" {
+  with_server(() => {
+    (ann, sam) = (sign_up("ann"), sign_up("sam"))
+    bank = new_bank(ann)
+    _ = invite(ann, bank, sam, "setter")
+    papers = [add_alphabet(ann, bank, `{"ignore":["-"]}`), add_alphabet(ann, bank, `{}`)]
+    ids = import_words(ann, bank, ["color", "gray", "ax"])
+    for paper in papers {
+      for i, text in ["colour", "grey", "axes"] { _ = set_exception(ann, paper, ids[i], [text]) }
+    }
+
+    entry = "{bank}/entries/{ids[0]}"
+    for body in [`{"clues":["Tint"]}`, `{"fields":{"score":"50"}}`, `{"word":"color"}`] {
+      expect sam.patch(entry, body).status() == 200
+    }
+
+    expect sam.post("{entry}/clues", `{"clue":"Shade"}`).status() == 200
+    for paper in papers {
+      expect sam.get("{paper}/exceptions/{ids[0]}").status() == 200
+      expect found(sam, paper, "length=6") == ["color"]
+    }
+
+    expect sam.patch(entry, `{"word":"hue"}`).status() == 200
+    expect sam.delete("{bank}/entries/{ids[1]}").status() == 204
+    for paper in papers {
+      expect sam.get("{paper}/exceptions/{ids[0]}").status() == 404
+      expect found(sam, paper, "length=6").is_empty() and found(sam, paper, "length=3") == ["hue"]
+      expect words(sam.get("{paper}/exceptions")) == ["ax"]
+    }
+
+    expect ann.delete(papers[0]).status() == 204
+    expect sam.get("{papers[0]}/exceptions/{ids[2]}").status() == 404
+    expect sam.get("{papers[1]}/exceptions/{ids[2]}").status() == 200
+  })
+}
