@@ -364,8 +364,13 @@ fn Alphabet.first_square(self, letters: [Cell]) -> (Square, Size) {
   require not letters.is_empty()
   claim 1 <= result.1 <= letters.size
 
-  for size in reverse 2..min(@longest_form, letters.size) + 1 {
-    if @forms.get(joined(letters[..size])) is some(square) { return (square, size) }
+  longest = min(@longest_form, letters.size)
+  if longest > 1 {
+    var form = joined(letters[..longest])
+    for size in reverse 2..longest + 1 {
+      if @forms.get(form) is some(square) { return (square, size) }
+      form.truncate(form.size - letters[size - 1].text.size)
+    }
   }
 
   (@square_of(letters[0].text), 1)

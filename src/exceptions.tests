@@ -230,3 +230,74 @@ test "an exception lasts as long as its entry's word, and its alphabet" {
     expect sam.get("{papers[1]}/exceptions/{ids[2]}").status() == 200
   })
 }
+
+// Returns the paper, and the ids of "a-b", which is in a rebuild's first batch, and "c-d", in its
+// last.
+fn set_up_large_bank(ann: TestClient, bank: Str) -> (Text, Text, Text) {
+  paper = add_alphabet(ann, bank, `{}`)
+  first = add_word(ann, bank, "a-b")
+  for _ in 0..24 { _ = import_words(ann, bank, List.filled(500, "x")) }
+  (paper, first, add_word(ann, bank, "c-d"))
+}
+
+test "an exception takes effect at once in a rebuild, and outlasts that and a restart" {
+  with_server(() => {
+    ann = sign_up("ann")
+    (paper, first, last) = set_up_large_bank(ann, new_bank(ann))
+    expect set_rules(ann, paper, `{"ignore":["-"]}`).status() == 202
+    expect set_exception(ann, paper, last, ["-"]).status() == 400
+    expect set_exception(ann, paper, first, ["qqq", "q-"]).json_at("squares")
+      == `[["Q","Q","Q"],["Q"]]`
+    _ = set_exception(ann, paper, last, ["zzz"])
+
+    // Searches read the texts under the rules that they still use.
+    early = ann.get("{paper}/search?pattern=q-")
+    expect early.int_at("version") == 1
+      and early.json_at("entries.0.matches.0.squares") == `["Q","-"]`
+
+    for stage in 0..3 {
+      if stage == 1 {
+        expect becomes_true(1m, () => ann.get(paper).json_at("rebuilding") == "null")
+      }
+
+      if stage == 2 {
+        kill()
+        start([])
+      }
+
+      expect ["qqq", "zzz", "a-b", "c-d"].map(it => found(ann, paper, "pattern={it}"))
+        == [["a-b"], ["c-d"], [], []]
+    }
+
+    expect found(ann, paper, "pattern=q") == ["a-b"] and ann.get(paper).int_at("version") == 2
+  })
+}
+
+test "whatever fails or races, searches agree with the exception that's shown" {
+  set_time_limit(5m)
+  with_server(() => {
+    (ann, sam) = (sign_up("ann"), sign_up("sam"))
+    bank = new_bank(ann)
+    _ = invite(ann, bank, sam, "setter")
+    paper = add_alphabet(ann, bank, `{}`)
+    id = add_word(ann, bank, "tea")
+    calls = [
+      ann.new_request("PUT", "{paper}/exceptions/{id}", `{"spellings":["q-q"]}`),
+      sam.new_request("PATCH", "{bank}/entries/{id}", `{"word":"milk"}`),
+      ann.new_request("PUT", paper, `{"name":"Paper","rules":{"ignore":["-"]}}`),
+    ]
+    replies = simulate(() => tasks.map_index(3, i => calls[i].send()))
+
+    word = ann.get("{bank}/entries/{id}").text_at("word")
+    shown = ann.get("{paper}/exceptions/{id}")
+    has_exception = shown.status() == 200
+
+    // One that was acknowledged is there just if it was for the word that's there now.
+    if replies[0].end is :status(200) {
+      expect has_exception == (replies[0].text_at("word") == word)
+    }
+
+    expect found(ann, paper, "pattern={word}").is_empty() == has_exception
+    expect found(ann, paper, "pattern=q-q").is_empty() != has_exception
+  })
+}

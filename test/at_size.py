@@ -30,6 +30,26 @@ def pointed(squares, rng):
     return word[:4] + " " + word[4:] if len(squares) > 4 and rng.random() < 0.01 else word
 
 
+def exceptions_in_a_rebuild(server, paper, exceptions):
+    def check():
+        for id, word, text in exceptions:
+            assert [hit["id"] for hit in server.pages(f"{paper}/search", pattern=text)] == [id]
+            assert id not in [hit["id"] for hit in server.pages(f"{paper}/search", pattern=word)]
+
+    server.call("PUT", paper, {"name": "Paper", "rules": HEBREW}, [202])
+    with timed("exceptions for the first and last entries, in a rebuild"):
+        for id, _, text in exceptions:
+            server.call("PUT", f"{paper}/exceptions/{id}", {"spellings": [text]})
+    # A smaller bank's rebuild may have ended by now, if this script was held up.
+    assert ENTRIES < 100_000 or server.call("GET", paper)["rebuilding"]
+    check()
+    server.wait_for(paper)
+    check()
+    server.kill()
+    server.start()
+    check()
+
+
 def large_bank(server):
     rng = random.Random(1)
     squares = ["".join(rng.choices(LETTERS, k=rng.randint(4, 10))) for _ in range(ENTRIES)]
@@ -40,9 +60,10 @@ def large_bank(server):
         for i in range(ALPHABETS)
     ]
     paper = papers[0]
+    ids = []
     with timed(f"import {ENTRIES} entries under {ALPHABETS} alphabets"):
         for at in range(0, ENTRIES, 500):
-            server.add(bank, [{"word": word, "clues": ["A clue"]} for word in words[at : at + 500]])
+            ids += server.add(bank, [{"word": word, "clues": ["A clue"]} for word in words[at : at + 500]])
 
     if ENTRIES == 500_000:
         server.call("POST", f"{bank}/entries", {"word": "one too many"}, [409])
@@ -78,6 +99,8 @@ def large_bank(server):
         server.wait_for(paper)
     with timed("a report with nothing in it"):
         assert server.pages(f"{paper}/report") == []
+
+    exceptions_in_a_rebuild(server, paper, [(ids[0], words[0], "qqq"), (ids[-1], words[-1], "zzz")])
 
     with open(f"/proc/{server.process.pid}/status") as status:
         print(*[line.strip() for line in status if line.startswith("VmHWM")])
@@ -152,6 +175,63 @@ def largest_requests(server):
     assert len(server.pages(f"{bank}/entries")) == 501
 
 
+def largest_conditions(server):
+    bank = server.create("/banks", {"name": "Conditions"})
+    texts = [f"{'a' * 118}{i:02}" for i in range(19)] + ["b" * 120]
+    conditions = {"not_on": texts, "not_before": texts, "not_after": texts}
+    alternatives = [{"written": "c", "also": f"{i}", **conditions} for i in range(200)]
+    new = {"name": "P", "rules": {"alternatives": alternatives}}
+    with timed(f"{ALPHABETS} alphabets with the most and longest conditions"):
+        papers = [server.create(f"{bank}/alphabets", new) for _ in range(ALPHABETS)]
+        assert len(server.call("GET", f"{bank}/alphabets")["alphabets"]) == ALPHABETS
+
+    # The last condition stops every rule in the first word, and is one square short in the second.
+    with timed("two long words that every condition is tried on"):
+        server.add(bank, [{"word": "a" * 79 + "c" + "b" * size} for size in (120, 119)])
+    with timed("a change to those rules"):
+        server.call("PUT", papers[0], {**new, "rules": {**new["rules"], "ignore": ["-"]}}, [200, 202])
+        server.wait_for(papers[0])
+    assert [item["lengths"] for item in server.pages(f"{papers[0]}/report")] == [[199]]
+    server.call("DELETE", bank, statuses=[204])
+
+
+def largest_exceptions(server):
+    """The slowest alphabet to read by has a form of 40 letters, which is tried at every square."""
+    bank = server.create("/banks", {"name": "Exceptions"})
+    ids = server.add(bank, [{"word": f"{i}"} for i in range(500)])
+    for _ in range(10):
+        server.add(bank, [{"word": "x"}] * 500)
+    rules = {
+        "ignore": [chr(0x4E00 + i) for i in range(200)],
+        "squares": [{"square": "z" * 40, "forms": ["😀"]}],
+    }
+    paper = server.create(f"{bank}/alphabets", {"name": "P", "rules": rules})
+    server.wait_for(paper)
+    largest = {"spellings": [f"{i:02}" + "😀" * 198 for i in range(64)]}
+
+    server.call("PUT", paper, {"name": "P", "rules": {**rules, "ignore_case": False}}, [202])
+    with timed("the largest exception, in a rebuild"):
+        shown = server.call("PUT", f"{paper}/exceptions/{ids[0]}", largest)
+    assert shown["squares"] == [[*text[:2]] + ["z" * 40] * 198 for text in largest["spellings"]]
+    assert server.call("GET", f"{paper}/exceptions/{ids[0]}") == shown
+    server.wait_for(paper)
+
+    many = ids[: 10 * ALPHABETS]
+    with timed(f"{len(many)} of those"):
+        for id in many:
+            server.call("PUT", f"{paper}/exceptions/{id}", largest)
+    with timed("the list of them"):
+        assert [item["id"] for item in server.pages(f"{paper}/exceptions")] == many
+    with timed("a rebuild that reads them afresh"):
+        server.call("PUT", paper, {"name": "P", "rules": rules}, [202])
+        server.wait_for(paper)
+    with timed("its report"):
+        assert server.pages(f"{paper}/report") == []
+    assert [hit["id"] for hit in server.pages(f"{paper}/search", pattern=largest["spellings"][63])] == many
+    server.call("DELETE", f"{paper}/exceptions/{ids[0]}", statuses=[204])
+    server.call("DELETE", bank, statuses=[204])
+
+
 def any_one_word(server):
     """Any word can be added and changed, wherever its choices are and however many there are."""
     rng = random.Random(2)
@@ -204,6 +284,8 @@ def main():
         banks_of_alike_words(server)
         any_one_word(server)
         largest_requests(server)
+        largest_conditions(server)
+        largest_exceptions(server)
         runaway_rules(server)
         server.process.terminate()
         assert server.process.wait(60) == 0, "the server didn't stop cleanly"
