@@ -49,6 +49,12 @@ pub proof fn anagrams_share_a_key(a: [Square], b: [Square]) {
   claim if is_permutation(a, b) { squares_key(a) == squares_key(b) }
 }
 
+spec fn State.only_drops_exceptions_of(self, before: State) -> Bool {
+  every key: ExceptionKey {
+    @exceptions.row(key) is none or identical(@exceptions.row(key), before.exceptions.row(key))
+  }
+}
+
 // Adds or replaces each entry, which comes with its id. One whose word changes loses its
 // exceptions.
 pub fn State.save_entries(edit self, bank_id: Str, entries: [(Text, Entry)]) {
@@ -57,9 +63,12 @@ pub fn State.save_entries(edit self, bank_id: Str, entries: [(Text, Entry)]) {
     key.0 == bank_id or identical(@entries.row(key), (old @entries).row(key))
   }
 
+  claim @only_drops_exceptions_of(old self)
+
   styles = @styles.all().under(bank_id).to_list()
   for (id, entry) in entries {
     invariant if (old self).is_in_step() { @is_in_step() }
+    invariant @only_drops_exceptions_of(old self)
     invariant every key: (Text, Text) {
       key.0 == bank_id or identical(@entries.row(key), (old @entries).row(key))
     }
@@ -70,6 +79,7 @@ pub fn State.save_entries(edit self, bank_id: Str, entries: [(Text, Entry)]) {
 
     for done, ((_, style_id), style) in styles {
       invariant if (old self).is_in_step() { @keeps_indexes_apart() }
+      invariant @only_drops_exceptions_of(old self)
 
       // The only stale rows are this entry's, in the styles that are still to come.
       invariant if (old self).is_in_step() {
