@@ -1,14 +1,23 @@
 #!/usr/bin/env python3
-"""Runs the built server on data that earlier releases really saved, which is in old_data/.
+"""Runs the built server on data that earlier releases really saved.
 
-At commit eba171f, Ann made a bank with the words "tea\\r" and "tea", an alphabet with no rules, and
-one that ignores À..Å. At 7c26c85, whose spelling was different, she made another with no rules.
+old_data/: at commit eba171f, Ann made a bank with the words "tea\\r" and "tea", an alphabet with no
+rules, and one that ignores À..Å. At 7c26c85, whose spelling was different, she made another with no
+rules.
+
+data_before_conditions/: at 70cdab5, she made a bank with שָׁלוֹם and "bijectie", and changed an
+alphabet's rules from none to ALTERNATIVES.
 """
 import os, shutil
 
 from server import Server
 
 SAME_RULES = {"name": "Paper of ann", "rules": {}}
+ALTERNATIVES = {
+    "ignore": ["\u0591..\u05c7"],
+    "squares": [{"square": "IJ"}],
+    "alternatives": [{"written": "\u05b9", "also": "ו"}, {"written": "C", "also": "K"}],
+}
 
 
 def words_of_three(server, paper):
@@ -19,9 +28,7 @@ def status(alphabet):
     return alphabet["version"], alphabet["outdated"]
 
 
-def check(server):
-    server.token = server.call("POST", "/login", {"name": "ann", "password": "ann password"})["token"]
-    alphabets = f"/banks/{server.call('GET', '/banks')['banks'][0]['id']}/alphabets"
+def check_old_spelling(server, alphabets):
     old, with_refused_rules, recent = [
         f"{alphabets}/{each['id']}" for each in server.call("GET", alphabets)["alphabets"]
     ]
@@ -59,14 +66,40 @@ def check(server):
     assert status(server.call("PUT", with_refused_rules, SAME_RULES)) == (2, False)
 
 
-def main():
-    shutil.copytree(os.path.join(os.path.dirname(__file__), "old_data"), "data")
+def check_alternatives(server, alphabets):
+    (saved,) = server.call("GET", alphabets)["alphabets"]
+    paper = f"{alphabets}/{saved['id']}"
+    assert status(saved) == (2, False)
+
+    # The same rules are still no change, so the report stays.
+    assert status(server.call("PUT", paper, {"name": "P", "rules": ALTERNATIVES})) == (2, False)
+    report = server.pages(f"{paper}/report")
+    assert [item["lengths"] for item in report] == [[4, 5], [7]]
+    for word, spellings in [("%D7%9C%D6%B9", [["ל"], ["ל", "ו"]]), ("c", [["C"], ["K"]])]:
+        assert server.call("GET", f"{paper}/spellings?word={word}")["spellings"] == spellings
+
+    server.call("PUT", f"{paper}/exceptions/{report[1]['id']}", {"spellings": ["bi|jectie"]})
+    server.kill()
+    server.start()
+    assert [hit["word"] for hit in server.pages(f"{paper}/search", length=8)] == ["bijectie"]
+
+
+def run(folder, check):
+    shutil.copytree(os.path.join(os.path.dirname(__file__), folder), "data")
     server = Server()
     server.start()
     try:
-        check(server)
+        login = {"name": "ann", "password": "ann password"}
+        server.token = server.call("POST", "/login", login)["token"]
+        check(server, f"/banks/{server.call('GET', '/banks')['banks'][0]['id']}/alphabets")
     finally:
         server.kill()
+    shutil.rmtree("data")
+
+
+def main():
+    run("old_data", check_old_spelling)
+    run("data_before_conditions", check_alternatives)
 
 
 main()
