@@ -34,6 +34,8 @@
   member by name, without asking them, and they may leave. An editor can change only the alphabets that
   they made, and an alphabet stays when its editor goes.
 - A key is remembered for a day. After that, the same request is a new write and not a retry.
+- A reply of over about 1 MB, such as an alphabet with thousands of long conditions, isn't remembered. Its
+  retry gets 409 `already_done`.
 - A retry gets its first reply while its sender is in that bank, whatever happens in any other, and even
   if they were out of it in between. Otherwise it gets 404, as it does once the bank is deleted. But a
   retry of leaving a bank, or of deleting it, gets its empty 204 again, and one of making a bank still gets
@@ -89,3 +91,5 @@
   each side of an alternative at most 120 bytes, as has each text of its conditions.
 - An import has at most 500 entries and 4 MiB. One that takes over about a second to spell gets 422, or
   413 if its spellings fill its memory first. It saves nothing, so send it in smaller parts.
+- Thousands of long conditions in many of a bank's alphabets can do the same to a single long word. Rules
+  are sent in at most 6 MiB.
