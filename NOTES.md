@@ -1,11 +1,9 @@
 # Notes
 
 ## Open questions about the spec
-- Should a `not_on` text that's only marks stop a rule whose place is several squares, if one of them has
-  the marks? For now it doesn't, since that text matches one square, and `not_on` has to match the whole
-  place.
-- Should an exception's own texts get 400 when they're sent again, if later rules have left one with no
-  squares? For now they do, as outdated rules that would be refused do. The exception stays as it was.
+- What should a range's next page be, if new rules have taken effect since the last? For now it gets 409,
+  and the search has to start again. Lengths may have changed, so going on could repeat entries or miss
+  them, against rule 4. A search for one length, even `5..5`, goes on as before.
 
 ## Rules that must always hold
 1. A word comes back exactly as I typed it, whatever an alphabet does to it.
@@ -25,6 +23,8 @@
 11. Under an alphabet, an entry with an exception is found by just those spellings, through edits, rebuilds
     and restarts. No other entry or alphabet spells differently for it.
 12. An alternative is used at every place that it matches and its conditions allow, and nowhere else.
+13. A range of lengths finds whatever a search for any one of its lengths would find, and nothing else.
+14. A range's results run from longest to shortest, through all of their pages.
 
 ## Other rules that a user would notice
 - A sign-up without the right code gets the same 403 whatever else it has, even a name that's taken or a
@@ -40,7 +40,13 @@
   if they were out of it in between. Otherwise it gets 404, as it does once the bank is deleted. But a
   retry of leaving a bank, or of deleting it, gets its empty 204 again, and one of making a bank still gets
   its id and the name that was sent.
-- The same word may be added twice. Lists, searches and reports are in the order that entries were added.
+- The same word may be added twice. Lists, searches and reports are in the order that entries were added,
+  though a range goes by length first.
+- In a range, an entry comes once, at the length of its longest spelling that matches. Its `matches` has
+  the shorter ones too, in their usual order.
+- Adding or deleting an entry between a range's pages doesn't disturb the others. One whose word or
+  exception changes meanwhile moves to its new length, so it may come again, or not at all.
+- A range's ends are plain digits, of any size. Its `after` gets 400 unless it's a range's `next`.
 - Invisible characters, such as direction marks, joiners, tabs and line endings, never take a square.
   Spaces and hyphens do, unless they're ignored. A word whose every character is ignored is never found.
 - An ignored letter takes its marks with it, so ignoring E leaves out É too. The marks on an Arabic
@@ -54,6 +60,7 @@
 - A condition looks at the word as it's written, with all of its marks, whatever other alternatives do to
   it. That's so even where a rule about a mark adds to another rule's `also`. Past either end of the word,
   no text matches. A condition that can never match is accepted.
+- A `not_on` text that's only marks matches one square, so it never stops a rule whose place is several.
 - A crossing word is read just as it's typed, without its alternatives, since it's already in the grid.
 - Two entries are identical when they share any one spelling.
 - Alternatives apply to entries, and not to what's typed in a search. They go one way, each place is a
@@ -65,6 +72,8 @@
   always lists such words, with `too_many_spellings`, unless they have an exception.
 - An exception's text may be just spaces if those take squares, and a `?` in it is a square like any other.
   If later rules leave all of its texts with no squares, the entry isn't found under that alphabet.
+- An exception's texts get 400 when they're sent again, if one has no squares under the latest rules. The
+  exception stays as it was.
 - During a rebuild, an exception is checked and shown under the new rules, while searches read its texts
   under the old.
 - A rule that can't mean what it says gets 400, such as a form of two squares, one with a mark that's
