@@ -7,9 +7,14 @@ import ./alphabet { Spelling, Square }
 // where that square has to be in the word that's found, or none if it may be anywhere.
 pub data Crossing { word: Spelling, at: Int, position: Int? = none } where 1 <= at <= word.size
 
+// A range that includes both of its ends. A single length is a range whose ends are the same.
+pub data Lengths { shortest: Int, longest: Int }
+
+pub fn Lengths.only(length: Int) -> Lengths { Lengths { shortest: length, longest: length } }
+
 // One spelling has to meet every condition that's given.
 pub data Query {
-  length: Int? = none,
+  lengths: Lengths? = none,
   pattern: List<Square?>? = none,
   anagram: Spelling? = none,
   crossing: Crossing? = none,
@@ -31,7 +36,7 @@ spec fn crosses(squares: [Square], position: Int, crossing: Crossing) -> Bool {
 }
 
 spec fn is_wanted(squares: [Square], query: Query) -> Bool {
-  (if query.length is some(length) { squares.size == length })
+  (if query.lengths is some(range) { range.shortest <= squares.size <= range.longest })
     and (if query.pattern is some(pattern) { has_known_squares(squares, pattern) })
     and (if query.anagram is some(letters) { is_permutation(squares, letters) })
     and (if query.crossing is some(crossing) {
@@ -75,7 +80,10 @@ fn Query.try_spelling(self, squares: [Square]) -> Match? {
   claim (result is not none) == is_wanted(squares, self)
   claim if result is some(found) { found.squares == squares and found.length == squares.size }
 
-  if @length is some(length) and squares.size != length { return none }
+  if @lengths is some(range) and not (range.shortest <= squares.size <= range.longest) {
+    return none
+  }
+
   if @pattern is some(pattern) and not fits(squares, pattern) { return none }
   if @anagram is some(letters) and not is_anagram(squares, letters) { return none }
 
@@ -123,4 +131,41 @@ pub fn Query.matches(self, spellings: [Spelling]) -> List<Match> {
   }
 
   spellings.filter_map(squares => @try_spelling(squares))
+}
+
+spec fn Query.with_only(self, length: Int) -> Query {
+  Query { ..self, lengths: Lengths.only(length) }
+}
+
+// A range wants whatever a search for any one of its lengths does, and nothing else.
+pub proof fn a_range_is_its_lengths(query: Query, squares: [Square]) {
+  claim if query.lengths is some(range) {
+    is_wanted(squares, query) == any length in range.shortest..=range.longest {
+      is_wanted(squares, query.with_only(length))
+    }
+  }
+
+  claim every length: Int {
+    if is_wanted(squares, query.with_only(length)) { squares.size == length }
+  }
+}
+
+// Whether a range lists the entry among those of this length, which is that of its longest match.
+pub fn Query.lists_at(self, spellings: [Spelling], length: Int) -> Bool {
+  claim result
+    == ((any squares in spellings { squares.size == length and is_wanted(squares, self) })
+      and every squares in spellings {
+        if is_wanted(squares, self) { squares.size <= length }
+      })
+
+  spellings.any(squares => squares.size == length and @try_spelling(squares) is not none)
+    and not spellings.any(squares => squares.size > length and @try_spelling(squares) is not none)
+}
+
+// However many of its lengths match, an entry is listed at one of them and at no other.
+pub proof fn an_entry_is_listed_once(query: Query, spellings: [Spelling], other: Int) {
+  claim match query.matches(spellings).map(found => found.length).max() {
+    some(longest) => query.lists_at(spellings, other) == (other == longest)
+    none => not query.lists_at(spellings, other)
+  }
 }

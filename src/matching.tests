@@ -24,6 +24,21 @@ test "a crossing gives each position that has the shared square" {
 }
 
 test "two conditions aren't met by two different spellings" {
-  query = Query { length: 3, crossing: Crossing { word: ["E"], at: 1 } }
+  query = Query { lengths: Lengths.only(3), crossing: Crossing { word: ["E"], at: 1 } }
   expect found(query, ["B Ä R", "B A E R"]).is_empty()
+}
+
+test "a range includes both of its ends" {
+  query = Query { lengths: Lengths { shortest: 2, longest: 3 } }
+  expect found(query, ["A", "A B C", "IJ S", "I J S T"]) == ["A B C", "IJ S"]
+}
+
+test "an entry is listed at the length of its longest spelling that matches" {
+  spellings = ["A B", "A B C D E", "A B C", "B C D E"].map(text => squares(text))
+  query = Query {
+    lengths: Lengths { shortest: 1, longest: 4 },
+    crossing: Crossing { word: ["A"], at: 1 },
+  }
+
+  expect [1, 2, 3, 4, 5].filter(length => query.lists_at(spellings, length)) == [3]
 }

@@ -8,7 +8,7 @@ import ./access
 import ./alphabet { Alphabet }
 import ./alphabets
 import ./entries
-import ./matching { Crossing, Match, Query }
+import ./matching { Crossing, Lengths, Match, Query }
 import ./paging { Cursor, PageSize }
 import ./state { Indexed, State, database, squares_key }
 
@@ -35,7 +35,7 @@ data Wanted is http.Query {
 
 fn Wanted.query(self, alphabet: Alphabet) -> Query {
   query = Query {
-    length: @length,
+    lengths: @length.map(length => Lengths.only(length)),
     pattern: @pattern.map(text => alphabet.pattern(text)),
     anagram: @anagram.map(text => alphabet.typed(text)),
     crossing: @crossing(alphabet),
@@ -102,7 +102,7 @@ fn candidates(
 ) -> store.Page<Hit> {
   rows = if query.anagram is some(letters) {
     state.index.all_with_key(it => it.squares, (index_id, squares_key(letters)))
-  } else if (query.length else query.pattern?.size) is some(length) {
+  } else if (wanted.length else query.pattern?.size) is some(length) {
     state.index.all_with_key(it => it.length, (index_id, length))
   } else {
     all = state.index.all().under(index_id).after((index_id, wanted.after))
