@@ -179,6 +179,7 @@ test "someone who has left can't tell what's in Ann's bank" with scenarios {
       worlds.also_get([
         "{paper}/search?anagram=eat&limit=1",
         "{paper}/search?length=3&limit=1",
+        "{paper}/search?length=2..4&limit=1",
         "{paper}/search?crosses=it&at=2&position=1&limit=1",
       ])
     }

@@ -12,6 +12,27 @@ pub data Lengths { shortest: Int, longest: Int }
 
 pub fn Lengths.only(length: Int) -> Lengths { Lengths { shortest: length, longest: length } }
 
+pub Lengths is Shown, FromText {
+  misfit = "has to be an integer, or a range from shorter to longer, such as 4..7"
+
+  fn text(self) -> Text {
+    if @shortest == @longest { "{@shortest}" } else { "{@shortest}..{@longest}" }
+  }
+
+  fn read(text: Str) -> Lengths? {
+    (first, rest) = text.cut_text("..")
+    last = rest else return Lengths.only(try text.to_int())
+
+    // An end may be too large for an Int. No spelling is that long, so the largest Size finds the
+    // same, but it takes the digits to say which end is greater.
+    if first.pad_start(last.size, '0') > last.pad_start(first.size, '0') { return none }
+    Lengths {
+      shortest: try first.bytes.parse_size_clamped(),
+      longest: try last.bytes.parse_size_clamped(),
+    }
+  }
+}
+
 // One spelling has to meet every condition that's given.
 pub data Query {
   lengths: Lengths? = none,

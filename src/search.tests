@@ -134,6 +134,145 @@ test "searches and edits during a rebuild never meet a half-built index" with sc
   })
 }
 
+// Each page's words, going on from `after`.
+fn pages(setter: TestClient, alphabet: Str, query: Str, after: Str = "") -> List<Text> {
+  var found = List<Text>(), cursor = "{after}"
+  loop {
+    page = setter.get("{alphabet}/search?{query}&after={cursor}")
+    found.push(words(page).join(" "))
+    if page.json_at("next") == "null" { return found }
+    cursor = page.text_at("next")
+  }
+}
+
+const seven_words: List<Text> = ["tea", "planet", "stone", "at", "toast", "pear", "painter"]
+
+test "a range finds the longest entries first, alone or with other terms" with scenarios {
+  with_server(() => {
+    ann = sign_up("ann")
+    bank = new_bank(ann)
+    paper = add_alphabet(ann, bank, `{}`)
+    _ = import_words(ann, bank, seven_words)
+    all = "painter planet stone toast pear tea at"
+    for (query, expected) in [
+      ("length=4..6", "planet stone toast pear"),
+      ("length=5..5", "stone toast"),
+      ("length=1..1000000", all),
+      ("length=1..99999999999999999999", all),
+      ("length=006..10", "painter planet"),
+      ("length=8..9", ""),
+      ("crosses=cat&at=3&length=2..6", "planet stone toast tea at"),
+      ("crosses=cat&at=3&length=2..6&position=2", "stone at"),
+      ("crosses=cat&at=3", "tea planet stone at toast painter"),
+      ("pattern=t??&length=3..5", "tea"),
+      ("pattern=t??&length=4..5", ""),
+      ("anagram=notes&length=4..6", "stone"),
+      ("anagram=notes&length=2..4", ""),
+    ] {
+      expect pages(ann, paper, query) == [expected]
+    }
+
+    crossing = ann.get("{paper}/search?crosses=cat&at=3&length=2..6")
+    expect crossing.json_at("entries.2.matches.0.crosses_at") == "[1,5]"
+    expect crossing.json_at("entries.2")
+      == ann.get("{paper}/search?crosses=cat&at=3&length=5").json_at("entries.1")
+  })
+}
+
+test "a range's pages aren't disturbed by entries that come and go" with scenarios {
+  with_server(() => {
+    ann = sign_up("ann")
+    bank = new_bank(ann)
+    paper = add_alphabet(ann, bank, `{}`)
+    ids = import_words(ann, bank, seven_words)
+    query = "length=3..6&limit=2"
+    expect pages(ann, paper, query) == ["planet stone", "toast pear", "tea"]
+
+    next = ann.get("{paper}/search?{query}").text_at("next")
+    expect ann.delete("{bank}/entries/{ids[2]}").status() == 204
+    _ = add_word(ann, bank, "oat")
+    expect pages(ann, paper, query, next) == ["toast pear", "tea oat"]
+
+    // Nor does it matter if a longer word comes, and none is left of the last page's length.
+    expect ann.delete("{bank}/entries/{ids[4]}").status() == 204
+    _ = add_word(ann, bank, "plants")
+    expect pages(ann, paper, query, next) == ["pear tea", "oat"]
+  })
+}
+
+test "a range or a cursor that makes no sense is refused" with scenarios {
+  with_server(() => {
+    ann = sign_up("ann")
+    paper = add_alphabet(ann, new_bank(ann), `{}`)
+    huge = "9".repeat(20)
+    for length in [
+      "7..4",
+      "0..3",
+      "4..",
+      "..7",
+      "4..x",
+      "2..3..4",
+      "..",
+      "0..0",
+      "-1..3",
+      "1...3",
+      "1.5..3",
+      "10..9",
+      "10..009",
+      "1 ..3",
+      "é..3",
+      "{huge}9..{huge}"[..],
+      "0",
+      "x",
+    ] {
+      refusal = ask(ann, paper, [("length", length)])
+      expect refusal.status() == 400 and refusal.text_at("field") == "length"
+    }
+
+    expect ask(ann, paper, [("length", "0")]).text_at("message") == "length: it must be at least 1"
+    refusal = ask(ann, paper, [("length", "3..4"), ("after", "x")])
+    expect refusal.status() == 400 and refusal.text_at("field") == "after"
+  })
+}
+
+test "a range counts squares, and doesn't go on once their rules have changed" with scenarios {
+  with_server(() => {
+    ann = sign_up("ann")
+    bank = new_bank(ann)
+    _ = import_words(ann, bank, ["ijs", "sla", "bijl", "bijna"])
+    ij = `{"squares":[{"square":"IJ"}]}`
+    (dutch, plain) = (add_alphabet(ann, bank, ij), add_alphabet(ann, bank, `{}`))
+    expect pages(ann, dutch, "length=3..4") == ["bijna sla bijl"]
+    expect pages(ann, plain, "length=3..4") == ["bijl ijs sla"]
+
+    // Going on would give bijl again, and miss bijna.
+    next = ann.get("{plain}/search?length=3..4&limit=2").text_at("next")
+    _ = set_rules(ann, plain, ij)
+    refusal = ann.get("{plain}/search?length=3..4&after={next}")
+    expect refusal.status() == 409 and refusal.text_at("error") == "rules_changed"
+
+    // The same rules are no change.
+    again = ann.get("{plain}/search?length=3..4&limit=2").text_at("next")
+    _ = set_rules(ann, plain, ij)
+    expect pages(ann, plain, "length=3..4", again) == ["bijl"]
+  })
+}
+
+test "an entry with several lengths comes once in a range, at its longest match" with scenarios {
+  with_server(() => {
+    ann = sign_up("ann")
+    bank = new_bank(ann)
+    paper = add_alphabet(ann, bank, `{"alternatives":[{"written":"Ä","also":"AE"}]}`)
+    _ = import_words(ann, bank, ["Tal", "Bär", "Käse", "Säle", "Hose"])
+    expect pages(ann, paper, "length=3..5&limit=1") == ["Käse", "Säle", "Bär", "Hose", "Tal"]
+    expect pages(ann, paper, "length=3..4") == ["Bär Käse Säle Hose Tal"]
+    expect pages(ann, paper, "length=3..5&crosses=%C3%A4&at=1") == ["Käse Säle Bär"]
+
+    matches = ann.get("{paper}/search?length=3..5").json_at("entries.0.matches")
+    expect json.decode<List<Match>>(matches).map(it => it.length) == [4, 5]
+  })
+}
+
 // A search whose terms are made from one of the bank's spellings, or else from some other word, so
 // that it often finds something. Each bit of `unknown` puts a ? in the pattern.
 data DrawnSearch {
@@ -144,7 +283,13 @@ data DrawnSearch {
 
 type Source = spelling(u8) | word(u8) | other(DrawnWord)
 type Place = Int where 1 <= it <= 4
-type Term = length(Place) | pattern(unknown: u8) | anagram | crossing(at: u8, position: Place?)
+
+type Term =
+  | length(Place)
+  | range(Place, Place)
+  | pattern(unknown: u8)
+  | anagram
+  | crossing(at: u8, position: Place?)
 
 fn DrawnSearch.wanted(self, paper: Paper) -> Wanted {
   spellings = paper.entries.flat_map(entry => entry.spellings.all)
@@ -160,7 +305,8 @@ fn DrawnSearch.wanted(self, paper: Paper) -> Wanted {
   size = model.typed(paper.rules, keys.join("")).size
   for term in @terms {
     match term {
-      :length(length) => wanted.length = length
+      :length(length) => wanted.length = Lengths.only(length)
+      :range(shortest, more) => wanted.length = Lengths { shortest, longest: shortest + more }
       :pattern(unknown) => {
         wanted.pattern = List
           .filled_by(keys.size, i => if ((unknown >> (i % 8)) & 1) == 1 {
@@ -183,7 +329,10 @@ fn DrawnSearch.wanted(self, paper: Paper) -> Wanted {
 }
 
 fn model_match(rules: Rules, wanted: Wanted, squares: Spelling) -> Match? {
-  if wanted.length is some(length) and squares.size != length { return none }
+  if wanted.length is some(range) {
+    if squares.size < range.shortest or squares.size > range.longest { return none }
+  }
+
   if wanted.pattern is some(text) {
     pattern = model.pattern(rules, text)
     if pattern.size != squares.size { return none }
@@ -216,10 +365,15 @@ fn expect_as_in_scan<E>(
   take wanted: Wanted,
   page_for: fn(Wanted) -> Results fails E,
 ) {
-  expected = paper.entries.filter_map(entry => {
+  var expected = paper.entries.filter_map(entry => {
     matches = entry.spellings.all.filter_map(squares => model_match(paper.rules, wanted, squares))
     if matches.is_empty() { none } else { some((copy entry.id, copy entry.word, matches)) }
   })
+
+  // The sort is stable, so those of one length stay in the order that they were added.
+  if wanted.length is not none {
+    expected.sort_by(((_, _, matches)) => matches.map(it => -it.length).sorted()[0])
+  }
 
   var seen = 0
   loop {
@@ -255,6 +409,14 @@ test "so does each way through the index, in a busy rebuild" {
   term = each(Term.length(1), :pattern(2), :anagram, :crossing(0, none), :crossing(0, 2))
   searches =
     List.filled_by(6, n => DrawnSearch { source: :spelling(u8(n)), terms: [term], limit: 1 })
+  expect_searches_as_in_scan(each(histories.busy(), histories.busy_with_exceptions()), searches)
+}
+
+test "so does a range, alone and with each other term" {
+  range = each(Term.range(1, 1), :range(1, 4), :range(2, 2))
+  term = each(range, :pattern(2), :anagram, :crossing(0, none), :crossing(0, 2))
+  searches =
+    List.filled_by(6, n => DrawnSearch { source: :spelling(u8(n)), terms: [range, term], limit: 1 })
   expect_searches_as_in_scan(each(histories.busy(), histories.busy_with_exceptions()), searches)
 }
 
