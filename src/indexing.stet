@@ -149,7 +149,7 @@ fn State.index_anew(
   @index.put((next.index_id, id), row)
 }
 
-fn State.indexed(self, current: Edition, id: Str) -> Indexed {
+pub fn State.indexed(self, current: Edition, id: Str) -> Indexed {
   @index.get((current.index_id, id)) else panic("a current index has every entry")
 }
 

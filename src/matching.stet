@@ -97,21 +97,29 @@ fn Crossing.positions_in(self, squares: [Square]) -> List<Int> {
   positions
 }
 
+fn Query.wants(self, squares: [Square]) -> Bool {
+  claim result == is_wanted(squares, self)
+
+  if @lengths is some(range) and not (range.shortest <= squares.size <= range.longest) {
+    return false
+  }
+
+  if @pattern is some(pattern) and not fits(squares, pattern) { return false }
+  if @anagram is some(letters) and not is_anagram(squares, letters) { return false }
+  if @crossing is some(crossing) and crossing.positions_in(squares).is_empty() { return false }
+  true
+}
+
 fn Query.try_spelling(self, squares: [Square]) -> Match? {
   claim (result is not none) == is_wanted(squares, self)
   claim if result is some(found) { found.squares == squares and found.length == squares.size }
 
-  if @lengths is some(range) and not (range.shortest <= squares.size <= range.longest) {
-    return none
-  }
+  if not @wants(squares) { return none }
 
-  if @pattern is some(pattern) and not fits(squares, pattern) { return none }
-  if @anagram is some(letters) and not is_anagram(squares, letters) { return none }
-
-  var crosses_at = List<Int>()
-  if @crossing is some(crossing) {
-    crosses_at = crossing.positions_in(squares)
-    if crosses_at.is_empty() { return none }
+  crosses_at: List<Int> = if @crossing is some(crossing) {
+    crossing.positions_in(squares)
+  } else {
+    []
   }
 
   Match { squares, length: squares.size, crosses_at }
@@ -171,22 +179,21 @@ pub proof fn a_range_is_its_lengths(query: Query, squares: [Square]) {
   }
 }
 
-// Whether a range lists the entry among those of this length, which is that of its longest match.
-pub fn Query.lists_at(self, spellings: [Spelling], length: Int) -> Bool {
-  claim result
-    == ((any squares in spellings { squares.size == length and is_wanted(squares, self) })
-      and every squares in spellings {
-        if is_wanted(squares, self) { squares.size <= length }
-      })
-
-  spellings.any(squares => squares.size == length and @try_spelling(squares) is not none)
-    and not spellings.any(squares => squares.size > length and @try_spelling(squares) is not none)
-}
-
-// However many of its lengths match, an entry is listed at one of them and at no other.
-pub proof fn an_entry_is_listed_once(query: Query, spellings: [Spelling], other: Int) {
-  claim match query.matches(spellings).map(found => found.length).max() {
-    some(longest) => query.lists_at(spellings, other) == (other == longest)
-    none => not query.lists_at(spellings, other)
+// The length at which a range lists an entry, or none if it doesn't find it.
+pub fn Query.longest_match(self, spellings: [Spelling]) -> Int? {
+  claim if result is some(length) {
+    any squares in spellings { squares.size == length and is_wanted(squares, self) }
   }
+
+  claim every squares in spellings {
+    if is_wanted(squares, self) { result is some(length) and squares.size <= length }
+  }
+
+  var longest: Int? = none
+  for squares in spellings {
+    if longest is some(length) and squares.size <= length { continue }
+    if @wants(squares) { longest = squares.size }
+  }
+
+  longest
 }

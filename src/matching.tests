@@ -40,5 +40,5 @@ test "an entry is listed at the length of its longest spelling that matches" {
     crossing: Crossing { word: ["A"], at: 1 },
   }
 
-  expect [1, 2, 3, 4, 5].filter(length => query.lists_at(spellings, length)) == [3]
+  expect query.longest_match(spellings) == 3 and query.longest_match(spellings[3..]) is none
 }

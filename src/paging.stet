@@ -1,7 +1,7 @@
 // Every list is in the order of its rows' ids, and a page goes on after the last id of the one
 // before. The store's own cursors aren't used, because one starts over when its index is replaced,
 // and a search that spanned a change of alphabet would then repeat entries. A search for a range of
-// lengths has another order, and cursors of its own, in search.stet.
+// lengths has another order, which is in ranges.stet, and cursors of its own.
 import server/http
 import server/store
 

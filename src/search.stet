@@ -10,6 +10,7 @@ import ./alphabets
 import ./entries
 import ./matching { Crossing, Lengths, Match, Query }
 import ./paging { Cursor, PageSize }
+import ./ranges { Rank, Stretch }
 import ./state { Edition, Indexed, State, database, squares_key }
 
 pub fn add_routes(edit router: http.Router<Text>) {
@@ -76,12 +77,22 @@ fn search(caller: SignedIn<Text>, request: Request, bank: Str, id: Str, wanted: 
   database.read(request, state => results_for(state, caller.id, bank, id, wanted))
 }
 
-fn results_for(state: State, user_id: Str, bank: Str, id: Str, wanted: Wanted) -> Results {
+fn results_for(
+  state: State,
+  user_id: Str,
+  bank: Str,
+  id: Str,
+  wanted: Wanted,
+  max_visits: Int = ranges.usual_max_visits,
+) -> Results {
   seat = access.seat(state, user_id, bank)
   edition = alphabets.current(state, seat, id)
   query = wanted.query(edition.alphabet)
   if query.lengths is some(range) and range.shortest < range.longest {
-    return longest_first(state, seat.bank_id, edition, query, range, wanted)
+    start = wanted.start(edition.version, range)
+    stretch = Stretch { index_id: edition.index_id, query, range, start, count: wanted.limit + 1 }
+    ranks = stretch.ranks(state, max_visits)
+    return range_page(state, seat.bank_id, edition, query, ranks, wanted.limit)
   }
 
   page = candidates(state, edition.index_id, query, wanted, (entry_id, row) => {
@@ -118,82 +129,55 @@ fn candidates(
   rows.after((index_id, wanted.after)).page("", wanted.limit, ((_, id), row) => to_hit(id, row))
 }
 
-// Where a range goes on from, which is after this id among the entries of this length. It doesn't
-// need that entry to still be there. Its length only means anything under this version of the
-// rules.
-data Bookmark { version: Int, length: Int, id: Text }
+// A rank only means anything under one version of the rules, so a range's cursor has both.
+fn cursor_for(version: Int, rank: Rank) -> Text { "{version}.{rank.length}.{rank.id}" }
 
-fn Bookmark.cursor(self) -> Text { "{@version}.{@length}.{@id}" }
-
-fn Bookmark.from_cursor(cursor: Str) -> Bookmark? {
+fn read_cursor(cursor: Str) -> (Int, Rank)? {
   [version, length, id] = cursor.split('.').list() else return none
-  Bookmark { version: try version.to_int(), length: try length.to_int(), id }
+  (try version.to_int(), Rank { length: try length.to_int(), id })
 }
 
-fn Wanted.bookmark(self, version: Int, range: Lengths) -> Bookmark {
-  if @after.is_empty() { return Bookmark { version, length: range.longest, id: "" } }
+fn Wanted.start(self, version: Int, range: Lengths) -> Rank {
+  if @after.is_empty() { return Rank { length: range.longest, id: "" } }
 
-  bookmark = error.check_field("after", Bookmark.from_cursor(@after), "has to be a range's next")
-  if bookmark.version != version {
+  (earlier, rank) = error.check_field("after", read_cursor(@after), "has to be a range's next")
+  if earlier != version {
     fail error.conflict(
       "the alphabet has changed, so search again from the start",
       code: "rules_changed",
     )
   }
 
-  bookmark
+  rank
 }
 
 // As in the store's own pages, large entries end a page early.
 const max_page_bytes = 1 << 20
 
-// Walks one length at a time. A row is met at each length that it has, but is listed at just one.
-fn longest_first(
+// Makes a page from the first of these ranks. If any is left over, there's another page.
+fn range_page(
   state: State,
   bank_id: Str,
   edition: Edition,
   query: Query,
-  range: Lengths,
-  wanted: Wanted,
+  ranks: [Rank],
+  limit: PageSize,
 ) -> Results {
-  Edition { version, index_id, .. } = edition
-  start = wanted.bookmark(version, range)
-  var hits = List<Hit>(), page_bytes = 0, last = copy start
-  for length in lengths_to_try(state, index_id, query, range).filter(it => it <= start.length) {
-    rows = if query.anagram is some(letters) {
-      state.index.all_with_key(it => it.squares, (index_id, squares_key(letters)))
-    } else {
-      state.index.all_with_key(it => it.length, (index_id, length))
-    }
+  var hits = List<Hit>(), page_bytes = 0
+  for rank in ranks {
+    if hits.size == limit or page_bytes >= max_page_bytes { break }
 
-    for row in rows.after((index_id, if length == start.length { start.id[..] } else { "" })) {
-      if not row.read(it => query.lists_at(it.spellings.all, length)) { continue }
-      if hits.size == wanted.limit or page_bytes >= max_page_bytes {
-        return Results { version, entries: hits, next: last.cursor() }
-      }
-
-      last = Bookmark { version, length, id: row.key().1 }
-      hit = hit_for(state, bank_id, last.id, row.read(it => query.matches(it.spellings.all)))
-      page_bytes += json.encode(hit).size
-      hits.push(hit)
-    }
+    matches = query.matches(state.indexed(edition, rank.id).spellings.all)
+    hit = hit_for(state, bank_id, rank.id, matches)
+    page_bytes += json.encode(hit).size
+    hits.push(hit)
   }
 
-  Results { version, entries: hits, next: none }
-}
-
-// The lengths that a match could have, longest first. However wide a range is, the index has few.
-fn lengths_to_try(state: State, index_id: Int, query: Query, range: Lengths) -> List<Int> {
-  if (query.anagram?.size else query.pattern?.size) is some(only) { return [only] }
-
-  var lengths = List<Int>(), at_most = range.longest
-  loop {
-    rows = state.index
-      .all_by(it => it.length)
-      .from((index_id, range.shortest))
-      .through((index_id, at_most))
-    length = rows.reversed().limit(1).map(row => row.walk_key().1).first() else return lengths
-    lengths.push(length)
-    at_most = length - 1
+  next: Text? = if hits.size < ranks.size {
+    cursor_for(edition.version, ranks[hits.size - 1])
+  } else {
+    none
   }
+
+  Results { version: edition.version, entries: hits, next }
 }

@@ -386,11 +386,16 @@ fn expect_as_in_scan<E>(
   }
 }
 
-fn expect_searches_as_in_scan(history: History, searches: [DrawnSearch]) {
+// These banks are small, so it takes a low `max_visits` to make a range give up its walk.
+fn expect_searches_as_in_scan(
+  history: History,
+  searches: [DrawnSearch],
+  max_visits: Int = ranges.usual_max_visits,
+) {
   history.replay(
     (state, paper) => for drawn in searches {
       expect_as_in_scan(paper, drawn.wanted(paper), wanted => {
-        results_for(state, histories.owner, histories.bank, paper.id, wanted)
+        results_for(state, histories.owner, histories.bank, paper.id, wanted, max_visits)
       })
     }
   )
@@ -417,7 +422,21 @@ test "so does a range, alone and with each other term" {
   term = each(range, :pattern(2), :anagram, :crossing(0, none), :crossing(0, 2))
   searches =
     List.filled_by(6, n => DrawnSearch { source: :spelling(u8(n)), terms: [range, term], limit: 1 })
-  expect_searches_as_in_scan(each(histories.busy(), histories.busy_with_exceptions()), searches)
+  history = each(histories.busy(), histories.busy_with_exceptions())
+  expect_searches_as_in_scan(history, searches, each(0, ranges.usual_max_visits))
+}
+
+type FewVisits = Int where 0 <= it <= 3
+
+test "so does a range that gives up its walk, at once or part of the way" (
+  history: History,
+  searches: Searches,
+  range: (Place, Place),
+  max_visits: FewVisits,
+) {
+  in_range =
+    searches.map(it => DrawnSearch { ..it, terms: [it.terms[0], :range(range.0, range.1)] })
+  expect_searches_as_in_scan(history, in_range, max_visits)
 }
 
 fn query_string(wanted: Wanted) -> Text {
