@@ -30,6 +30,23 @@ def pointed(squares, rng):
     return word[:4] + " " + word[4:] if len(squares) > 4 and rng.random() < 0.01 else word
 
 
+def longest_first(server, paper, what, entries, wanted, **terms):
+    """Pages through a range. `entries` has each id with its spellings, and `wanted` tests one."""
+    found, after, slowest = [], "", 0
+    while after is not None:
+        query = urllib.parse.urlencode({**terms, "limit": 200, "after": after})
+        began = time.time()
+        page = server.call("GET", f"{paper}/search?{query}")
+        slowest = max(slowest, time.time() - began)
+        after = page["next"]
+        assert after is None or len(page["entries"]) == 200
+        found += [hit["id"] for hit in page["entries"]]
+    print(f"{slowest:8.2f} s  the slowest page of {what}", flush=True)
+
+    lengths = {id: [len(each) for each in spellings if wanted(each)] for id, spellings in entries}
+    assert found == sorted(filter(lengths.get, lengths), key=lambda id: -max(lengths[id]))
+
+
 def exceptions_in_a_rebuild(server, paper, exceptions):
     def check():
         for id, word, text in exceptions:
@@ -85,6 +102,11 @@ def large_bank(server):
     check("crossing", lambda s: s[9:] == "מ", crosses="שלום", at=4, position=10)
     check("crossing that finds nothing", lambda s: False, crosses="x", at=1)
 
+    entries = [(id, [each]) for id, each in zip(ids, squares)]
+    longest_first(server, paper, "a wide range", entries, lambda s: True, length="1..1000000")
+    crossing = {"length": "4..7", "crosses": "שלום", "at": 4}
+    longest_first(server, paper, "a range that crosses", entries, lambda s: len(s) <= 7 and "מ" in s, **crossing)
+
     with timed("the whole report"):
         report = server.pages(f"{paper}/report")
     copies, variants = collections.defaultdict(set), {w: s for w, s in zip(words, squares)}
@@ -104,6 +126,26 @@ def large_bank(server):
 
     with open(f"/proc/{server.process.pid}/status") as status:
         print(*[line.strip() for line in status if line.startswith("VmHWM")])
+    server.call("DELETE", bank, statuses=[204])
+
+
+def words_of_several_lengths(server):
+    """Each word has eight spellings, of four lengths, so a range meets it four times."""
+    rng = random.Random(3)
+    bank = server.create("/banks", {"name": "Several lengths"})
+    rules = {"alternatives": [{"written": letter, "also": letter + "e"} for letter in "abc"]}
+    paper = server.create(f"{bank}/alphabets", {"name": "P", "rules": rules})
+    words = [("z" if i % 100 == 0 else "y") + "d" * rng.randrange(9) + "abc" for i in range(ENTRIES)]
+    entries = []
+    for at in range(0, ENTRIES, 500):
+        batch = words[at : at + 500]
+        for id, word in zip(server.add(bank, [{"word": word} for word in batch]), batch):
+            # One spelling of each length is enough, since only the first square is crossed.
+            entries.append((id, [word + "e" * more for more in range(4)]))
+
+    wide = {"length": "1..1000000", "at": 1}
+    longest_first(server, paper, "a range that finds nothing", entries, lambda s: False, crosses="x", **wide)
+    longest_first(server, paper, "a range that finds little", entries, lambda s: "z" in s, crosses="z", **wide)
     server.call("DELETE", bank, statuses=[204])
 
 
@@ -173,6 +215,13 @@ def largest_requests(server):
     with timed("an import of nearly 4 MiB"):
         server.add(bank, [{"word": f"entry {i}", "clues": ["c" * 1000] * 8} for i in range(500)])
     assert len(server.pages(f"{bank}/entries")) == 501
+
+    # Large entries end a range's page early, and the next one goes on from there.
+    search = f"{papers[0]}/search"
+    assert 100 < len(server.call("GET", f"{search}?length=6..8&limit=200")["entries"]) < 200
+    assert [hit["word"] for hit in server.pages(search, length="6..200")] == [largest["word"][::-1]] + [
+        f"entry {i}" for i in [*range(100, 500), *range(10, 100), *range(10)]
+    ]
 
 
 def largest_conditions(server):
@@ -281,6 +330,7 @@ def main():
         login = {"name": "ann", "password": "a long password", "code": JOIN_CODE}
         server.token = server.call("POST", "/join", login)["token"]
         large_bank(server)
+        words_of_several_lengths(server)
         banks_of_alike_words(server)
         any_one_word(server)
         largest_requests(server)
