@@ -46,7 +46,8 @@
   the shorter ones too, in their usual order.
 - Adding or deleting an entry between a range's pages doesn't disturb the others. One whose word or
   exception changes meanwhile moves to its new length, so it may come again, or not at all.
-- A range's ends are plain digits, of any size. Its `after` gets 400 unless it's a range's `next`.
+- A range's ends are plain digits, of any size. Its `after` gets 400 unless it's a range's `next`. But one
+  whose ends are the same is just a single length, and is paged as one.
 - Invisible characters, such as direction marks, joiners, tabs and line endings, never take a square.
   Spaces and hyphens do, unless they're ignored. A word whose every character is ignored is never found.
 - An ignored letter takes its marks with it, so ignoring E leaves out É too. The marks on an Arabic

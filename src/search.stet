@@ -109,7 +109,7 @@ fn hit_for(state: State, bank_id: Str, id: Str, take matches: List<Match>) -> Hi
 }
 
 // Makes a page from the fewest rows that are sure to include every match. An entry has one row, and
-// each walk is under a single key, so no entry is met twice.
+// each walk is under a single key, so no entry is met twice. The query has at most one length.
 fn candidates(
   state: State,
   index_id: Int,
