@@ -82,3 +82,74 @@ I found no fault in ranges, access or retries, and lost no data.
 - **Should a search refuse what it doesn't understand?** `length=4..6&patern=x` ignores the misspelled
   term. `length=5` or `5..5` with a range's `next` as its `after` gets 200 and no entries.
 - **Should guesses at the join code be limited?** 3,000 wrong ones took under a second, and each got 403.
+
+## 2027-01-07, second review, at 422bfb2
+
+The code is the same as above, so that review's bugs and questions are still open. I looked elsewhere, and
+tried these on the built server:
+- rules about ignored digits, symbols and spaces, odd `also` texts, and case in Greek, Turkish and German
+- members' names, odd JSON, empty search terms, and adding a member just as they delete their account
+- data from five earlier releases, each with 60 drawn alphabets and killed during a rebuild. Spellings,
+  searches, reports and retries were the same afterwards, but for the order of twins since the first release
+- a data file that's cut short, changed, missing, replaced in use or reached by a link, a disk that takes
+  no more, and a second server on the same data
+- deleting thousands of the largest entries, the largest rules on 300,000 words, and one member's work
+  while another runs twelve slow reads.
+
+I found no fault in upgrades, storage or cleanups.
+
+### Bugs, worst first
+
+**1. A member whose name is an email address can never be added to a bank.**
+- Input: join as `bo@example.com`. A bank's owner then POSTs `{"name": "bo@example.com", "role": "setter"}`
+  to `/banks/B/people`.
+- Right: 200, since "the owner adds a member by name" (NOTES.md). Or else the sign-up refuses that name.
+- Seen: joining and logging in get 200, and Bo can make banks, which show him under that name. But adding
+  him gets 400, "name: isn't a member's name", and so does adding him by id. No route changes a name, so he
+  needs a second account to work with anyone. `dj@home` fails too, while `@sara` works.
+
+**2. An alternative for ignored digits or symbols is used in words that don't have it, and missed in some
+that do.**
+- Input: the words `Formula 1`, `Route 31`, `Apollo 13` and `Apollo eleven`, and rules that keep digits out
+  of the grid but let a number be spelled out:
+
+      {"ignore": ["0..9", " "],
+       "alternatives": [{"written": "11", "also": "ELEVEN"}, {"written": "13", "also": "THIRTEEN"}]}
+
+- Right: only `Apollo 13` gains a spelling, APOLLOTHIRTEEN, or else the rules get 400. An alternative
+  applies "wherever a word has `written`" (README.md), and nowhere else (rule 12). It's right when digits
+  aren't ignored. README.md's other reading is for "ignored marks", and a digit isn't a mark.
+- Seen: `pattern=FORMULAELEVEN` finds `Formula 1`, and `ROUTETHIRTEEN` finds `Route 31`. If the alternatives
+  are added by a PUT, the report says that `Apollo 13` and `Apollo eleven` became identical.
+- Likewise, with `&`, `@` and `+` ignored, and alternatives to AND, AT and PLUS, `R&B` may be RANDB, but
+  `pattern=ATHOME` doesn't find `@home`, nor `CPLUSPLUS` `C++`. With 1 to ONE and 2 to TWO, `Century 21` may
+  be CENTURYONETWO, but never CENTURYTWOONE.
+
+**3. `not_before` a space looks one square too far, if spaces are ignored.**
+- Input: the words `as if` and `so far`, and these rules:
+
+      {"ignore": [" "], "alternatives": [{"written": "S", "also": "Z", "not_before": [" "]}]}
+
+- Right: ZOFAR and no AZIF, or else the rules get 400. The S of `as if` is before a space, and that of
+  `so far` isn't. It's right when spaces aren't ignored, and `not_after` a space is right either way.
+- Seen: just the reverse. `pattern=AZIF` finds `as if`, and `pattern=ZOFAR` finds nothing. That's how
+  README.md says a mark is matched, but nothing tells an editor that a space counts as a mark on the letter
+  before it.
+
+**4. A mark in `also` can get a square to itself.**
+- Input: `{"ignore": ["\u0302"], "alternatives": [{"written": "\u0302", "also": "\u0304"}]}`, which is to let
+  a circumflex be a macron, and the word `Tôkyô`.
+- Right: TŌKYŌ in five squares, or else 400, as for a form or a `written` that begins with a mark that
+  counts. Lengths never count marks (rule 2).
+- Seen: the rules are accepted, `pattern=TŌKYŌ` finds nothing, and the word has `lengths` 5, 6 and 7. Its
+  `squares` have a bare macron after the O.
+
+### For the owner to decide
+- **What should `?` mean in `crosses` and `anagram`?** It's a plain character there. `crosses=?E?A&at=2`
+  finds words with an E, as a setter with a half-filled grid would hope. But if the alphabet ignores `?`, it
+  finds those with an A, with no warning, and `anagram=TA?` finds `at`.
+- **Should `|` work in `written`, or get 400?** `{"written": "I|J", "also": "Y"}` is accepted, and never
+  applies to `bijl`. It does work in `also`.
+- **Should README.md say how to back up?** It doesn't mention backups. After a kill, I cut the data file in
+  half, and the server started without the later 520 entries and the alphabet, with just a line in its log.
+  After a clean stop it refuses such a file.
