@@ -277,6 +277,41 @@ test "an alternative sees through points and final forms" {
   expect Alphabet(rules).spell("מַיִם").all == [["מ", "י", "מ"], ["מ", "י", "י", "מ"]]
 }
 
+// The spellings of each word, with their squares run together.
+fn grids(rules: Str, words: [Str]) -> List<Text> {
+  words.map(word => spellings(rules, word).map(it => it.replace(" ", "")).sorted().join(" "))
+}
+
+fn with_forms_of_o(alternative: Str) -> Text {
+  `{"squares": [{"square": "O", "forms": ["Ö", "Ø"]}], "alternatives": [RULE]}`.replace(
+    "RULE",
+    alternative,
+  )
+}
+
+test "a square's own text stands for all of its forms, and another form only for itself" {
+  words = ["rot", "søn", each("schön", "scho\u{308}n", "SCHÖN")]
+  expect grids(with_forms_of_o(`{"written": "Ö", "also": "OE"}`), words)
+    == ["ROT", "SON", "SCHOEN SCHON"]
+  expect grids(with_forms_of_o(`{"written": "Ø", "also": "OE"}`), words)
+    == ["ROT", "SOEN SON", "SCHON"]
+  expect grids(with_forms_of_o(`{"written": "O", "also": "OU"}`), words)
+    == ["ROT ROUT", "SON SOUN", "SCHON SCHOUN"]
+}
+
+test "so it is in a condition" {
+  rules = with_forms_of_o(`{"written": "S", "also": "Z", "not_after": ["Ö"]}`)
+  expect grids(rules, ["los", "lös"]) == ["LOS LOZ", "LOS"]
+}
+
+test "an alternative about a final letter doesn't apply inside a word" {
+  rules = `
+    {"squares": [{"square": "מ", "forms": ["ם"]}, {"square": "נ", "forms": ["ן"]}],
+     "alternatives": [{"written": "ים", "also": "ין"}]}
+    `
+  expect grids(rules, ["מלכים", "סימן"]) == ["מלכימ מלכינ", "סימנ"]
+}
+
 test "an alternative can split a square, and never applies to part of one" {
   rules = `
     {"squares": [{"square": "IJ"}],

@@ -70,6 +70,21 @@ test "adding conditions is a change of rules like any other" {
   })
 }
 
+test "an alternative for a form that no word has changes nothing" {
+  with_server(() => {
+    ann = sign_up("ann")
+    bank = new_bank(ann)
+    squares = `"squares": [{"square": "O", "forms": ["Ö", "Ø"]}]`
+    paper = add_alphabet(ann, bank, "\{{squares}}")
+    _ = import_words(ann, bank, ["pot", "poet"])
+
+    alternatives = `"alternatives": [{"written": "Ö", "also": "OE"}]`
+    expect set_rules(ann, paper, "\{{squares}, {alternatives}}").int_at("version") == 2
+    expect ann.get("{paper}/report").json_at("entries") == "[]"
+    expect ann.get("{paper}/search?pattern=POET").int_at("entries.size") == 1
+  })
+}
+
 test "an alphabet is changed only by its own editor, or the bank's owner" {
   with_server(() => {
     (ann, ed, rival, sam) = (sign_up("ann"), sign_up("edna"), sign_up("rival"), sign_up("sam"))
