@@ -654,6 +654,35 @@ test "a condition never adds a spelling, nor takes away the written one" (
   expect not narrowed.has_too_many and Set.of(without.all).has_all(Set.of(narrowed.all))
 }
 
+type FormId = Int where 0 <= it < 5
+type FormIds = List<FormId> where 1 <= it.size <= 6
+
+test "wherever a rule names a form, it finds that form, or all of them if it's the square's own" (
+  named: FormId,
+  word: FormIds,
+) {
+  forms: List<Form> = ["o", "ö", "ø", "au", "ם"]
+  text: RuleText = "{forms[named]}"
+  squares = [SquareRule { square: forms[0], forms }]
+  has_it = word.map(form => named == 0 or form == named)
+  (rule, places) = each(
+    (AlternativeRule { written: text, also: "x" }, has_it.count(it => it)),
+    (AlternativeRule { written: "o", also: "x", not_on: [text] }, has_it.count(it => not it)),
+    (
+      AlternativeRule { written: "o", also: "x", not_before: [text] },
+      word.size - has_it[1..].count(it => it),
+    ),
+    (
+      AlternativeRule { written: "o", also: "x", not_after: [text] },
+      word.size - has_it[..word.size - 1].count(it => it),
+    ),
+  )
+
+  written = word.map(form => forms[form]).join("")
+  typed = each(written, unicode.nfd(written), unicode.upper(written))
+  expect Alphabet(Rules { squares, alternatives: [rule] }).spell(typed).all.size == 1 << places
+}
+
 test "a setter can type any spelling that they're shown" (drawn: List<Rule>, word: DrawnWord) {
   made = Alphabet(model.rules_of(drawn))
   for spelling in made.spell(model.text_of(word)).all {

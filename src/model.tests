@@ -43,6 +43,7 @@ pub type Rule =
   | a_umlaut_may_be_ab
   | ab_may_split
   | mem_a_may_turn
+  | final_mem_may_be_b
   | qubuts_may_add_mem
   | both_points_may_add_b
   | dagesh_may_add_a
@@ -67,6 +68,7 @@ pub fn with_rule(take rules: Rules, rule: Rule) -> Rules {
     :a_umlaut_may_be_ab => add_alternative(edit rules, "\u{e4}", "ab")
     :ab_may_split => add_alternative(edit rules, "ab", "a|b")
     :mem_a_may_turn => add_alternative(edit rules, "מa", "aם")
+    :final_mem_may_be_b => add_alternative(edit rules, "ם", "b")
     :qubuts_may_add_mem => add_alternative(edit rules, "\u{5bb}", "ם")
     :both_points_may_add_b => add_alternative(edit rules, "\u{5bc}\u{5bb}", "b")
     :dagesh_may_add_a => add_alternative(edit rules, "\u{5bc}", "a")
@@ -144,8 +146,9 @@ fn is_ignored(rules: Rules, c: Char) -> Bool {
   rules.ignore.any(item => cased(rules, item).contains(cased(rules, "{c}")))
 }
 
-// A letter or a square, and the ignored characters from there up to the next.
-data Unit { text: Text, ignored: List<Char> = [] }
+// A letter or a square, and the ignored characters from there up to the next. A square's `form` is
+// the letters that filled it.
+data Unit { text: Text, form: Text = "", ignored: List<Char> = [] }
 
 fn texts(units: [Unit]) -> List<Text> { units.map(unit => unit.text) }
 
@@ -208,6 +211,7 @@ fn units(rules: Rules, text: Str) -> List<Unit> {
     size = longest?.letters.size else 1
     found.push(Unit {
       text: longest?.square else marked_square(all, rest[0].text, unicode.nfd(rest[0].text)),
+      form: texts(rest[..size]).join(""),
       ignored: rest[..size].flat_map(letter => letter.ignored),
     })
 
@@ -308,10 +312,11 @@ fn additions(rules: Rules, about_marks: [AlternativeRule], marks: [Char]) -> Lis
   found
 }
 
+// A square's own text matches all of its forms, and any other form only itself.
 fn begins_with(word: [Unit], start: [Unit]) -> Bool {
   wanted = start.first() else return true
   first = word.first() else return false
-  first.text == wanted.text
+  (first.text == wanted.form or first.form == wanted.form)
     and wanted.ignored.all(c => first.ignored.has(c))
     and begins_with(word[1..], start[1..])
 }
