@@ -36,7 +36,8 @@ pub data SquareRule { square: Form, forms: List<Form> where it.size <= 20 = [] }
 
 // Wherever a word has `written`, the grid may have `also` instead. A mark in `written` has to be in
 // the word too, even if it's ignored. If `written` is only ignored marks, `also` may be added after
-// any square that has them.
+// any square that has them. A square's own text stands for all of its forms, and any other form
+// only for itself.
 //
 // It doesn't apply where a text of `not_on` matches just the squares of the place, one of
 // `not_before` those that come next, or one of `not_after` those that end just before it.
@@ -72,9 +73,16 @@ const controls: List<CharRange> = [
 ]
 
 // A letter or a square, with the ignored characters that were written in it or just after it.
-data Cell { text: Text, marks: List<Char> }
+// `form` is the letters that filled a square, or is empty if they're its own text.
+data Cell { text: Text, marks: List<Char>, form: Text = "" }
 
 fn Cell.has_marks(self, marks: [Char]) -> Bool { marks.all(mark => @marks.has(mark)) }
+
+fn Cell.has_form(self, form: Str) -> Bool { form.is_empty() or @form == form }
+
+fn Cell.matches(self, wanted: Cell) -> Bool {
+  @text == wanted.text and @has_form(wanted.form) and @has_marks(wanted.marks)
+}
 
 type Trigger = cells(List<Cell>) | marks(List<Char>)
 data Alternative { trigger: Trigger, squares: Spelling, conditions: Conditions = Conditions {} }
@@ -90,10 +98,11 @@ data Conditions {
 
 // One text of a condition, which matches `size` squares. An alphabet may have 12,000 of these and
 // is read by every search, so its cells are packed. `squares` is as `lined` writes it, and lists
-// none if the text is only marks. `marks` has each square's in turn, with a `gap` between.
-data Condition { size: Size, squares: Text, marks: Text }
+// none if the text is only marks. `marks` and `forms` have each square's in turn, with a `gap`
+// between.
+data Condition { size: Size, squares: Text, marks: Text, forms: Text = "" }
 
-// This is invisible, so it's never among a cell's marks.
+// This is invisible, so it's never in a cell.
 const gap = '\u{ad}'
 
 // A form of one letter, in NFD, to which a word may add marks. In the grid they go on `shown`,
@@ -102,7 +111,7 @@ data Stem { letter: Text, shown: Text }
 
 // Raise this in any release that spells a word differently, so that saved alphabets are outdated.
 // They have to go on spelling as their indexes do, so make the change depend on `revision` too.
-const spelling_revision = 1
+const spelling_revision = 2
 
 // Rules that have been checked, in the form that's quickest to apply.
 pub type Alphabet {
@@ -241,9 +250,10 @@ fn Alphabet.parse_conditions(self, texts: ConditionTexts, field: Str) -> List<Co
     :cells(cells) => Condition {
       size: cells.size,
       squares: lined(cells),
-      marks: packed(cells.map(cell => cell.marks)),
+      marks: packed(cells.map(cell => text_from(cell.marks))),
+      forms: packed(cells.map(cell => cell.form)),
     }
-    :marks(marks) => Condition { size: 1, squares: lined([]), marks: packed([marks]) }
+    :marks(marks) => Condition { size: 1, squares: lined([]), marks: text_from(marks) }
   })
 }
 
@@ -259,10 +269,12 @@ fn lined(cells: [Cell]) -> Text {
   text
 }
 
-fn packed(marks_of_squares: [List<Char>]) -> Text {
-  last = marks_of_squares.find_last_where(marks => not marks.is_empty()) else return ""
-  marks_of_squares[..=last].map(marks => marks.map(c => "{c}").join("")).join("{gap}")
+fn packed(texts: [Text]) -> Text {
+  last = texts.find_last_where(text => not text.is_empty()) else return ""
+  texts[..=last].join("{gap}")
 }
+
+fn text_from(chars: [Char]) -> Text { chars.map(c => "{c}").join("") }
 
 fn Alphabet.parse_trigger(self, written: Str, field: Str) -> Trigger {
   chars = visible_chars(written)
@@ -344,7 +356,9 @@ fn Alphabet.cells(self, word: Str) -> List<Cell> {
   var cells = List<Cell>(), at = 0
   while at < letters.size {
     (square, size) = @first_square(letters[at..])
+    form = joined(letters[at..at + size])
     cells.push(Cell {
+      form: if form == square { "" } else { form },
       text: square,
       marks: letters[at..at + size].flat_map(letter => letter.marks),
     })
@@ -424,7 +438,7 @@ fn Stem.marks_added_in(self, decomposed: Str) -> Text? {
   // The parts of a Hangul syllable are letters, so 한 isn't 하 with a mark.
   if unicode.is_letter(try added.first()) { return none }
 
-  marks = added.map(c => "{c}").join("")
+  marks = text_from(added)
   if unicode.nfd("{@letter}{marks}") == decomposed { marks } else { none }
 }
 
@@ -504,7 +518,7 @@ fn Alternative.choice(self, cells: [Cell], at: Size) -> Choice? {
     :cells(wanted) => {
       if wanted.size > rest.size { return none }
       for i, cell in wanted {
-        if rest[i].text != cell.text or not rest[i].has_marks(cell.marks) { return none }
+        if not rest[i].matches(cell) { return none }
       }
 
       if not @conditions.allow(cells, at, at + wanted.size) { return none }
@@ -528,25 +542,30 @@ fn Conditions.allow(self, cells: [Cell], start: Size, end: Size) -> Bool {
 
   (before, place, after) = (lined(cells[..start]), lined(cells[start..end]), lined(cells[end..]))
   is_on = @not_on.any(it => {
-    it.size == end - start and place.starts_with(it.squares) and it.finds_marks(cells[start..end])
+    it.size == end - start and place.starts_with(it.squares) and it.fits(cells[start..end])
   })
 
   is_before = @not_before.any(it => {
-    it.size <= cells.size - end and after.starts_with(it.squares) and it.finds_marks(cells[end..])
+    it.size <= cells.size - end and after.starts_with(it.squares) and it.fits(cells[end..])
   })
 
   is_after = @not_after.any(it => {
-    it.size <= start and before.ends_with(it.squares) and it.finds_marks(cells[start - it.size..])
+    it.size <= start and before.ends_with(it.squares) and it.fits(cells[start - it.size..])
   })
 
   not (is_on or is_before or is_after)
 }
 
-// Whether the first of `cells` have the marks that this text needs on each.
-fn Condition.finds_marks(self, cells: [Cell]) -> Bool {
+// Whether the first of `cells` have the marks and the form that this text needs in each.
+fn Condition.fits(self, cells: [Cell]) -> Bool {
   var at = 0
   for c in @marks.chars {
     if c == gap { at += 1 } else if not cells[at].marks.has(c) { return false }
+  }
+
+  if @forms.is_empty() { return true }
+  for i, form in @forms.split_text("{gap}").list() {
+    if not cells[i].has_form(form) { return false }
   }
 
   true

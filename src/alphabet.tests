@@ -391,11 +391,11 @@ test "a condition matches whole squares, and needs its marks" {
     {"ignore": ["\u0301"], "squares": [{"square": "IJ", "forms": ["Y"]}],
      "alternatives": [{"written": "A", "also": "B", "not_before": ["I", "tét"], "not_after": ["J", "ty"]}]}
     `
-  for word in ["aij", "ija", "atet", "até", "at\u{301}et"] {
+  for word in ["aij", "ija", "atet", "até", "at\u{301}et", "stija"] {
     expect spellings(rules, word).size == 2
   }
 
-  for word in ["ai", "ja", "atéts", "at\u{301}ét", "stija"] {
+  for word in ["ai", "ja", "atéts", "at\u{301}ét", "stya"] {
     expect spellings(rules, word).size == 1
   }
 }
@@ -732,7 +732,7 @@ test "spelling changes only with its revision" {
   }
 
   hash = xxh.xxh64(json.encode(spelled.map(it => it.all)))
-  expect (spelling_revision, unicode.version, hash) == (1, "17.0.0", 9_078_959_597_526_381_138)
+  expect (spelling_revision, unicode.version, hash) == (2, "17.0.0", 9_078_959_597_526_381_138)
 }
 
 // The rest are about saved alphabets, and are here because only this file can make an old one.

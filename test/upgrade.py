@@ -7,8 +7,10 @@ rules.
 
 data_before_conditions/: at 70cdab5, she made a bank with שָׁלוֹם and "bijectie", and changed an
 alphabet's rules from none to ALTERNATIVES.
+
+data_of_revision_1/: at 7bed29d, she made a bank with "rot", and alphabets with FORMS and SIGNS.
 """
-import os, shutil
+import os, shutil, urllib.parse
 
 from server import Server
 
@@ -17,6 +19,20 @@ ALTERNATIVES = {
     "ignore": ["\u0591..\u05c7"],
     "squares": [{"square": "IJ"}],
     "alternatives": [{"written": "\u05b9", "also": "ו"}, {"written": "C", "also": "K"}],
+}
+FORMS = {
+    "squares": [{"square": "O", "forms": ["Ö"]}],
+    "alternatives": [{"written": "Ö", "also": "OE"}],
+}
+SIGNS = {
+    "ignore": ["0..9", " ", "@", "E", "\u0308"],
+    "alternatives": [
+        {"written": "13", "also": "X"},
+        {"written": "@", "also": "AT"},
+        {"written": "Ü", "also": "Y"},
+        {"written": "B1", "also": "D"},
+        {"written": "S", "also": "Z", "not_before": [" "]},
+    ],
 }
 
 
@@ -39,7 +55,7 @@ def check_old_spelling(server, alphabets):
         assert words_of_three(server, old) == ["tea"]
         assert words_of_three(server, recent) == words_of_three(server, new) == ["tea\r", "tea"]
         listed = server.call("GET", alphabets)["alphabets"]
-        assert [status(each) for each in listed] == [(1, True), (1, True), (1, False), (1, False)]
+        assert [status(each) for each in listed] == [(1, True), (1, True), (1, True), (1, False)]
         assert [server.call("GET", each) for each in [old, with_refused_rules, recent, new]] == listed
         server.kill()
         server.start()
@@ -59,7 +75,7 @@ def check_old_spelling(server, alphabets):
             for item in server.pages(f"{old}/report")
         ] == [("tea\r", ["tea"], True, [4], [3]), ("tea", ["tea\r"], False, [3], [3])]
 
-    assert status(server.call("PUT", recent, SAME_RULES)) == (1, False)
+    assert status(server.call("PUT", recent, SAME_RULES)) == (2, False)
 
     server.call("PUT", with_refused_rules, {**SAME_RULES, "rules": {"ignore": ["À..Å"]}}, [400])
     assert status(server.call("GET", with_refused_rules)) == (1, True)
@@ -69,10 +85,8 @@ def check_old_spelling(server, alphabets):
 def check_alternatives(server, alphabets):
     (saved,) = server.call("GET", alphabets)["alphabets"]
     paper = f"{alphabets}/{saved['id']}"
-    assert status(saved) == (2, False)
+    assert status(saved) == (2, True)
 
-    # The same rules are still no change, so the report stays.
-    assert status(server.call("PUT", paper, {"name": "P", "rules": ALTERNATIVES})) == (2, False)
     report = server.pages(f"{paper}/report")
     assert [item["lengths"] for item in report] == [[4, 5], [7]]
     for word, spellings in [("%D7%9C%D6%B9", [["ל"], ["ל", "ו"]]), ("c", [["C"], ["K"]])]:
@@ -82,6 +96,33 @@ def check_alternatives(server, alphabets):
     server.kill()
     server.start()
     assert [hit["word"] for hit in server.pages(f"{paper}/search", length=8)] == ["bijectie"]
+
+    # These rules spell as they did, so bringing them up to date changes nothing.
+    assert status(server.call("PUT", paper, {"name": "P", "rules": ALTERNATIVES})) == (3, False)
+    assert server.pages(f"{paper}/report") == []
+
+
+def spellings(server, paper, words):
+    replies = [server.call("GET", f"{paper}/spellings?word={urllib.parse.quote(w)}") for w in words]
+    return [" ".join("".join(each) for each in reply["spellings"]) for reply in replies]
+
+
+def check_revision_1(server, alphabets):
+    saved = server.call("GET", alphabets)["alphabets"]
+    assert [status(each) for each in saved] == [(1, True), (1, True)]
+    forms, signs = [f"{alphabets}/{each['id']}" for each in saved]
+
+    assert [hit["word"] for hit in server.pages(f"{forms}/search", pattern="ROET")] == ["rot"]
+    assert spellings(server, forms, ["pot"]) == ["POT POET"]
+    assert status(server.call("PUT", forms, {"name": "P", "rules": FORMS})) == (2, False)
+    assert server.pages(f"{forms}/search", pattern="ROET") == []
+    assert [
+        (item["word"], item["changed_length"], item["lengths_before"], item["lengths"])
+        for item in server.pages(f"{forms}/report")
+    ] == [("rot", True, [3, 4], [3])]
+
+    words = ["a 31", "@a", "uë", "b 21", "as if", "so far"]
+    assert spellings(server, signs, words) == ["A AX", "A", "U Y", "B D", "ASIF AZIF", "SOFAR"]
 
 
 def run(folder, check):
@@ -100,6 +141,7 @@ def run(folder, check):
 def main():
     run("old_data", check_old_spelling)
     run("data_before_conditions", check_alternatives)
+    run("data_of_revision_1", check_revision_1)
 
 
 main()
