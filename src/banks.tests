@@ -1,5 +1,7 @@
-import server/scenarios { wait }
-import ./clients { add_word, invite, new_bank, sign_up, with_server }
+import json
+import unicode
+import server/scenarios { anonymous, as_user, wait }
+import ./clients { add_alphabet, add_word, invite, join_code, new_bank, sign_up, with_server }
 
 with scenarios
 
@@ -30,6 +32,67 @@ test "the owner stays the owner, and only members can be added" {
     expect ann.post("{bank}/people", `{"name":"ann","role":"setter"}`).status() == 409
     expect ann.delete("{bank}/people/{ann.get(bank).text_at("people.0.id")}").status() == 409
     expect ann.post("{bank}/people", `{"name":"nobody","role":"setter"}`).status() == 400
+  })
+}
+
+test "a member whose name has an @ can be added" {
+  with_server(() => {
+    ann = sign_up("ann")
+    bank = new_bank(ann)
+    paper = add_alphabet(ann, bank, `{}`)
+    _ = add_word(ann, bank, "tea")
+    for name in ["bo@example.com", "dj@home"] {
+      member = sign_up(name)
+      expect add_by_name(ann, bank, name).status() == 200
+      expect member.get("{paper}/search?length=3").text_at("entries.0.word") == "tea"
+    }
+
+    refusal = add_by_name(ann, bank, "nobody@example.com")
+    expect refusal.status() == 400 and refusal.text_at("field") == "name"
+  })
+}
+
+fn add_by_name(owner: scenarios.TestClient, bank: Str, name: Str) -> scenarios.Reply {
+  owner.post("{bank}/people", json.object().put("name", name).put("role", "setter").finish())
+}
+
+type NamePart = any(Char) | at | domain | space | letter | capital | accent | accented
+type NameParts = List<NamePart> where 1 <= it.size <= 4
+
+fn name_of(parts: NameParts) -> Text {
+  parts
+    .map(part => match part {
+      :any(c) => "{c}"
+      :at => "@"
+      :domain => "@example.com"
+      :space => " "
+      :letter => "e"
+      :capital => "E"
+      :accent => "\u{301}"
+      :accented => "\u{e9}"
+    })
+    .join("")
+}
+
+fn send_login(path: Str, name: Str) -> scenarios.Reply {
+  body = json.object().put("name", name).put("password", "a long password").put("code", join_code)
+  anonymous().post(path, body.finish())
+}
+
+test "any name that logs someone in adds that same member to a bank" (drawn: NameParts) {
+  with_server(() => {
+    owner = sign_up("the owner")
+    bank = new_bank(owner)
+    name = name_of(drawn)
+    if send_login("/join", name).status() == 400 { return }
+
+    for typed in [name, unicode.upper(name), unicode.nfd(name), " {name} "] {
+      login = send_login("/login", typed)
+      if typed != name and login.status() != 200 { continue }
+
+      expect add_by_name(owner, bank, typed).text_at("id") == login.text_at("id")
+      expect as_user("member").with_login(login).get(bank).status() == 200
+    }
   })
 }
 
