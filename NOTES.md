@@ -25,8 +25,10 @@
 12. An alternative is used at every place that it matches and its conditions allow, and nowhere else.
 13. A range of lengths finds whatever a search for any one of its lengths would find, and nothing else.
 14. A range's results run from longest to shortest, through all of their pages.
+15. Anyone who can log in can be added to a bank by that name.
 
 ## Other rules that a user would notice
+- A name that looks like an email address is just a name. Nothing checks that the address is theirs.
 - A sign-up without the right code gets the same 403 whatever else it has, even a name that's taken or a
   body that can't be read. The code has to match exactly, case and spaces included.
 - Everyone in a bank may add, change and delete any of its entries, and search under any alphabet.

@@ -64,7 +64,8 @@ data NewPerson is Json { name: Name, role: Role }
 
 // Adds a member to the bank, or changes their role.
 fn add_person(caller: SignedIn<Text>, request: Request, bank: Str, new: NewPerson) -> Response {
-  found = database.members().by_name(new.name)
+  // Nothing confirms a name that looks like an email address, so `by_name` would never find one.
+  found = database.members().any_by_name(new.name)
   access.require_seat(caller.id, bank)
   database.write(request, caller, (state, tx) => {
     seat = access.seat(state, tx.user_id, bank)
