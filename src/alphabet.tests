@@ -320,6 +320,72 @@ test "an alternative can split a square, and never applies to part of one" {
   expect spellings(rules, "ijs") == ["IJ S", "I J S"]
 }
 
+fn ignoring(ignore: List<RuleText>, alternatives: [(RuleText, RuleText)]) -> Text {
+  json.encode(Rules {
+    ignore,
+    alternatives: alternatives.map(((written, also)) => AlternativeRule { written, also }),
+  })
+}
+
+test "ignored digits are spelled out only where they're together and in order" {
+  rules = ignoring(["0..9", " "], [("11", "ELEVEN"), ("13", "THIRTEEN")])
+  expect grids(rules, ["Formula 1", "Route 31", "Route 1 3", "Route 123"])
+    == ["FORMULA", "ROUTE", "ROUTE", "ROUTE"]
+  expect grids(rules, ["Apollo 13", "13 days", "13"])
+    == ["APOLLO APOLLOTHIRTEEN", "DAYS THIRTEENDAYS", ""]
+  expect grids(rules, ["a111", "a113"]) == ["A AELEVEN", "A AELEVEN ATHIRTEEN"]
+}
+
+test "each ignored digit or symbol is a choice, just where it is" {
+  expect grids(ignoring(["0..9", " "], [("1", "ONE"), ("2", "TWO")]), ["Century 21"])
+    == ["CENTURY CENTURYONE CENTURYTWO CENTURYTWOONE"]
+  expect grids(ignoring(["&", "@", "+"], [("&", "AND"), ("@", "AT"), ("+", "PLUS")]), [
+    "R&B", "@home", "C++",
+  ]) == ["RANDB RB", "ATHOME HOME", "C CPLUS CPLUSPLUS"]
+}
+
+test "only marks and invisible characters may come between them" {
+  rules = ignoring(["0..9", "-", "\u{301}"], [("13", "X"), ("A-B", "Y"), ("\t", "T")])
+  expect grids(rules, ["a1\u{301}3", "a1\u{200f}3", "a1\r\n3", "a1\t3"])
+    == ["A AX", "A AX", "A AX", "A AT AX"]
+  expect grids(rules, ["a-b", "á-\nb", "ab", "a--b", "a-1b", "ab-"])
+    == ["AB Y", "AB Y", "AB", "AB", "AB", "AB"]
+}
+
+test "a rule that names none of them looks past them, and takes their place" {
+  rules = ignoring(["-"], [("AB", "X"), ("-", "Y")])
+  expect grids(rules, ["a-b", "-ab-"]) == ["AB AYB X", "AB ABY X XY YAB YABY YX YXY"]
+}
+
+test "one may be named with a mark before it, or on it" {
+  rules = ignoring(["-", "E", "\u{301}"], [("\u{301}-", "X"), ("\u{301}", "S"), ("É", "Y")])
+  expect grids(rules, ["á-b", "a-b", "áb-", "ae", "aé"])
+    == ["AB ASB AXB", "AB", "AB ASB", "A", "A AY"]
+}
+
+test "one that's spelled out inside a square parts that square's letters" {
+  rules = `
+    {"ignore": ["&", "-"], "squares": [{"square": "CH"}, {"square": "IJ"}],
+     "alternatives": [{"written": "&", "also": "AND"}, {"written": "I-J", "also": "I|J"},
+                      {"written": "I-", "also": "X"}, {"written": "IJ-", "also": "Y"}]}
+    `
+  expect spellings(rules, "C&H") == ["CH", "C A N D H"]
+  expect spellings(rules, "ski-jas") == ["S K IJ A S", "S K I J A S"]
+  expect spellings(rules, "rij-") == ["R IJ", "R Y"]
+}
+
+test "the limit is the same when a word begins with what's ignored" {
+  shrinking = alphabet(ignoring(["-"], [("A", ""), ("-", "B")]))
+  expect shrinking.spell("\t{"A".repeat(64)}").all.size == 64
+  expect shrinking.spell("\t{"A".repeat(65)}").has_too_many
+  expect shrinking.spell("-a").all == [["A"], ["B", "A"], ["B"]]
+}
+
+test "an ignored letter's marks set off no alternative on the letter before it" {
+  expect grids(ignoring(["E", "\u{308}"], [("Ö", "OU")]), ["Zoë", "Zöe"]) == ["ZO", "ZO ZOU"]
+  expect grids(ignoring(["א", "\u{591}..\u{5c7}"], [("\u{5b4}", "י")]), ["מְאִיר"]) == ["מיר"]
+}
+
 test "a word with no squares has no spelling" {
   expect spellings(hebrew, " \u{5b0}").is_empty()
   expect spellings(`{"alternatives": [{"written": "A", "also": ""}]}`, "AA") == ["A A", "A"]
