@@ -466,6 +466,39 @@ test "a condition matches whole squares, and needs its marks" {
   }
 }
 
+fn s_to_z(condition: Str) -> Text {
+  `{"ignore": [" ", "-"], "alternatives": [{"written": "S", "also": "Z", CONDITION}]}`.replace(
+    "CONDITION",
+    condition,
+  )
+}
+
+test "a condition that names an ignored character needs it right next to the place" {
+  expect grids(s_to_z(`"not_before": [" "]`), ["as if", "so far", "as\r if", "as- if"])
+    == ["ASIF", "SOFAR ZOFAR", "ASIF", "ASIF AZIF"]
+  expect grids(s_to_z(`"not_after": [" "]`), ["is so", " so", "a -so"])
+    == ["ISSO IZSO", "SO", "ASO AZO"]
+  expect grids(s_to_z(`"not_before": ["A-"]`), ["sa-", "s a-", "sa -"]) == ["SA", "SA ZA", "SA ZA"]
+  expect grids(s_to_z(`"not_before": ["A"]`), ["is all"]) == ["ISALL"]
+}
+
+test "so does one on a rule about a mark" {
+  rules = `
+    {"ignore": [" ", "\u0591..\u05c7"],
+     "alternatives": [{"written": "\u05b9", "also": "ו", "not_on": ["ו"], "not_before": [" "]}]}
+    `
+  expect grids(rules, ["כֹּל טוֹב", "כֹּה", "כֹּ ה"]) == ["כולטוב כלטוב", "כה כוה", "כה"]
+}
+
+test "a rule about an ignored digit has its conditions at that digit" {
+  rules = `
+    {"ignore": ["0..9", " "],
+     "alternatives": [{"written": "1", "also": "X", "not_before": ["3", "B"], "not_after": ["2", "C"]}]}
+    `
+  expect grids(rules, ["a13", "a1 b", "a21", "c 1"]) == ["A", "AB", "A", "C"]
+  expect grids(rules, ["a1 3", "a31", "a12", "1c"]) == ["A AX", "A AX", "A AX", "C XC"]
+}
+
 test "not_on has to match the whole place" {
   rules = `
     {"ignore": ["\u0301..\u0302"],
