@@ -632,8 +632,15 @@ fn with_condition(take rules: Rules, condition: DrawnCondition) -> Rules {
   rules
 }
 
-// A rule about one square, one about two, and one about a mark, which may follow either.
-const one_of_each: List<Rule> = [:ignore_points, :a_may_be_bb, :mem_a_may_turn, :dagesh_may_add_a]
+// A rule about one square, one about two, one about a mark, which may follow either, and one about
+// a dash, which may be ignored.
+const one_of_each: List<Rule> = [
+  :ignore_points,
+  :a_may_be_bb,
+  :mem_a_may_turn,
+  :dagesh_may_add_a,
+  :dash_may_be_a,
+]
 
 test "conditions are checked and applied as in the model" (
   drawn: List<Rule>,
@@ -660,8 +667,9 @@ test "conditions are checked and applied as in the model" (
 }
 
 test "so is each piece as a condition, on each side of each kind of rule" {
-  rules = with_condition(model.rules_of(one_of_each), DrawnCondition {
-    rule: each(0, 1, 2),
+  drawn = each(one_of_each, one_of_each + [Rule.ignore_dash])
+  rules = with_condition(model.rules_of(drawn), DrawnCondition {
+    rule: each(0, 1, 2, 3),
     side: each(Side.all),
     text: [each(Piece.all)],
   })
@@ -670,6 +678,30 @@ test "so is each piece as a condition, on each side of each kind of rule" {
   words =
     Piece.all.map(it => it.written).flat_map(it => ["{it}מa\u{5bc}{it}", "b{it}a\u{5bc}b{it}"])
   expect_as_in_model(rules, words)
+}
+
+// Drawn words seldom have several ignored characters together, or inside a square.
+test "every short word of letters and what's ignored agrees with the model" {
+  var rules = model.rules_of(
+    [Rule.ignore_dash, :ignore_c, :ignore_points, :ab_is_one] + each(
+      [Rule.dash_may_be_a, :dashes_may_be_b, :a_dash_may_be_mem, :a_dash_b_may_be_bb, :b_may_go],
+      [Rule.qubuts_dash_may_add_b, :qubuts_may_add_mem, :dash_may_be_a, :a_dash_may_be_mem],
+    )
+  )
+  if each(false, true) {
+    for edit rule in rules.alternatives {
+      rule.not_on = ["b\u{5bb}-"]
+      rule.not_before = ["c", "b-"]
+      rule.not_after = ["--", "b"]
+    }
+  }
+
+  var words: List<Text> = [""]
+  for _ in 0..4 {
+    words = words.flat_map(word => ["a", "b", "c", "-", "\u{5bb}"].map(piece => "{word}{piece}"))
+  }
+
+  expect_as_in_model(rules, words + words.map(word => "a{word}"))
 }
 
 type Keystroke = piece(Piece) | unknown | bar
@@ -780,6 +812,35 @@ test "wherever a rule names a form, it finds that form, or all of them if it's t
   written = word.map(form => forms[form]).join("")
   typed = each(written, unicode.nfd(written), unicode.upper(written))
   expect Alphabet(Rules { squares, alternatives: [rule] }).spell(typed).all.size == 1 << places
+}
+
+type Digit = Int where 1 <= it <= 3
+type Digits = List<Digit> where 1 <= it.size <= 2
+type DigitsAndLetters = List<Digit?> where it.size <= 6
+
+test "ignored digits have the same places as digits that take squares" (
+  written: Digits,
+  condition: Digits,
+  drawn: DigitsAndLetters,
+) {
+  text: RuleText = condition.map(digit => "{digit}").join("")
+  rule = AlternativeRule { written: written.map(digit => "{digit}").join(""), also: "x" }
+  alternatives = [
+    each(
+      rule,
+      AlternativeRule { ..rule, written: "a{rule.written}" },
+      AlternativeRule { ..rule, not_on: [text] },
+      AlternativeRule { ..rule, not_before: [text] },
+      AlternativeRule { ..rule, not_after: [text] },
+      AlternativeRule { ..rule, written: "a", not_before: [text], not_after: ["a{text}"] },
+    ),
+  ]
+
+  body = drawn.map(it => if it is some(digit) { "{digit}" } else { "a" }).join("")
+  word = each("{body}b", "b{body}")
+  counted = Alphabet(Rules { alternatives }).spell(word).all
+  expect Set.of(Alphabet(Rules { ignore: ["0..9"], alternatives }).spell(word).all)
+    == Set.of(counted.map(squares => squares.filter(square => square.to_int() is none)))
 }
 
 test "a setter can type any spelling that they're shown" (drawn: List<Rule>, word: DrawnWord) {

@@ -47,6 +47,12 @@ pub type Rule =
   | qubuts_may_add_mem
   | both_points_may_add_b
   | dagesh_may_add_a
+  | dash_may_be_a
+  | dashes_may_be_b
+  | a_dash_may_be_mem
+  | a_dash_b_may_be_bb
+  | c_umlaut_may_be_mem
+  | qubuts_dash_may_add_b
   | b_may_be_mem_in_places
   | qubuts_may_add_a_in_places
 
@@ -72,6 +78,12 @@ pub fn with_rule(take rules: Rules, rule: Rule) -> Rules {
     :qubuts_may_add_mem => add_alternative(edit rules, "\u{5bb}", "ם")
     :both_points_may_add_b => add_alternative(edit rules, "\u{5bc}\u{5bb}", "b")
     :dagesh_may_add_a => add_alternative(edit rules, "\u{5bc}", "a")
+    :dash_may_be_a => add_alternative(edit rules, "-", "a")
+    :dashes_may_be_b => add_alternative(edit rules, "--", "b")
+    :a_dash_may_be_mem => add_alternative(edit rules, "a-", "מ")
+    :a_dash_b_may_be_bb => add_alternative(edit rules, "a-b", "bb")
+    :c_umlaut_may_be_mem => add_alternative(edit rules, "c\u{308}", "מ")
+    :qubuts_dash_may_add_b => add_alternative(edit rules, "\u{5bb}-", "b")
     :b_may_be_mem_in_places => rules.alternatives.push_unique(AlternativeRule {
       written: "b",
       also: "מ",
@@ -119,10 +131,9 @@ pub fn makes_sense(rules: Rules) -> Bool {
   if all.any(a => all.any(b => a.letters == b.letters and a.square != b.square)) { return false }
 
   rules.alternatives.all(rule => {
-    written = squares(rules, rule.written)
-    written != typed(rules, rule.also)
-      and not written.any(square => square.chars.all(is_mark))
-      and (rule.not_on + rule.not_before + rule.not_after).all(text => can_be_matched(rules, text))
+    all_texts = [rule.written] + rule.not_on + rule.not_before + rule.not_after
+    squares(rules, rule.written) != typed(rules, rule.also)
+      and all_texts.all(text => can_be_matched(rules, text))
   })
 }
 
@@ -146,26 +157,34 @@ fn is_ignored(rules: Rules, c: Char) -> Bool {
   rules.ignore.any(item => cased(rules, item).contains(cased(rules, "{c}")))
 }
 
-// A letter or a square, and the ignored characters from there up to the next. A square's `form` is
-// the letters that filled it.
-data Unit { text: Text, form: Text = "", ignored: List<Char> = [] }
+// A letter, a square, or an ignored character that isn't a mark, with the ignored marks that are on
+// it. A square's `form` is the letters that filled it. If something ignored came between those,
+// `parts` has all of them.
+data Unit {
+  text: Text,
+  is_ignored: Bool = false,
+  marks: List<Char> = [],
+  form: Text = "",
+  parts: List<Unit> = [],
+}
 
-fn texts(units: [Unit]) -> List<Text> { units.map(unit => unit.text) }
+fn counted(units: [Unit]) -> List<Unit> { units.filter(unit => not unit.is_ignored) }
 
+fn texts(units: [Unit]) -> List<Text> { counted(units).map(unit => unit.text) }
+
+// An ignored letter takes its marks with it. Those on a dash are the last letter's too.
 fn letters(rules: Rules, text: Str) -> List<Unit> {
   var found = List<Unit>(), has_lost_letter = false
   for c in visible(text) {
-    last = found.size - 1
-    if is_ignored(rules, c) {
-      if last >= 0 { found[last].ignored.push(c) }
-      if unicode.is_letter(c) { has_lost_letter = true }
-    } else if is_mark(c) and has_lost_letter {
-      continue
-    } else if is_mark(c) and last >= 0 {
-      found[last].text = unicode.nfc("{found[last].text}{c}")
+    letter = found.find_last_where(unit => not unit.is_ignored)
+    if is_mark(c) and (is_ignored(rules, c) or has_lost_letter) {
+      if found.last()?.is_ignored == true { found[found.size - 1].marks.push(c) }
+      if letter is some(at) and not has_lost_letter { found[at].marks.push(c) }
+    } else if is_mark(c) and letter is some(at) {
+      found[at].text = unicode.nfc("{found[at].text}{c}")
     } else {
-      found.push(Unit { text: cased(rules, "{c}") })
-      has_lost_letter = false
+      found.push(Unit { text: cased(rules, "{c}"), is_ignored: is_ignored(rules, c) })
+      has_lost_letter = is_ignored(rules, c) and (has_lost_letter or unicode.is_letter(c))
     }
   }
 
@@ -206,16 +225,23 @@ fn units(rules: Rules, text: Str) -> List<Unit> {
   all = forms(rules)
   var rest = letters(rules, text), found = List<Unit>()
   while not rest.is_empty() {
-    fitting = all.filter(form => texts(rest.first_items(form.letters.size)) == form.letters)
-    longest = fitting.max_by(form => form.letters.size)
-    size = longest?.letters.size else 1
-    found.push(Unit {
-      text: longest?.square else marked_square(all, rest[0].text, unicode.nfd(rest[0].text)),
-      form: texts(rest[..size]).join(""),
-      ignored: rest[..size].flat_map(letter => letter.ignored),
-    })
+    if rest[0].is_ignored {
+      found.push(rest.remove(0))
+      continue
+    }
 
-    rest.remove_range(0, size)
+    fitting = all.filter(form => texts(rest).first_items(form.letters.size) == form.letters)
+    longest = fitting.max_by(form => form.letters.size)
+    var parts = List<Unit>()
+    while counted(parts).size < (longest?.letters.size else 1) { parts.push(rest.remove(0)) }
+
+    form = texts(parts).join("")
+    found.push(Unit {
+      text: longest?.square else marked_square(all, form, unicode.nfd(form)),
+      marks: counted(parts).flat_map(letter => letter.marks),
+      form,
+      parts: if parts.any(part => part.is_ignored) { parts } else { [] },
+    })
   }
 
   found
@@ -246,82 +272,153 @@ pub fn pattern(rules: Rules, text: Str) -> List<Text?> {
   typed(rules, text).map(square => if square == "?" { none } else { some(square) })
 }
 
-// Tries every choice in turn, beginning with what's written.
-fn respelled(rules: Rules, word: [Unit], at: Int) -> List<Spelling> {
-  rest = word[at..]
-  first = rest.first() else return [[]]
-  var ways: List<(Spelling, Int, List<Char>)> = [([first.text], 1, first.ignored)]
-  for rule in rules.alternatives {
-    written = units(rules, rule.written)
-    if not written.is_empty()
-        and begins_with(rest, written)
-        and is_allowed(rules, rule, word, at, at + written.size) {
-      last = written.size - 1
-      left = rest[last].ignored.filter(c => not written[last].ignored.has(c))
-      ways.push((typed(rules, rule.also), written.size, left))
+// The units that a rule's text needs. If it begins with marks, the first is any square with those.
+fn wanted_by(rules: Rules, text: Str) -> List<Unit> {
+  chars = visible(text)
+  marks = chars[..(chars.find_where(c => not is_mark(c)) else chars.size)]
+  if marks.is_empty() { units(rules, text) } else { [Unit { text: "", marks }] + units(rules, text) }
+}
+
+// Whether a rule's text names an ignored character that isn't a mark.
+fn names_ignored(wanted: [Unit]) -> Bool {
+  wanted.any(unit => unit.is_ignored or not unit.parts.is_empty())
+}
+
+// Whether a text matches all of `run`. Unless it names what's ignored, it looks past that.
+fn matches(wanted: [Unit], run: [Unit]) -> Bool {
+  is_exact = names_ignored(wanted)
+  seen: List<Unit> = if is_exact { run } else { counted(run) }
+  if seen.size != wanted.size { return false }
+
+  for i, want in wanted {
+    has = seen[i]
+    if has.is_ignored != want.is_ignored or not want.marks.all(c => has.marks.has(c)) { return false }
+    if want.text.is_empty() { continue }
+
+    // A square's own text matches all of its forms, and any other form only itself.
+    if has.text != want.text or (want.form != want.text and want.form != has.form) { return false }
+    if is_exact and has.parts.map(part => part.text) != want.parts.map(part => part.text) { return false }
+  }
+
+  true
+}
+
+// Where each place ends that begins at `start`, and at which the rule applies.
+fn places(rules: Rules, rule: AlternativeRule, word: [Unit], start: Int) -> List<Int> {
+  wanted = wanted_by(rules, rule.written)
+  var ends = List<Int>()
+  for end in start + 1..=word.size {
+    is_trimmed = names_ignored(wanted) or not (word[start].is_ignored or word[end - 1].is_ignored)
+    if is_trimmed and matches(wanted, word[start..end]) and is_allowed(rules, rule, word, start, end) {
+      ends.push(end)
     }
   }
 
-  about_marks = rules.alternatives.filter(rule => units(rules, rule.written).is_empty())
-  var found = Set<Spelling>()
-  for (start, size, marks) in ways {
-    end = at + size
-    allowed = about_marks.filter(rule => is_allowed(rules, rule, word, end - 1, end))
-    endings = respelled(rules, word, end)
-    for added in additions(rules, allowed, marks) {
-      for ending in endings { _ = found.add(start + added + ending) }
+  ends
+}
+
+// Tries each of the rule's texts on every run that it could be about.
+fn is_allowed(rules: Rules, rule: AlternativeRule, word: [Unit], start: Int, end: Int) -> Bool {
+  place = texts(word[start..end])
+  for to in start + 1..=word.size {
+    is_on = if place.is_empty() { to == end } else { texts(word[start..to]) == place }
+    if is_on and matches_any(rules, rule.not_on, word[start..to]) { return false }
+    if to > end and matches_any(rules, rule.not_before, word[end..to]) { return false }
+  }
+
+  for from in 0..start {
+    if matches_any(rules, rule.not_after, word[from..start]) { return false }
+  }
+
+  true
+}
+
+fn matches_any(rules: Rules, conditions: [alphabet.RuleText], run: [Unit]) -> Bool {
+  conditions.any(text => matches(wanted_by(rules, text), run))
+}
+
+fn is_about_marks(rule: AlternativeRule) -> Bool { is_mark(visible(rule.written)[0]) }
+
+// `squares` may stand for a word's units up to `end`, and leaves `marks` on the last of its squares.
+data Way { squares: Spelling, end: Int, marks: List<Char> = [] }
+
+// Tries every choice in turn, beginning with what's written.
+fn respelled(rules: Rules, word: [Unit], at: Int) -> List<Spelling> {
+  first = word.get(at) else return [[]]
+  var ways: List<Way> = []
+  for squares in [texts([first])] + parted(rules, first.parts, 0) {
+    ways.push(Way { squares, end: at + 1, marks: counted([first]).flat_map(it => it.marks) })
+  }
+
+  for rule in rules.alternatives.filter(rule => not is_about_marks(rule)) {
+    named = counted(units(rules, rule.written)).last()?.marks else []
+    for end in places(rules, rule, word, at) {
+      marks = counted(word[at..end]).last()?.marks else []
+      ways.push(Way { squares: typed(rules, rule.also), end, marks: marks.filter(c => not named.has(c)) })
     }
+  }
+
+  var found = Set<Spelling>()
+  for way in ways.flat_map(way => with_additions(rules, word, way)) {
+    for ending in respelled(rules, word, way.end) { _ = found.add(way.squares + ending) }
   }
 
   found.keys()
 }
 
-// Tries each of the rule's texts on every run of squares that it could be about.
-fn is_allowed(rules: Rules, rule: AlternativeRule, word: [Unit], start: Size, end: Size) -> Bool {
-  next = List.filled_by(Size(word.size - end), more => (Int(end), end + 1 + more))
-  earlier = List.filled_by(start, from => (from, Int(start)))
-  not rule.not_on.any(text => matches_any(rules, text, word, [(start, end)]))
-    and not rule.not_before.any(text => matches_any(rules, text, word, next))
-    and not rule.not_after.any(text => matches_any(rules, text, word, earlier))
-}
-
-// Whether a condition's text matches just the squares of one of these runs.
-fn matches_any(rules: Rules, text: Str, word: [Unit], runs: [(Int, Int)]) -> Bool {
-  wanted = units(rules, text)
-  runs.any(((from, to)) => if wanted.is_empty() {
-    to - from == 1 and visible(text).all(c => word[from].ignored.has(c))
-  } else {
-    to - from == wanted.size and begins_with(word[from..to], wanted)
-  })
-}
-
-// Tries every set of the rules about marks, and keeps those that use each of `marks` at most once.
-fn additions(rules: Rules, about_marks: [AlternativeRule], marks: [Char]) -> List<Spelling> {
+// The ways to spell a square's `parts[from..]` that spell out something between its letters. No
+// whole square is next to such a place, so a condition sees only what's ignored there.
+fn parted(rules: Rules, parts: [Unit], from: Int) -> List<Spelling> {
   var found = List<Spelling>()
-  for set in 0..(1 << about_marks.size) {
-    var used = List<Char>(), added = List<Text>()
-    for i, rule in about_marks {
-      if ((set >> i) & 1) == 0 { continue }
-      used += rule.written.char_list()
-      added += typed(rules, rule.also)
-    }
+  for start in from..parts.size {
+    if not parts[start].is_ignored { continue }
 
-    if used.all(c => marks.has(c)) and Set.of(used).size == used.size { found.push(added) }
+    first = (parts[..start].find_last_where(part => not part.is_ignored) else -1) + 1
+    last = start + (parts[start..].find_where(part => not part.is_ignored) else 0)
+    before = squares(rules, texts(parts[from..start]).join(""))
+    for rule in rules.alternatives {
+      for end in places(rules, rule, parts[first..last], start - first) {
+        rest = squares(rules, texts(parts[first + end..]).join(""))
+        for ending in [rest] + parted(rules, parts, first + end) {
+          found.push(before + typed(rules, rule.also) + ending)
+        }
+      }
+    }
   }
 
   found
 }
 
-// A square's own text matches all of its forms, and any other form only itself.
-fn begins_with(word: [Unit], start: [Unit]) -> Bool {
-  wanted = start.first() else return true
-  first = word.first() else return false
-  (first.text == wanted.form or first.form == wanted.form)
-    and wanted.ignored.all(c => first.ignored.has(c))
-    and begins_with(word[1..], start[1..])
+// Tries every set of the rules about marks, and keeps those that use each mark at most once. A rule
+// that also names what follows its marks uses that up too, so it comes last.
+fn with_additions(rules: Rules, word: [Unit], way: Way) -> List<Way> {
+  at = word[..way.end].find_last_where(unit => not unit.is_ignored) else return [way]
+  offers = rules.alternatives.filter(is_about_marks)
+    .flat_map(rule => places(rules, rule, word, at).map(end => (rule, end)))
+    .sorted_by(((_, end)) => end > at + 1)
+
+  var found = List<Way>()
+  for set in 0..(1 << offers.size) {
+    var more = way, used = List<Char>(), overlaps = false
+    for i, (rule, end) in offers {
+      if ((set >> i) & 1) == 0 { continue }
+      used += wanted_by(rules, rule.written)[0].marks
+      more.squares += typed(rules, rule.also)
+      if end > at + 1 {
+        overlaps = overlaps or more.end > at + 1
+        more.end = end
+      }
+    }
+
+    if not overlaps and used.all(c => way.marks.has(c)) and Set.of(used).size == used.size { found.push(more) }
+  }
+
+  found
 }
 
 pub fn spell(rules: Rules, word: Str) -> Spellings {
+  if squares(rules, word).is_empty() { return Spellings { all: [] } }
+
   all = respelled(rules, units(rules, word), 0).filter(spelling => not spelling.is_empty())
   if all.size > 64 { Spellings { all: [all[0]], has_too_many: true } } else { Spellings { all } }
 }
