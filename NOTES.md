@@ -22,7 +22,8 @@
 10. A retry never does a write twice, and never shows a bank to someone who isn't in it.
 11. Under an alphabet, an entry with an exception is found by just those spellings, through edits, rebuilds
     and restarts. No other entry or alphabet spells differently for it.
-12. An alternative is used at every place that it matches and its conditions allow, and nowhere else.
+12. An alternative is used wherever the word really has its `written` and its conditions allow, and
+    nowhere else.
 13. A range of lengths finds whatever a search for any one of its lengths would find, and nothing else.
 14. A range's results run from longest to shortest, through all of their pages.
 15. Anyone who can log in can be added to a bank by that name.
@@ -52,8 +53,9 @@
   whose ends are the same is just a single length, and is paged as one.
 - Invisible characters, such as direction marks, joiners, tabs and line endings, never take a square.
   Spaces and hyphens do, unless they're ignored. A word whose every character is ignored is never found.
-- An ignored letter takes its marks with it, so ignoring E leaves out É too. The marks on an Arabic
-  tatweel go to the letter before it.
+- An ignored letter takes its marks with it, so ignoring E leaves out É too, and they set off no rule about
+  the letter before it. The marks on an Arabic tatweel, or on an ignored digit, symbol or space, go to the
+  letter before it. If they're ignored, one rule may use them there, and another with the character itself.
 - It makes no difference whether an accent was typed as part of its letter or after it.
 - Letters that share a square still do when they carry the same marks. A rule that names the marked
   letter itself comes first.
@@ -64,6 +66,13 @@
   it. That's so even where a rule about a mark adds to another rule's `also`. Past either end of the word,
   no text matches. A condition that can never match is accepted.
 - A `not_on` text that's only marks matches one square, so it never stops a rule whose place is several.
+  One with letters needs just the place's squares, and may go on to name ignored characters after them. A
+  place of only ignored characters is stopped only by a `not_on` that matches just those.
+- A text that begins with ignored marks, and goes on to other ignored characters, needs a square that has
+  those marks, and then those characters. As a `written`, its `also` follows that square's other additions.
+- Spelling out an ignored character inside a square parts its letters, so with the square CH and & to AND,
+  `C&H` is CH or C A N D H. No other rule applies to the parts, and only a condition about ignored
+  characters can stop it. With the square IJ, a `written` of `I-J` matches `ski-jas`, but `I-` doesn't.
 - A crossing word is read just as it's typed, without its alternatives, since it's already in the grid.
 - Two entries are identical when they share any one spelling.
 - Alternatives apply to entries, and not to what's typed in a search. They go one way, each place is a

@@ -6,6 +6,7 @@
 import json { Json }
 import unicode
 import server/store
+import ./outline { Outline, Place, is_mark, is_passed_over, whole_square }
 
 // A square is known by its text, in NFC. Two squares match if their texts are equal.
 pub type Square = Text
@@ -37,7 +38,8 @@ pub data SquareRule { square: Form, forms: List<Form> where it.size <= 20 = [] }
 // Wherever a word has `written`, the grid may have `also` instead. A mark in `written` has to be in
 // the word too, even if it's ignored. If `written` is only ignored marks, `also` may be added after
 // any square that has them. A square's own text stands for all of its forms, and any other form
-// only for itself.
+// only for itself. A text that names a sign (see outline.stet) needs its characters together and in
+// order, and any other text looks past signs.
 //
 // It doesn't apply where a text of `not_on` matches just the squares of the place, one of
 // `not_before` those that come next, or one of `not_after` those that end just before it.
@@ -72,8 +74,8 @@ const controls: List<CharRange> = [
   CharRange { first: '\u{2028}', last: '\u{2029}' },
 ]
 
-// A letter or a square, with the ignored characters that were written in it or just after it.
-// `form` is the letters that filled a square, or is empty if they're its own text.
+// A letter or a square, with the ignored marks that are on it.
+// `form` is the letters that filled a square, or is empty if they're its own text, unparted.
 data Cell { text: Text, marks: List<Char>, form: Text = "" }
 
 fn Cell.has_marks(self, marks: [Char]) -> Bool { marks.all(mark => @marks.has(mark)) }
@@ -84,11 +86,24 @@ fn Cell.matches(self, wanted: Cell) -> Bool {
   @text == wanted.text and @has_form(wanted.form) and @has_marks(wanted.marks)
 }
 
+// What one of a rule's texts needs of a word's squares. Beside it go the text's `signs`, which are
+// its outline if it names any. For `:marks`, they're those that follow the square.
 type Trigger = cells(List<Cell>) | marks(List<Char>)
-data Alternative { trigger: Trigger, squares: Spelling, conditions: Conditions = Conditions {} }
 
-// An alternative that's only about ignored marks. `squares` may follow a square that has them.
-data Addition { marks: List<Char>, squares: Spelling, conditions: Conditions = Conditions {} }
+data Alternative {
+  trigger: Trigger,
+  squares: Spelling,
+  conditions: Conditions = Conditions {},
+  signs: Text = "",
+}
+
+// An alternative that begins with ignored marks. `squares` may follow a square that has them.
+data Addition {
+  marks: List<Char>,
+  squares: Spelling,
+  conditions: Conditions = Conditions {},
+  signs: Text = "",
+}
 
 data Conditions {
   not_on: List<Condition> = [],
@@ -99,8 +114,8 @@ data Conditions {
 // One text of a condition, which matches `size` squares. An alphabet may have 12,000 of these and
 // is read by every search, so its cells are packed. `squares` is as `lined` writes it, and lists
 // none if the text is only marks. `marks` and `forms` have each square's in turn, with a `gap`
-// between.
-data Condition { size: Size, squares: Text, marks: Text, forms: Text = "" }
+// between. `signs` is its whole outline, if it names any.
+data Condition { size: Size, squares: Text, marks: Text, forms: Text = "", signs: Text = "" }
 
 // This is invisible, so it's never in a cell.
 const gap = '\u{ad}'
@@ -165,6 +180,10 @@ pub fn Alphabet.new(rules: Rules) -> Alphabet {
 
   alphabet.stems = stems_of(alphabet.forms)
   for i, rule in rules.alternatives { alphabet.add_alternative(rule, "alternatives[{i}]") }
+
+  // An addition that takes the place of the signs after a square has to follow that square's
+  // others.
+  alphabet.additions.sort_by(addition => not addition.signs.is_empty())
   alphabet
 }
 
@@ -179,7 +198,7 @@ fn Alphabet.add_ignored(edit self, item: Str, field: Str) {
   }
 
   @ignored.push(range)
-  if [range.first, range.last].any(end => not @letters("{end}").is_empty()) {
+  if [range.first, range.last].any(end => not @letters("{end}").0.is_empty()) {
     fail BadRule { field, fault: :composed }
   }
 }
@@ -191,7 +210,7 @@ fn Alphabet.add_form(edit self, written: Str, square: Square?, field: Str) -> Sq
     fail BadRule { field, fault: :has_ignored }
   }
 
-  letters = @letters(written)
+  (letters, _) = @letters(written)
   if letters.is_empty() { fail BadRule { field, fault: :no_letters } }
 
   form = joined(letters)
@@ -224,7 +243,7 @@ fn stems_of(forms: Map<Text, Square>) -> Map<Char, List<Stem>> {
 }
 
 fn Alphabet.add_alternative(edit self, rule: AlternativeRule, field: Str) {
-  trigger = @parse_trigger(rule.written, "{field}.written")
+  (trigger, signs) = @parse_trigger(rule.written, "{field}.written")
   squares = @typed(rule.also)
   changes_nothing = match trigger {
     :cells(cells) => cells.map(cell => cell.text) == squares
@@ -240,20 +259,26 @@ fn Alphabet.add_alternative(edit self, rule: AlternativeRule, field: Str) {
   }
 
   match trigger {
-    :cells(_) => @alternatives.push_unique(Alternative { trigger, squares, conditions })
-    :marks(marks) => @additions.push_unique(Addition { marks, squares, conditions })
+    :cells(_) => @alternatives.push_unique(Alternative { trigger, squares, conditions, signs })
+    :marks(marks) => @additions.push_unique(Addition { marks, squares, conditions, signs })
   }
 }
 
 fn Alphabet.parse_conditions(self, texts: ConditionTexts, field: Str) -> List<Condition> {
   List.filled_by(texts.size, i => match @parse_trigger(texts[i], "{field}[{i}]") {
-    :cells(cells) => Condition {
+    (:cells(cells), signs) => Condition {
       size: cells.size,
       squares: lined(cells),
       marks: packed(cells.map(cell => text_from(cell.marks))),
       forms: packed(cells.map(cell => cell.form)),
+      signs,
     }
-    :marks(marks) => Condition { size: 1, squares: lined([]), marks: text_from(marks) }
+    (:marks(marks), signs) => Condition {
+      size: 1,
+      squares: lined([]),
+      marks: text_from(marks),
+      signs: if signs.is_empty() { "" } else { "{whole_square}{signs}" },
+    }
   })
 }
 
@@ -276,17 +301,19 @@ fn packed(texts: [Text]) -> Text {
 
 fn text_from(chars: [Char]) -> Text { chars.map(c => "{c}").join("") }
 
-fn Alphabet.parse_trigger(self, written: Str, field: Str) -> Trigger {
+fn Alphabet.parse_trigger(self, written: Str, field: Str) -> (Trigger, Text) {
   chars = visible_chars(written)
   first = chars.first() else fail BadRule { field, fault: :no_letters }
-  if chars.all(c => @ignores(c)) { return :marks(chars.map(c => @cased(c))) }
 
   // No square of a word begins with one of these, so the rule wouldn't do what it says.
-  if @ignores(first) or joins_letter_before("{first}") {
+  if not chars.all(c => @ignores(c)) and (@ignores(first) or joins_letter_before("{first}")) {
     fail BadRule { field, fault: :stray_mark }
   }
 
-  :cells(@cells(written))
+  Reading { cells, outline } = @read(written)
+  marks = chars[..(chars.find_where(c => not (is_mark(c) and @ignores(c))) else chars.size)]
+  signs: Text = if outline.has_signs() { text_from(outline.chars) } else { "" }
+  (if marks.is_empty() { :cells(cells) } else { :marks(copy marks) }, signs)
 }
 
 fn Alphabet.ignores(self, c: Char) -> Bool {
@@ -311,66 +338,93 @@ fn visible_chars(text: Str) -> List<Char> {
   unicode.nfd(text).char_list().filter(c => not unicode.is_default_ignorable(c))
 }
 
-fn is_mark(c: Char) -> Bool {
-  unicode.category(c) is :nonspacing_mark | :spacing_mark | :enclosing_mark
-}
-
 // The marks on a modifier letter, such as the Arabic tatweel, belong to the letter before it.
 fn has_own_marks(c: Char) -> Bool {
   unicode.is_letter(c) and unicode.category(c) is not :modifier_letter
 }
 
-fn Alphabet.letters(self, text: Str) -> List<Cell> {
-  var kept = "", marks = Deque<(Int, Char)>()  // Each mark has the size of what was kept before it.
-  var is_in_ignored_letter = false
+// Returns a text's letters, and the signs before each of them and after the last. A mark on a sign
+// is on the letter before it too, unless the sign is a letter itself.
+fn Alphabet.letters(self, text: Str) -> (List<Cell>, List<List<Char>>) {
+  // Each mark and sign has the size of what was kept before it.
+  var kept = "", marks = Deque<(Int, Char)>(), signs = Deque<(Int, Char)>()
+  var is_in_ignored_letter = false, is_on_sign = false
   for c in visible_chars(text) {
-    if @ignores(c) {
-      if not kept.is_empty() { marks.push_back((kept.size, @cased(c))) }
+    if @ignores(c) or (is_in_ignored_letter and is_mark(c)) {
       if @drops_whole_letters and has_own_marks(c) { is_in_ignored_letter = true }
-    } else if not (is_in_ignored_letter and is_mark(c)) {
+      if not is_mark(c) { is_on_sign = true }
+      if is_on_sign { signs.push_back((kept.size, @cased(c))) }
+
+      // Revision 1 took whatever was ignored for a mark, and its rules name signs as marks.
+      is_on_letter = if @revision == 1 {
+        @ignores(c)
+      } else {
+        is_mark(c) and not is_in_ignored_letter
+      }
+
+      if is_on_letter and not kept.is_empty() { marks.push_back((kept.size, @cased(c))) }
+    } else {
       kept.push_char(@cased(c))
       is_in_ignored_letter = false
+      is_on_sign = is_on_sign and is_mark(c)
     }
   }
 
-  var letters = List<Cell>(), end = 0
+  var letters = List<Cell>(), between: List<List<Char>> = [take_through(edit signs, 0)], end = 0
   for grapheme in unicode.graphemes(kept) {
     end += grapheme.size
-    var letter = Cell { text: unicode.nfc(grapheme), marks: [] }
-    while marks.first() is some((at, mark)) and at <= end {
-      letter.marks.push(mark)
-      _ = marks.pop_front()
-    }
-
-    letters.push(letter)
+    letters.push(Cell { text: unicode.nfc(grapheme), marks: take_through(edit marks, end) })
+    between.push(take_through(edit signs, end))
   }
 
-  letters
+  (letters, between)
+}
+
+fn take_through(edit chars: Deque<(Int, Char)>, end: Int) -> List<Char> {
+  var taken = List<Char>()
+  while chars.first() is some((at, c)) and at <= end {
+    taken.push(c)
+    _ = chars.pop_front()
+  }
+
+  taken
 }
 
 fn joined(letters: [Cell]) -> Text { letters.map(letter => letter.text).join("") }
 
-// One cell for each square of the word.
-fn Alphabet.cells(self, word: Str) -> List<Cell> {
-  letters = @letters(word)
-  var cells = List<Cell>(), at = 0
+// A word as it's written, with one cell for each square.
+data Reading { cells: List<Cell>, outline: Outline }
+
+fn Alphabet.read(self, word: Str) -> Reading {
+  (letters, signs) = @letters(word)
+  var cells = List<Cell>(), outline = Outline(), at = 0
+  outline.add_signs(signs[0])
   while at < letters.size {
     (square, size) = @first_square(letters[at..])
-    form = joined(letters[at..at + size])
+    (own, inner_signs) = (letters[at..at + size], signs[at + 1..at + size])
+    is_whole = inner_signs.all(chars => chars.all(is_passed_over))
+    if is_whole {
+      outline.add_whole_square()
+    } else {
+      outline.add_parted_square(own.map(letter => letter.text), inner_signs)
+    }
+
+    form = joined(own)
     cells.push(Cell {
-      form: if form == square { "" } else { form },
+      form: if is_whole and form == square { "" } else { form },
       text: square,
-      marks: letters[at..at + size].flat_map(letter => letter.marks),
+      marks: own.flat_map(letter => letter.marks),
     })
 
     at += size
+    outline.add_signs(signs[at])
   }
 
-  cells
+  Reading { cells, outline }
 }
 
 // The squares of a word just as it's written.
-pub fn Alphabet.as_written(self, word: Str) -> Spelling { @cells(word).map(cell => cell.text) }
+pub fn Alphabet.as_written(self, word: Str) -> Spelling { @read(word).cells.map(cell => cell.text) }
 
 // Returns the square that `letters` begin with, and how many of them it takes. The longest form
 // wins.
@@ -467,17 +521,21 @@ pub data Spellings { all: List<Spelling>, has_too_many: Bool = false }
 // overlap, and what one alternative puts in isn't changed by another. Each of a square's ignored
 // marks is a place of its own. Conditions look only at the word as it's written.
 pub fn Alphabet.spell(self, word: Str) -> Spellings {
-  cells = @cells(word)
-  written = cells.map(cell => cell.text)
+  reading = @read(word)
+  written = reading.cells.map(cell => cell.text)
   if written.is_empty() { return Spellings { all: [] } }
 
-  choices = List.filled_by(cells.size, at => @alternatives.filter_map(it => it.choice(cells, at)))
-  additions = List.filled_by(cells.size, at => @additions.filter_map(it => it.offered(cells, at)))
-  if additions.all(here => here.is_empty()) and choices.all(here => here.is_empty()) {
+  choices = List.filled_by(reading.outline.chars.size, start => {
+    first = reading.outline.squares_before(start)
+    @alternatives.filter_map(it => it.choice(reading, start, first))
+  })
+
+  offers = List.filled_by(written.size, at => @additions.filter_map(it => it.offer(reading, at)))
+  if offers.all(here => here.is_empty()) and choices.all(here => here.is_empty()) {
     return Spellings { all: [written] }
   }
 
-  match combine(cells, choices, additions) {
+  match @combine(reading, choices, offers) {
     some(all) => Spellings { all }
     none => Spellings { all: [written], has_too_many: true }
   }
@@ -502,55 +560,91 @@ pub fn Alphabet.spell_as(self, texts: [Text]) -> Spellings {
   Spellings { all }
 }
 
-// `squares` may take the place of the next `size` squares. An addition may follow them for
-// `spare_marks`, which the last of those had.
-data Choice { size: Size, squares: Spelling, spare_marks: List<Char> = [] }
+// `squares` may take the place of the word's outline from some position up to `end`. An addition
+// may follow them for `spare_marks`, which the last square of that place had.
+data Choice { end: Size, squares: Spelling, spare_marks: List<Char> = [] }
 
-fn Alternative.choice(self, cells: [Cell], at: Size) -> Choice? {
-  rest = cells[at..]
+// This alternative's choice at a position in the outline, which has `first` squares before it.
+fn Alternative.choice(self, word: Reading, start: Size, first: Size) -> Choice? {
+  rest = word.cells[first..]
+  is_at_square = word.outline.squares.get(first)?.start == start
   match @trigger {
     // Only an alphabet that an earlier release saved has these in place of `additions`.
     :marks(marks) => {
-      first = try rest.first()
-      if not first.has_marks(marks) { return none }
-      Choice { size: 1, squares: [first.text] + @squares }
+      if not (is_at_square and rest[0].has_marks(marks)) { return none }
+      Choice { end: word.outline.squares[first].end, squares: [rest[0].text] + @squares }
     }
     :cells(wanted) => {
-      if wanted.size > rest.size { return none }
+      if wanted.is_empty() {
+        if @signs.decode_char(0)?.0 != word.outline.chars[start] { return none }
+      } else if not is_at_square or wanted.size > rest.size {
+        return none
+      }
+
       for i, cell in wanted {
         if not rest[i].matches(cell) { return none }
       }
 
-      if not @conditions.allow(cells, at, at + wanted.size) { return none }
-
       last = wanted.size - 1
-      spare_marks = without(rest[last].marks, wanted[last].marks)
-      Choice { size: wanted.size, squares: @squares, spare_marks }
+      end = if @signs.is_empty() {
+        word.outline.squares[first + last].end
+      } else {
+        try word.outline.end_of(@signs, start)
+      }
+
+      if not @conditions.allow(word, Place { start, end }) { return none }
+      if wanted.is_empty() { return Choice { end, squares: @squares } }
+
+      Choice { end, squares: @squares, spare_marks: without(rest[last].marks, wanted[last].marks) }
     }
   }
 }
 
-// This addition, with no more conditions to meet, if it applies to the square `cells[at]`.
-fn Addition.offered(self, cells: [Cell], at: Size) -> Addition? {
-  if not (cells[at].has_marks(@marks) and @conditions.allow(cells, at, at + 1)) { return none }
-  Addition { marks: @marks, squares: @squares, conditions: Conditions {} }
+// An addition that applies to one square. If it names the signs after that, it takes their place.
+data Offer { marks: List<Char>, squares: Spelling, signs: Place? }
+
+fn Addition.offer(self, word: Reading, at: Size) -> Offer? {
+  if not word.cells[at].has_marks(@marks) { return none }
+
+  square = word.outline.squares[at]
+  end = try word.outline.end_of(@signs, square.end)
+  if not @conditions.allow(word, Place { start: square.start, end }) { return none }
+
+  signs: Place? = if @signs.is_empty() { none } else { Place { start: square.end, end } }
+  Offer { marks: @marks, squares: @squares, signs }
 }
 
-// Whether a rule may apply at the place `cells[start..end]`.
-fn Conditions.allow(self, cells: [Cell], start: Size, end: Size) -> Bool {
+// Whether a rule may apply at a place.
+fn Conditions.allow(self, word: Reading, place: Place) -> Bool {
   if self == Conditions {} { return true }
 
-  (before, place, after) = (lined(cells[..start]), lined(cells[start..end]), lined(cells[end..]))
+  // No whole square is next to a place that's inside one.
+  outline = word.outline
+  cells = if outline.is_inside_square(place.start) { word.cells[..0] } else { word.cells[..] }
+  start = min(outline.squares_before(place.start), cells.size)
+  end = min(outline.squares_before(place.end), cells.size)
+
+  (before, on, after) = (lined(cells[..start]), lined(cells[start..end]), lined(cells[end..]))
   is_on = @not_on.any(it => {
-    it.size == end - start and place.starts_with(it.squares) and it.fits(cells[start..end])
+    it.size == end - start
+      and on.starts_with(it.squares)
+      and it.fits(cells[start..end])
+      and outline.end_of(it.signs, place.start) is some(at)
+      and (it.size > 0 or at == place.end)
   })
 
   is_before = @not_before.any(it => {
-    it.size <= cells.size - end and after.starts_with(it.squares) and it.fits(cells[end..])
+    it.size <= cells.size - end
+      and after.starts_with(it.squares)
+      and it.fits(cells[end..])
+      and outline.end_of(it.signs, place.end) is not none
   })
 
   is_after = @not_after.any(it => {
-    it.size <= start and before.ends_with(it.squares) and it.fits(cells[start - it.size..])
+    it.size <= start
+      and before.ends_with(it.squares)
+      and it.fits(cells[start - it.size..])
+      and outline.has_before(it.signs, place.start)
   })
 
   not (is_on or is_before or is_after)
@@ -573,22 +667,56 @@ fn Condition.fits(self, cells: [Cell]) -> Bool {
 
 fn without(marks: [Char], taken: [Char]) -> List<Char> { marks.filter(mark => not taken.has(mark)) }
 
-// Returns what may follow a square that has these marks, beginning with nothing, or none if there
-// are too many ways to choose. Additions go in the order of their rules, and no mark is used twice.
-fn additions_for(offered: [Addition], marks: List<Char>) -> Set<Spelling>? {
-  var ways: List<(Spelling, List<Char>)> = [([], marks)]
-  for addition in offered {
+// Returns what may follow a choice, beginning with nothing, and where each leaves off. It's none if
+// there are too many ways to choose. Additions go in the order of their rules, and no mark is used
+// twice.
+fn Choice.additions(self, offers: [Offer]) -> Set<(Spelling, Size)>? {
+  var ways: List<(Spelling, List<Char>, Size)> = [([], @spare_marks, @end)]
+  for offer in offers {
     for i in 0..ways.size {
-      (added, spare) = ways[i]
-      if addition.marks.all(mark => spare.has(mark)) {
-        ways.push_unique(((copy added) + addition.squares, without(spare, addition.marks)))
+      (added, spare, end) = ways[i]
+      if offer.marks.all(mark => spare.has(mark)) and (offer.signs?.start else end) == end {
+        ways.push_unique(
+          ((copy added) + offer.squares, without(spare, offer.marks), offer.signs?.end else end)
+        )
       }
     }
 
     if ways.size > max_spellings { return none }
   }
 
-  Set.of(ways.map(((added, _)) => added))
+  Set.of(ways.map(((added, _, end)) => (added, end)))
+}
+
+// The choices at a position that begin with what's written there. A choice between the letters of a
+// square parts them, and those on each side are then read on their own.
+fn Alphabet.written_choices(
+  self,
+  word: Reading,
+  choices: [List<Choice>],
+  start: Size,
+) -> List<Choice> {
+  at = word.outline.squares_before(start + 1) - 1
+  if at < 0 or start >= word.outline.squares[at].end {
+    return [Choice { end: start + 1, squares: [] }]
+  }
+
+  (square, cell) = (word.outline.squares[at], word.cells[at])
+  squares: Spelling = if start == square.start {
+    [cell.text]
+  } else {
+    @as_written(word.outline.letters_in(Place { start, end: square.end }))
+  }
+
+  var all: List<Choice> = [Choice { end: square.end, squares, spare_marks: cell.marks }]
+  for cut in start + 1..square.end {
+    if choices[cut].is_empty() { continue }
+
+    part = @as_written(word.outline.letters_in(Place { start, end: cut }))
+    all += choices[cut].map(choice => Choice { ..choice, squares: (copy part) + choice.squares })
+  }
+
+  all
 }
 
 // Squares by their places in a set. Every ending of a word is copied and compared once for each
@@ -602,32 +730,54 @@ fn numbered(edit known: Set<Square>, squares: [Square]) -> Numbered {
   })
 }
 
-// Returns every spelling that the choices at each square allow, or none if there are too many.
-fn combine(cells: [Cell], choices: [List<Choice>], additions: [List<Addition>]) -> List<Spelling>? {
-  // `endings[at]` is the ways to spell `cells[at..]`, and the written way is the first of them.
-  var endings = List.filled(cells.size + 1, List<Numbered>()), known = Set<Square>()
-  endings[cells.size].push([])
-  for at in reverse 0..cells.size {
-    written = Choice { size: 1, squares: [cells[at].text], spare_marks: cells[at].marks }
+// Returns every spelling that the choices at each position and the offers on each square allow, or
+// none if there are too many.
+fn Alphabet.combine(
+  self,
+  word: Reading,
+  choices: [List<Choice>],
+  offers: [List<Offer>],
+) -> List<Spelling>? {
+  // `endings[at]` is the ways to spell the word from that position, and the written way is the
+  // first.
+  outline = word.outline
+  var endings = List.filled(outline.chars.size + 1, List<Numbered>()), known = Set<Square>()
+  endings[outline.chars.size].push([])
+  for at in reverse 0..outline.chars.size {
+    // A spelling only goes on from inside a square after a choice there.
+    if outline.is_inside_square(at) and not choices.any(here => here.any(it => it.end == at)) {
+      continue
+    }
+
+    before = outline.squares_before(at)
     var found = Set<Numbered>()
-    for choice in [written] + choices[at] {
+    for choice in @written_choices(word, choices, at) + choices[at] {
       chosen = numbered(edit known, choice.squares)
-      for added in try additions_for(additions[at + choice.size - 1], choice.spare_marks) {
+      offered = if choice.spare_marks.is_empty() {
+        []
+      } else {
+        offers[outline.squares_before(choice.end) - 1][..]
+      }
+
+      for (added, end) in try choice.additions(offered) {
         start = (copy chosen) + numbered(edit known, added)
-        for ending in endings[at + choice.size] {
-          size = at + start.size + ending.size  // with the written squares before it
-          if size > max_squares { return none }
-          if size > 0 { found.put(start + ending) }
+        for ending in endings[end] {
+          if before + start.size + ending.size > max_squares { return none }
+          found.put(start + ending)
         }
       }
 
       // The whole word has at least as many spellings as any ending of it, so it's safe to stop.
-      if found.size > max_spellings { return none }
+      // But a spelling needs a square.
+      count = if before == 0 and found.has(Numbered()) { found.size - 1 } else { found.size }
+      if count > max_spellings { return none }
     }
 
     endings[at] = found.keys()
   }
 
   squares = known.keys()
-  endings[0].map(spelling => spelling.map(number => squares[number]))
+  endings[0]
+    .filter(spelling => not spelling.is_empty())
+    .map(spelling => spelling.map(number => squares[number]))
 }

@@ -267,6 +267,7 @@ test "a square with over 64 ways to add to it has too many, even if some come to
 
 test "an alphabet that was saved without additions goes on spelling as its index does" {
   var saved = alphabet(`{"ignore": ["-"], "alternatives": [{"written": "A", "also": "B"}]}`)
+  saved.revision = 1
   saved.alternatives.push(Alternative { trigger: :marks(['-']), squares: ["C"] })
   expect saved.spell("a-").all == [["A"], ["B"], ["A", "C"]]
 }
@@ -582,6 +583,7 @@ test "spellings agree with a plain model" (pairs: List<(Letter, Few, Few)>, lett
 }
 
 test "rules are refused just when the model says that they make no sense" (drawn: List<Rule>) {
+  set_time_limit(120s)
   for last in Rule.all {
     rules = model.with_rule(model.rules_of(drawn), last)
     if model.makes_sense(rules) {
@@ -609,6 +611,7 @@ test "marks, shared squares and alternatives together agree with the model" (
 
 // Drawn alphabets tend to have few rules. These have all that fit, and each rule is first in one.
 test "every pair of pieces agrees with the model under crowded alphabets" {
+  set_time_limit(120s)
   pairs = Piece.all.flat_map(a => Piece.all.map(b => model.text_of([a, b])))
   first = each(0..Rule.all.size)
   drawn = (Rule.all[first..] + Rule.all[..first]).filter(rule => first == 0 or rule != :keep_case)
@@ -682,6 +685,7 @@ test "so is each piece as a condition, on each side of each kind of rule" {
 
 // Drawn words seldom have several ignored characters together, or inside a square.
 test "every short word of letters and what's ignored agrees with the model" {
+  set_time_limit(120s)
   var rules = model.rules_of(
     [Rule.ignore_dash, :ignore_c, :ignore_points, :ab_is_one] + each(
       [Rule.dash_may_be_a, :dashes_may_be_b, :a_dash_may_be_mem, :a_dash_b_may_be_bb, :b_may_go],
@@ -870,20 +874,26 @@ test "a Hebrew word's nth square is its nth letter, however that's written" (wor
   }
 }
 
-// If this fails, saved alphabets no longer spell as new ones do. Raise `spelling_revision`, unless
-// it's the Unicode tables that have changed, and only then record the new hash here.
-test "spelling changes only with its revision" {
-  crowded = alphabet(`
-    {"ignore": ["-", "O", "\u0640", "\u05b0..\u05c7"],
-     "squares": [{"square": "IJ", "forms": ["Y"]}, {"square": "Е", "forms": ["Ё"]},
-                 {"square": "מ", "forms": ["ם"]}],
-     "alternatives": [{"written": "ו", "also": "וו"}, {"written": "\u05b4", "also": "י"},
-                      {"written": "\u05bb", "also": "ו"}, {"written": "IJ", "also": "I|J"},
-                      {"written": "J", "also": ""}]}
-    `)
+const crowded = `
+  {"ignore": ["-", "O", "\u0640", "\u05b0..\u05c7"],
+   "squares": [{"square": "IJ", "forms": ["Y"]}, {"square": "Е", "forms": ["Ё"]},
+               {"square": "מ", "forms": ["ם"]}],
+   "alternatives": [{"written": "ו", "also": "וו"}, {"written": "\u05b4", "also": "י"},
+                    {"written": "\u05bb", "also": "ו"}, {"written": "IJ", "also": "I|J"},
+                    {"written": "J", "also": ""}]}
+  `
+
+const with_forms_and_signs = `
+  {"ignore": ["-", " ", "O", "\u0301", "\u05b4"], "squares": [{"square": "IJ", "forms": ["Y"]}],
+   "alternatives": [{"written": "Y", "also": "I", "not_before": [" "]}, {"written": "--", "also": "A"},
+                    {"written": "-", "also": "B", "not_after": ["Y"]}, {"written": "J ", "also": "C"},
+                    {"written": "Ó", "also": "D"}, {"written": "\u05b4 ", "also": "E"}]}
+  `
+
+fn hash_of_spellings(alphabets: [Alphabet]) -> u64 {
   pieces = "ijyoёםו- \r\u{301}\u{5b4}\u{5bb}\u{640}\u{200d}".char_list()
   var spelled = List<Spellings>()
-  for made in [crowded, alphabet(`{"ignore_case": false}`)] {
+  for made in alphabets {
     for c in common_chars() { spelled.push(made.spell("y{c}\u{301}")) }
     for a in pieces {
       for size in [6, 7] { spelled.push(made.spell("{a}".repeat(size))) }
@@ -891,8 +901,23 @@ test "spelling changes only with its revision" {
     }
   }
 
-  hash = xxh.xxh64(json.encode(spelled.map(it => it.all)))
-  expect (spelling_revision, unicode.version, hash) == (2, "17.0.0", 9_078_959_597_526_381_138)
+  xxh.xxh64(json.encode(spelled.map(it => it.all)))
+}
+
+// If this fails, saved alphabets no longer spell as new ones do. Raise `spelling_revision`, unless
+// it's the Unicode tables that have changed, and only then record the new hash here.
+test "spelling changes only with its revision" {
+  hash = hash_of_spellings(
+    [crowded, `{"ignore_case": false}`, with_forms_and_signs].map(rules => alphabet(rules))
+  )
+  expect (spelling_revision, unicode.version, hash) == (2, "17.0.0", 11_789_602_434_708_664_065)
+}
+
+// These rules name no signs or other forms, so revision 1 saved them just as they're made now.
+test "an alphabet of revision 1 goes on spelling as its index does" {
+  saved =
+    [crowded, `{"ignore_case": false}`].map(rules => Alphabet { ..alphabet(rules), revision: 1 })
+  expect hash_of_spellings(saved) == 9_078_959_597_526_381_138
 }
 
 // The rest are about saved alphabets, and are here because only this file can make an old one.

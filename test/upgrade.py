@@ -123,6 +123,8 @@ def check_revision_1(server, alphabets):
 
     words = ["a 31", "@a", "uë", "b 21", "as if", "so far"]
     assert spellings(server, signs, words) == ["A AX", "A", "U Y", "B D", "ASIF AZIF", "SOFAR"]
+    assert status(server.call("PUT", signs, {"name": "P", "rules": SIGNS})) == (2, False)
+    assert spellings(server, signs, words) == ["A", "A ATA", "U", "B", "ASIF", "SOFAR ZOFAR"]
 
 
 def run(folder, check):
