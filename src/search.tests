@@ -235,6 +235,22 @@ test "a range or a cursor that makes no sense is refused" with scenarios {
   })
 }
 
+test "a range's next is refused by a search that isn't paged as a range" with scenarios {
+  with_server(() => {
+    ann = sign_up("ann")
+    bank = new_bank(ann)
+    paper = add_alphabet(ann, bank, `{}`)
+    _ = import_words(ann, bank, seven_words)
+    next = ann.get("{paper}/search?length=2..7&limit=2").text_at("next")
+    for term in [("length", "5"), ("length", "5..5"), ("pattern", "?????")] {
+      refusal = ask(ann, paper, [term, ("after", next[..])])
+      expect refusal.status() == 400 and refusal.text_at("field") == "after"
+    }
+
+    expect pages(ann, paper, "length=2..7", next) == ["stone toast pear tea at"]
+  })
+}
+
 test "a range counts squares, and doesn't go on once their rules have changed" with scenarios {
   with_server(() => {
     ann = sign_up("ann")
