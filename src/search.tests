@@ -455,6 +455,32 @@ test "so does a range that gives up its walk, at once or part of the way" (
   expect_searches_as_in_scan(history, in_range, max_visits)
 }
 
+fn is_paged_as_range(wanted: Wanted) -> Bool {
+  wanted.length is some(range) and range.shortest != range.longest
+}
+
+test "one search's next is taken by another just if both or neither are paged as ranges" (
+  first: DrawnSearch,
+  others: Searches,
+) {
+  History { choices: [[], []], words: [[:a], [:a], [:a, :b], [:ab]], steps: [] }.replay(
+    (state, paper) => {
+      earlier = Wanted { ..first.wanted(paper), limit: 1 }
+      next = results_for(state, histories.owner, histories.bank, paper.id, earlier).next else return
+      for other in others {
+        wanted = Wanted { ..other.wanted(paper), after: next }
+        if is_paged_as_range(wanted) == is_paged_as_range(earlier) {
+          expect results_for(state, histories.owner, histories.bank, paper.id, wanted) succeeds
+        } else {
+          expect results_for(
+            state, histories.owner, histories.bank, paper.id, wanted,
+          ) fails error.Error { status: 400, .. }
+        }
+      }
+    }
+  )
+}
+
 fn query_string(wanted: Wanted) -> Text {
   terms: List<(Str, Text?)> = [
     ("length", wanted.length.map(n => "{n}")),
