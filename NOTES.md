@@ -50,7 +50,8 @@
 - Adding or deleting an entry between a range's pages doesn't disturb the others. One whose word or
   exception changes meanwhile moves to its new length, so it may come again, or not at all.
 - A range's ends are plain digits, of any size. Its `after` gets 400 unless it's a range's `next`. But one
-  whose ends are the same is just a single length, and is paged as one.
+  whose ends are the same is just a single length, and is paged as one. Any search that isn't paged as a
+  range gets 400 for a range's `next`.
 - Invisible characters, such as direction marks, joiners, tabs and line endings, never take a square.
   Spaces and hyphens do, unless they're ignored. A word whose every character is ignored is never found.
 - An ignored letter takes its marks with it, so ignoring E leaves out É too, and they set off no rule about

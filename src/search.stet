@@ -95,6 +95,10 @@ fn results_for(
     return range_page(state, seat.bank_id, edition, query, ranks, wanted.limit)
   }
 
+  if read_cursor(wanted.after) is not none {
+    fail error.with_field(error.bad_request("is a range's next, but this isn't a range"), "after")
+  }
+
   page = candidates(state, edition.index_id, query, wanted, (entry_id, row) => {
     matches = query.matches(row.spellings.all)
     if matches.is_empty() { none } else { hit_for(state, seat.bank_id, entry_id, matches) }
