@@ -276,7 +276,11 @@ pub fn pattern(rules: Rules, text: Str) -> List<Text?> {
 fn wanted_by(rules: Rules, text: Str) -> List<Unit> {
   chars = visible(text)
   marks = chars[..(chars.find_where(c => not is_mark(c)) else chars.size)]
-  if marks.is_empty() { units(rules, text) } else { [Unit { text: "", marks }] + units(rules, text) }
+  if marks.is_empty() {
+    units(rules, text)
+  } else {
+    [Unit { text: "", marks }] + units(rules, text)
+  }
 }
 
 // Whether a rule's text names an ignored character that isn't a mark.
@@ -292,12 +296,17 @@ fn matches(wanted: [Unit], run: [Unit]) -> Bool {
 
   for i, want in wanted {
     has = seen[i]
-    if has.is_ignored != want.is_ignored or not want.marks.all(c => has.marks.has(c)) { return false }
+    if has.is_ignored != want.is_ignored or not want.marks.all(c => has.marks.has(c)) {
+      return false
+    }
+
     if want.text.is_empty() { continue }
 
     // A square's own text matches all of its forms, and any other form only itself.
     if has.text != want.text or (want.form != want.text and want.form != has.form) { return false }
-    if is_exact and has.parts.map(part => part.text) != want.parts.map(part => part.text) { return false }
+    if is_exact and has.parts.map(part => part.text) != want.parts.map(part => part.text) {
+      return false
+    }
   }
 
   true
@@ -309,7 +318,9 @@ fn places(rules: Rules, rule: AlternativeRule, word: [Unit], start: Int) -> List
   var ends = List<Int>()
   for end in start + 1..=word.size {
     is_trimmed = names_ignored(wanted) or not (word[start].is_ignored or word[end - 1].is_ignored)
-    if is_trimmed and matches(wanted, word[start..end]) and is_allowed(rules, rule, word, start, end) {
+    if is_trimmed
+        and matches(wanted, word[start..end])
+        and is_allowed(rules, rule, word, start, end) {
       ends.push(end)
     }
   }
@@ -339,7 +350,8 @@ fn matches_any(rules: Rules, conditions: [alphabet.RuleText], run: [Unit]) -> Bo
 
 fn is_about_marks(rule: AlternativeRule) -> Bool { is_mark(visible(rule.written)[0]) }
 
-// `squares` may stand for a word's units up to `end`, and leaves `marks` on the last of its squares.
+// `squares` may stand for a word's units up to `end`, and leaves `marks` on the last of its
+// squares.
 data Way { squares: Spelling, end: Int, marks: List<Char> = [] }
 
 // Tries every choice in turn, beginning with what's written.
@@ -354,7 +366,11 @@ fn respelled(rules: Rules, word: [Unit], at: Int) -> List<Spelling> {
     named = counted(units(rules, rule.written)).last()?.marks else []
     for end in places(rules, rule, word, at) {
       marks = counted(word[at..end]).last()?.marks else []
-      ways.push(Way { squares: typed(rules, rule.also), end, marks: marks.filter(c => not named.has(c)) })
+      ways.push(Way {
+        squares: typed(rules, rule.also),
+        end,
+        marks: marks.filter(c => not named.has(c)),
+      })
     }
   }
 
@@ -410,7 +426,9 @@ fn with_additions(rules: Rules, word: [Unit], way: Way) -> List<Way> {
       }
     }
 
-    if not overlaps and used.all(c => way.marks.has(c)) and Set.of(used).size == used.size { found.push(more) }
+    if not overlaps and used.all(c => way.marks.has(c)) and Set.of(used).size == used.size {
+      found.push(more)
+    }
   }
 
   found

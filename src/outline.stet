@@ -10,8 +10,8 @@ pub const whole_square = '\u{2060}'
 const letter_of_square = '\u{2061}'
 
 // `chars` has each sign with the marks that are on it, and `whole_square` for each square. But a
-// square that has signs between its letters, like the IJ of ski-jas, has `letter_of_square` for each
-// of those, and they're in `letters` with their positions.
+// square that has signs between its letters, like the IJ of ski-jas, has `letter_of_square` for
+// each of those, and they're in `letters` with their positions.
 pub type Outline {
   pub readonly chars: List<Char> = [],
   pub readonly squares: List<Place> = [],
@@ -54,11 +54,13 @@ pub fn Outline.is_inside_square(self, at: Size) -> Bool {
 
 // The letters in part of a square.
 pub fn Outline.letters_in(self, part: Place) -> Text {
-  @letters.filter_map(((at, letter)) => if part.start <= at < part.end { letter } else { none }).join("")
+  @letters
+    .filter_map(((at, letter)) => if part.start <= at < part.end { letter } else { none })
+    .join("")
 }
 
-// If the outline goes on from `start` with the characters of `wanted`, returns where they end, which
-// is after the marks on the last.
+// If the outline goes on from `start` with the characters of `wanted`, returns where they end,
+// which is after the marks on the last.
 pub fn Outline.end_of(self, wanted: Str, start: Size) -> Size? {
   var at = start
   for c in wanted.chars { at = Size((try @find_next(c, at, 1)) + 1) }
