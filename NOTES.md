@@ -27,6 +27,7 @@
 13. A range of lengths finds whatever a search for any one of its lengths would find, and nothing else.
 14. A range's results run from longest to shortest, through all of their pages.
 15. Anyone who can log in can be added to a bank by that name.
+16. Once rules are withdrawn, the memory that their index took can be used again.
 
 ## Other rules that a user would notice
 - A name that looks like an email address is just a name. Nothing checks that the address is theirs.
@@ -102,7 +103,8 @@
   to, and `has_more_identical` says if there are more.
 - New rules replace a rebuild that's under way, and the report then compares them with the rules that
   searches were using. Going back to those keeps their `version`, which no other rules ever get. If
-  they're outdated, going back is a change like any other.
+  they're outdated, going back is a change like any other. Rules that replace a rebuild are taken even if
+  the memory is full, and get 202 with nothing indexed yet.
 - `outdated` is about the release, even if the fix touches none of an alphabet's words. Newer Unicode
   tables count as a fix. It's false as soon as a PUT is accepted, though searches wait for the rebuild.
 - Outdated rules that would be refused today get 400 when they're sent again, and have to be mended.

@@ -123,9 +123,17 @@ fn redefine(
   access.require_seat(caller.id, bank)
   database.write(request, caller, (state, tx) => {
     seat = access.seat(state, tx.user_id, bank)
-    seat.require_editor_of(find(state, seat, id).editor)
+    before = find(state, seat, id)
+    seat.require_editor_of(before.editor)
     state.redefine_style(edit tx, seat.key(id), definition)
-    state.continue_rebuild(edit tx, seat.key(id))
+
+    // If a rebuild has just been given up, its index may be taking the room that a batch needs.
+    if before.rebuild is some(it) and it.edition.version != find(state, seat, id).latest().version {
+      tx.allow_when_full()
+    } else {
+      state.continue_rebuild(edit tx, seat.key(id))
+    }
+
     shown = view(state, seat, id)
     http.json_of(if shown.rebuilding is none { 200 } else { 202 }, shown)
   })

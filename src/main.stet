@@ -2,6 +2,7 @@
 // NOTES.md lists the rules that must always hold, and README.md says what checks each one.
 
 import cores
+import runtime
 import settings
 import system
 import server/auth
@@ -31,10 +32,17 @@ fn add_routes(edit router: http.Router<Text>) {
   exceptions.add_routes(edit router)
   search.add_routes(edit router)
   report.add_routes(edit router)
-  router.background(
-    () => jobs.when_due(database, s => s.cleanups.times(it => it.due), State.clean_up)
-  )
+  router.background(clean_up)
   router.health("/healthz", () => true)
+}
+
+fn clean_up() {
+  memory_limit = runtime.read(:memory_limit) else system.no_limit
+  jobs.when_due(
+    database,
+    s => s.cleanups.times(it => it.due),
+    (state, tx, id) => state.clean_up(edit tx, id, memory_limit),
+  )
 }
 
 fn sign_in(request: http.SignInRequest) -> auth.SignIn<Text> {
