@@ -113,11 +113,11 @@ data Conditions {
 
 // One text of a condition, which matches `size` squares. An alphabet may have 12,000 of these and
 // is read by every search, so its cells are packed. `squares` is as `lined` writes it, and lists
-// none if the text is only marks. `marks` and `forms` have each square's in turn, with a `gap`
-// between. `signs` is its whole outline, if it names any.
+// none if the text is only marks. `marks` has each square's in turn, with a `gap` between, and
+// `forms` has a line for each. `signs` is its whole outline, if it names any.
 data Condition { size: Size, squares: Text, marks: Text, forms: Text = "", signs: Text = "" }
 
-// This is invisible, so it's never in a cell.
+// This is invisible, so it's never among a cell's marks.
 const gap = '\u{ad}'
 
 // A form of one letter, in NFD, to which a word may add marks. In the grid they go on `shown`,
@@ -269,8 +269,8 @@ fn Alphabet.parse_conditions(self, texts: ConditionTexts, field: Str) -> List<Co
     (:cells(cells), signs) => Condition {
       size: cells.size,
       squares: lined(cells),
-      marks: packed(cells.map(cell => text_from(cell.marks))),
-      forms: packed(cells.map(cell => cell.form)),
+      marks: packed(cells.map(cell => text_from(cell.marks)), gap),
+      forms: packed(cells.map(cell => cell.form), '\n'),
       signs,
     }
     (:marks(marks), signs) => Condition {
@@ -294,9 +294,9 @@ fn lined(cells: [Cell]) -> Text {
   text
 }
 
-fn packed(texts: [Text]) -> Text {
+fn packed(texts: [Text], separator: Char) -> Text {
   last = texts.find_last_where(text => not text.is_empty()) else return ""
-  texts[..=last].join("{gap}")
+  texts[..=last].join("{separator}")
 }
 
 fn text_from(chars: [Char]) -> Text { chars.map(c => "{c}").join("") }
@@ -658,8 +658,11 @@ fn Condition.fits(self, cells: [Cell]) -> Bool {
   }
 
   if @forms.is_empty() { return true }
-  for i, form in @forms.split_text("{gap}").list() {
-    if not cells[i].has_form(form) { return false }
+
+  at = 0
+  for form in @forms.split('\n') {
+    if not cells[at].has_form(form) { return false }
+    at += 1
   }
 
   true

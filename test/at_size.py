@@ -244,6 +244,29 @@ def largest_conditions(server):
     server.call("DELETE", bank, statuses=[204])
 
 
+def largest_texts_of_forms_and_digits(server):
+    """Each text is compared with most of the word, at every place, and differs only at its end."""
+    bank = server.create("/banks", {"name": "Forms and digits"})
+    server.add(bank, [{"word": "b" * 200}, {"word": "i" + "1" * 198 + "j"}])
+    for what, written, texts in [
+        ("forms", "a", ["b" * size + "c" for size in range(100, 120)]),
+        ("ignored digits", "1", ["1" * size + "2" for size in range(100, 120)]),
+    ]:
+        rules = {
+            "ignore": ["0..9"],
+            "squares": [{"square": "a", "forms": ["b", "c"]}, {"square": "ij"}],
+            "alternatives": [
+                {"written": written, "also": chr(0x4E00 + i), "not_before": texts} for i in range(40)
+            ],
+        }
+        with timed(f"a long word under 800 conditions that name {what}"):
+            paper = server.create(f"{bank}/alphabets", {"name": "P", "rules": rules})
+            server.wait_for(paper)
+        (item,) = server.pages(f"{paper}/report")
+        assert item["too_many_spellings"] and item["lengths"] == [200 if written == "a" else 1]
+    server.call("DELETE", bank, statuses=[204])
+
+
 def largest_exceptions(server):
     """The slowest alphabet to read by has a form of 40 letters, which is tried at every square."""
     bank = server.create("/banks", {"name": "Exceptions"})
@@ -335,6 +358,7 @@ def main():
         any_one_word(server)
         largest_requests(server)
         largest_conditions(server)
+        largest_texts_of_forms_and_digits(server)
         largest_exceptions(server)
         runaway_rules(server)
         server.process.terminate()
