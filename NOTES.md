@@ -1,9 +1,10 @@
 # Notes
 
 ## Open questions about the spec
-- What should a range's next page be, if new rules have taken effect since the last? For now it gets 409,
-  and the search has to start again. Lengths may have changed, so going on could repeat entries or miss
-  them, against rule 4. A search for one length, even `5..5`, goes on as before.
+- Where does `also` go, for an ignored character between two letters that fill one square? For now it
+  parts them, since it has to go just there. So with the square CH and & to AND, `C&H` is CH or C A N D H.
+- Should an `also` that begins with a mark get 400? For now it's accepted, and unless the mark is ignored,
+  it gets a square to itself, against rule 2.
 
 ## Rules that must always hold
 1. A word comes back exactly as I typed it, whatever an alphabet does to it.
@@ -51,8 +52,7 @@
 - Adding or deleting an entry between a range's pages doesn't disturb the others. One whose word or
   exception changes meanwhile moves to its new length, so it may come again, or not at all.
 - A range's ends are plain digits, of any size. Its `after` gets 400 unless it's a range's `next`. But one
-  whose ends are the same is just a single length, and is paged as one. Any search that isn't paged as a
-  range gets 400 for a range's `next`.
+  whose ends are the same is just a single length, and is paged as one, even across a change of rules.
 - Invisible characters, such as direction marks, joiners, tabs and line endings, never take a square.
   Spaces and hyphens do, unless they're ignored. A word whose every character is ignored is never found.
 - An ignored letter takes its marks with it, so ignoring E leaves out É too, and they set off no rule about
@@ -72,9 +72,9 @@
   place of only ignored characters is stopped only by a `not_on` that matches just those.
 - A text that begins with ignored marks, and goes on to other ignored characters, needs a square that has
   those marks, and then those characters. As a `written`, its `also` follows that square's other additions.
-- Spelling out an ignored character inside a square parts its letters, so with the square CH and & to AND,
-  `C&H` is CH or C A N D H. No other rule applies to the parts, and only a condition about ignored
-  characters can stop it. With the square IJ, a `written` of `I-J` matches `ski-jas`, but `I-` doesn't.
+- Where an ignored character is spelled out inside a square, no rule applies to the letters that it parts,
+  and only a condition about ignored characters can stop it. With the square IJ, a `written` of `I-J`
+  matches `ski-jas`, but `I-` doesn't.
 - A crossing word is read just as it's typed, without its alternatives, since it's already in the grid.
 - Two entries are identical when they share any one spelling.
 - Alternatives apply to entries, and not to what's typed in a search. They go one way, each place is a
@@ -107,6 +107,8 @@
   the memory is full, and get 202 with nothing indexed yet.
 - `outdated` is about the release, even if the fix touches none of an alphabet's words. Newer Unicode
   tables count as a fix. It's false as soon as a PUT is accepted, though searches wait for the rebuild.
+- Rules whose rebuild has finished keep their index until the next is complete. If there's no room for
+  both, delete the alphabet and make it again.
 - Outdated rules that would be refused today get 400 when they're sent again, and have to be mended.
 - A member owns at most 20 banks. A bank has at most 500,000 entries, 20 alphabets and 100 people.
 - A word has at most 200 characters, 100 clues and 50 fields. A clue or a field's value has at most

@@ -1,5 +1,9 @@
 # Reviews
 
+Of the bugs below, only the second review's fourth is still open, and it's a question in NOTES.md. The
+first review's second is a limit in README.md, and the rest are fixed. The owner has settled all of the
+questions as the program had them, except that other searches now refuse a range's `next`.
+
 ## 2027-01-07, at 84f6655
 
 I ran the built server, on four cores, and tried:
