@@ -1,14 +1,9 @@
 # Notes
 
-## Open questions about the spec
-- Where does `also` go, for an ignored character between two letters that fill one square? For now it
-  parts them, since it has to go just there. So with the square CH and & to AND, `C&H` is CH or C A N D H.
-- Should an `also` that begins with a mark get 400? For now it's accepted, and unless the mark is ignored,
-  it gets a square to itself, against rule 2.
-
 ## Rules that must always hold
 1. A word comes back exactly as I typed it, whatever an alphabet does to it.
-2. Lengths and positions count grid squares in reading order, never bytes, marks or screen columns.
+2. Lengths and positions count grid squares in reading order, never bytes, marks or screen columns. The
+   owner accepts one limit, in README.md: a mark that begins an `also` gets a square to itself.
 3. Two words are offered as crossing only if their shared square matches under that alphabet.
 4. A search finds every entry that fits and no other, and each just once, however many of its
    spellings match.
@@ -72,9 +67,9 @@
   place of only ignored characters is stopped only by a `not_on` that matches just those.
 - A text that begins with ignored marks, and goes on to other ignored characters, needs a square that has
   those marks, and then those characters. As a `written`, its `also` follows that square's other additions.
-- Where an ignored character is spelled out inside a square, no rule applies to the letters that it parts,
-  and only a condition about ignored characters can stop it. With the square IJ, a `written` of `I-J`
-  matches `ski-jas`, but `I-` doesn't.
+- An ignored character that's spelled out inside a square parts it, so with the square CH and & to AND,
+  `C&H` is CH or C A N D H. No rule applies to the letters that it parts, and only a condition about ignored
+  characters can stop it. With the square IJ, a `written` of `I-J` matches `ski-jas`, but `I-` doesn't.
 - A crossing word is read just as it's typed, without its alternatives, since it's already in the grid.
 - Two entries are identical when they share any one spelling.
 - Alternatives apply to entries, and not to what's typed in a search. They go one way, each place is a
