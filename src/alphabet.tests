@@ -321,6 +321,19 @@ test "an alternative can split a square, and never applies to part of one" {
   expect spellings(rules, "ijs") == ["IJ S", "I J S"]
 }
 
+test "a | in an alternative's written is a plain character" {
+  rules = `{"squares": [{"square": "IJ"}], "alternatives": [{"written": "I|J", "also": "Y"}]}`
+  expect spellings(rules, "bijl") == ["B IJ L"]
+  expect spellings(rules, "bi|jl") == ["B I | J L", "B Y L"]
+}
+
+test "a mark that begins an also gets a square to itself, unless its letter is named too" {
+  expect spellings(ignoring(["\u{302}"], [("\u{302}", "\u{304}")]), "kyô")
+    == ["K Y O", "K Y O \u{304}"]
+  expect spellings(ignoring(["\u{302}"], [("Ô", "Ō")]), "Tôkyô")
+    == ["T O K Y O", "T O K Y Ō", "T Ō K Y O", "T Ō K Y Ō"]
+}
+
 fn ignoring(ignore: List<RuleText>, alternatives: [(RuleText, RuleText)]) -> Text {
   json.encode(Rules {
     ignore,

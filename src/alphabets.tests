@@ -1,3 +1,4 @@
+import json
 import server/scenarios { becomes_true, power_loss, start }
 import ./clients {
   add_alphabet, add_word, full_spelling, hebrew, import_words, invite, new_bank, set_rules, sign_up,
@@ -122,6 +123,37 @@ test "a large bank is indexed in the background, even across a power failure" {
     start([])
     expect becomes_true(1m, () => ann.get(paper).json_at("rebuilding") == "null")
     expect ann.get("{paper}/spellings?word=a-b").json_at("spellings") == `[["A","B"]]`
+  })
+}
+
+test "a new alphabet answers nothing until it's indexed, and its rules can be replaced meanwhile" {
+  with_server(() => {
+    ann = sign_up("ann")
+    bank = new_bank(ann)
+    var ids = List<Text>()
+    for _ in 0..24 { ids += import_words(ann, bank, List.filled(500, "a-b")) }
+
+    made = ann.post("{bank}/alphabets", `{"name":"Paper","rules":{}}`)
+    expect made.status() == 201
+    paper = "{bank}/alphabets/{made.text_at("id")}"
+    for path in ["search?length=3", "spellings?word=a", "report"] {
+      early = ann.get("{paper}/{path}")
+      expect early.status() == 409 and early.text_at("error") == "rebuilding"
+    }
+
+    replaced = set_rules(ann, paper, `{"ignore":["-"]}`)
+    expect replaced.status() == 202
+    expect replaced.int_at("version") == 2 and replaced.int_at("rebuilding.indexed") == 0
+    expect becomes_true(1m, () => ann.get(paper).json_at("rebuilding") == "null")
+
+    var found = List<Text>(), after: Text? = ""
+    while after is some(cursor) {
+      page = json.parse(ann.get("{paper}/search?pattern=AB&limit=200&after={cursor}").body)
+      for hit in page.at("entries").items() { found.push(hit.at("id").text()) }
+      after = page.at("next").opt_text()
+    }
+
+    expect found == ids and ann.get("{paper}/report").json_at("entries") == "[]"
   })
 }
 

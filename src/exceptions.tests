@@ -1,5 +1,5 @@
 import tasks
-import server/scenarios { Reply, TestClient, becomes_true, kill, start }
+import server/scenarios { Reply, TestClient, becomes_true, kill, start, wait }
 import ./clients {
   add_alphabet, add_word, full_spelling, import_words, invite, new_bank, set_exception, set_rules,
   sign_up, with_server,
@@ -228,6 +228,23 @@ test "an exception lasts as long as its entry's word, and its alphabet" {
     expect ann.delete(papers[0]).status() == 204
     expect sam.get("{papers[0]}/exceptions/{ids[2]}").status() == 404
     expect sam.get("{papers[1]}/exceptions/{ids[2]}").status() == 200
+  })
+}
+
+test "an alphabet and its exceptions outlast their editor's account" {
+  with_server(() => {
+    (ann, ed) = (sign_up("ann"), sign_up("edna"))
+    bank = new_bank(ann)
+    id = add_word(ann, bank, "color")
+    _ = invite(ann, bank, ed, "editor")
+    paper = add_alphabet(ed, bank, `{}`)
+    expect set_exception(ed, paper, id, ["colour"]).status() == 200
+    expect ed.delete("/me").status() == 204
+    wait(10s)  // for him to be taken out of the bank
+
+    expect found(ann, paper, "length=6") == ["color"]
+    expect set_rules(ann, paper, `{"ignore":["U"]}`).status() == 200
+    expect found(ann, paper, "pattern=COLOR") == ["color"]
   })
 }
 

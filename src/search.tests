@@ -1,7 +1,8 @@
 import tasks
 import server/scenarios { TestClient, becomes_true }
 import ./clients {
-  add_alphabet, add_word, hebrew, import_words, new_bank, set_rules, sign_up, with_server,
+  add_alphabet, add_word, hebrew, import_words, new_bank, set_exception, set_rules, sign_up,
+  with_server,
 }
 import ./alphabet { Rules, Spelling }
 import ./histories { History, ModelEntry, Paper }
@@ -76,6 +77,35 @@ test "a crossing word is read just as it's typed" with scenarios {
     _ = import_words(ann, bank, ["Tal", "Käse"])
     expect words(ask(ann, paper, [("crosses", "Bär"), ("at", "2")])) == ["Käse"]
     expect words(ask(ann, paper, [("crosses", "Baer"), ("at", "2")])) == ["Tal", "Käse"]
+  })
+}
+
+test "a Turkish alphabet keeps the dotted and the dotless I apart" with scenarios {
+  with_server(() => {
+    ann = sign_up("ann")
+    bank = new_bank(ann)
+    paper = add_alphabet(ann, bank, `
+      {"ignore_case": false,
+       "squares": [{"square": "İ", "forms": ["i"]}, {"square": "I", "forms": ["ı"]}]}
+      `)
+    _ = import_words(ann, bank, ["sır", "sir"])
+    expect words(ask(ann, paper, [("pattern", "sIr")])) == ["sır"]
+    expect words(ask(ann, paper, [("pattern", "sİr")])) == ["sir"]
+    expect words(ask(ann, paper, [("crosses", "ılık"), ("at", "1")])) == ["sır"]
+  })
+}
+
+test "a ? is unknown only in a pattern, and a search ignores terms that it doesn't know"
+    with scenarios {
+  with_server(() => {
+    ann = sign_up("ann")
+    bank = new_bank(ann)
+    paper = add_alphabet(ann, bank, `{}`)
+    _ = import_words(ann, bank, ["at", "tea", "at?"])
+    expect words(ask(ann, paper, [("anagram", "TA?")])) == ["at?"]
+    expect words(ask(ann, paper, [("crosses", "?E"), ("at", "1")])) == ["at?"]
+    expect words(ask(ann, paper, [("pattern", "???")])) == ["tea", "at?"]
+    expect words(ask(ann, paper, [("length", "3"), ("patern", "x")])) == ["tea", "at?"]
   })
 }
 
@@ -197,6 +227,23 @@ test "a range's pages aren't disturbed by entries that come and go" with scenari
     expect ann.delete("{bank}/entries/{ids[4]}").status() == 204
     _ = add_word(ann, bank, "plants")
     expect pages(ann, paper, query, next) == ["pear tea", "oat"]
+  })
+}
+
+test "an entry that's respelled between a range's pages moves to its new length" with scenarios {
+  with_server(() => {
+    ann = sign_up("ann")
+    bank = new_bank(ann)
+    paper = add_alphabet(ann, bank, `{}`)
+    ids = import_words(ann, bank, seven_words)
+    query = "length=2..7&limit=2"
+    first = ann.get("{paper}/search?{query}")
+    expect words(first) == ["painter", "planet"]
+
+    // So planet comes again, and tea not at all.
+    expect ann.patch("{bank}/entries/{ids[1]}", `{"word":"plan"}`).status() == 200
+    expect set_exception(ann, paper, ids[0], ["teatime"]).status() == 200
+    expect pages(ann, paper, query, first.text_at("next")) == ["stone toast", "plan pear", "at"]
   })
 }
 

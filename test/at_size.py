@@ -230,9 +230,17 @@ def largest_conditions(server):
     conditions = {"not_on": texts, "not_before": texts, "not_after": texts}
     alternatives = [{"written": "c", "also": f"{i}", **conditions} for i in range(200)]
     new = {"name": "P", "rules": {"alternatives": alternatives}}
+    alphabets = f"{bank}/alphabets"
+
+    # The reply is too large to remember, but a retry still isn't done again.
+    server.call("POST", alphabets, new, [201], key="k")
+    assert server.call("POST", alphabets, new, [409], key="k")["error"] == "already_done"
+    (only,) = server.call("GET", alphabets)["alphabets"]
+    server.call("DELETE", f"{alphabets}/{only['id']}", statuses=[204])
+
     with timed(f"{ALPHABETS} alphabets with the most and longest conditions"):
-        papers = [server.create(f"{bank}/alphabets", new) for _ in range(ALPHABETS)]
-        assert len(server.call("GET", f"{bank}/alphabets")["alphabets"]) == ALPHABETS
+        papers = [server.create(alphabets, new) for _ in range(ALPHABETS)]
+        assert len(server.call("GET", alphabets)["alphabets"]) == ALPHABETS
 
     # The last condition stops every rule in the first word, and is one square short in the second.
     with timed("two long words that every condition is tried on"):

@@ -17,10 +17,12 @@ class Server:
         self.process.kill()
         self.process.wait()
 
-    def call(self, method, path, body=None, statuses=(200,)):
+    def call(self, method, path, body=None, statuses=(200,), key=None):
         headers = {"content-type": "application/json"}
         if self.token:
             headers["authorization"] = f"Bearer {self.token}"
+        if key:
+            headers["idempotency-key"] = key
         sent = None if body is None else json.dumps(body, ensure_ascii=False).encode()
         self.connection.request(method, path, sent, headers)
         reply = self.connection.getresponse()
