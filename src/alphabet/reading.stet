@@ -1,0 +1,191 @@
+// Reads text into squares.
+//
+// Text is decomposed (NFD), the characters that the alphabet ignores are set aside, and the rest is
+// split into letters, each with the marks that still count. Then the letters are grouped into
+// squares. Unicode keeps text in reading order in every script, so nothing here knows of direction.
+part of alphabet
+
+// A letter or a square, with the ignored marks that are on it.
+// `form` is the letters that filled a square, or is empty if they're its own text, unparted.
+data Cell { text: Text, marks: List<Char>, form: Text = "" }
+
+fn Alphabet.ignores(self, c: Char) -> Bool {
+  if @lists(c) { return true }
+  @ignores_case and [capital(c), unicode.fold_char(c)].any(other => other != c and @lists(other))
+}
+
+fn Alphabet.lists(self, c: Char) -> Bool { @ignored.any(range => range.first <= c <= range.last) }
+
+// One character for one, so that ignoring case never changes a length. The only mark that has a
+// capital, the Greek iota subscript, stays a mark.
+fn capital(c: Char) -> Char {
+  if unicode.is_letter(c) { unicode.upper_char(unicode.fold_char(c)) } else { c }
+}
+
+fn Alphabet.cased(self, c: Char) -> Char {
+  if @ignores_case { capital(c) } else { c }
+}
+
+// Invisible characters, such as direction marks, come along when text is pasted.
+fn visible_chars(text: Str) -> List<Char> {
+  unicode.nfd(text).char_list().filter(c => not unicode.is_default_ignorable(c))
+}
+
+// The marks on a modifier letter, such as the Arabic tatweel, belong to the letter before it.
+fn has_own_marks(c: Char) -> Bool {
+  unicode.is_letter(c) and unicode.category(c) is not :modifier_letter
+}
+
+// Returns a text's letters, and the signs before each of them and after the last. A mark on a sign
+// is on the letter before it too, unless the sign is a letter itself.
+fn Alphabet.letters(self, text: Str) -> (List<Cell>, List<List<Char>>) {
+  // Each mark and sign has the size of what was kept before it.
+  var kept = "", marks = Deque<(Int, Char)>(), signs = Deque<(Int, Char)>()
+  var is_in_ignored_letter = false, is_on_sign = false
+  for c in visible_chars(text) {
+    if @ignores(c) or (is_in_ignored_letter and is_mark(c)) {
+      if @drops_whole_letters and has_own_marks(c) { is_in_ignored_letter = true }
+      if not is_mark(c) { is_on_sign = true }
+      if is_on_sign { signs.push_back((kept.size, @cased(c))) }
+
+      // Revision 1 took whatever was ignored for a mark, and its rules name signs as marks.
+      is_on_letter = if @revision == 1 {
+        @ignores(c)
+      } else {
+        is_mark(c) and not is_in_ignored_letter
+      }
+
+      if is_on_letter and not kept.is_empty() { marks.push_back((kept.size, @cased(c))) }
+    } else {
+      kept.push_char(@cased(c))
+      is_in_ignored_letter = false
+      is_on_sign = is_on_sign and is_mark(c)
+    }
+  }
+
+  var letters = List<Cell>(), between: List<List<Char>> = [take_through(edit signs, 0)], end = 0
+  for grapheme in unicode.graphemes(kept) {
+    end += grapheme.size
+    letters.push(Cell { text: unicode.nfc(grapheme), marks: take_through(edit marks, end) })
+    between.push(take_through(edit signs, end))
+  }
+
+  (letters, between)
+}
+
+fn take_through(edit chars: Deque<(Int, Char)>, end: Int) -> List<Char> {
+  var taken = List<Char>()
+  while chars.first() is some((at, c)) and at <= end {
+    taken.push(c)
+    _ = chars.pop_front()
+  }
+
+  taken
+}
+
+fn joined(letters: [Cell]) -> Text { letters.map(letter => letter.text).join("") }
+
+// A word as it's written, with one cell for each square.
+data Reading { cells: List<Cell>, outline: Outline }
+
+fn Alphabet.read(self, word: Str) -> Reading {
+  (letters, signs) = @letters(word)
+  var cells = List<Cell>(), outline = Outline(), at = 0
+  outline.add_signs(signs[0])
+  while at < letters.size {
+    (square, size) = @first_square(letters[at..])
+    (own, inner_signs) = (letters[at..at + size], signs[at + 1..at + size])
+    is_whole = inner_signs.all(chars => chars.all(is_passed_over))
+    if is_whole {
+      outline.add_whole_square()
+    } else {
+      outline.add_parted_square(own.map(letter => letter.text), inner_signs)
+    }
+
+    form = joined(own)
+    cells.push(Cell {
+      form: if is_whole and form == square { "" } else { form },
+      text: square,
+      marks: own.flat_map(letter => letter.marks),
+    })
+
+    at += size
+    outline.add_signs(signs[at])
+  }
+
+  Reading { cells, outline }
+}
+
+// A form of one letter, in NFD, to which a word may add marks. In the grid they go on `shown`,
+// which is its square, or that square's first form of one letter if the square has several.
+data Stem { letter: Text, shown: Text }
+
+// Returns the square that `letters` begin with, and how many of them it takes. The longest form
+// wins.
+fn Alphabet.first_square(self, letters: [Cell]) -> (Square, Size) {
+  require not letters.is_empty()
+  claim 1 <= result.1 <= letters.size
+
+  longest = min(@longest_form, letters.size)
+  if longest > 1 {
+    var form = joined(letters[..longest])
+    for size in reverse 2..longest + 1 {
+      if @forms.get(form) is some(square) { return (square, size) }
+      form.truncate(form.size - letters[size - 1].text.size)
+    }
+  }
+
+  (@square_of(letters[0].text), 1)
+}
+
+// Letters that share a square still do when they carry the same marks, as a final and an ordinary
+// kaf do with a sheva.
+fn Alphabet.square_of(self, letter: Str) -> Square {
+  if @forms.get(letter) is some(square) { return square }
+
+  decomposed = unicode.nfd(letter)
+  if @split_stem(decomposed) is some((shown, marks)) { return @with_marks(shown, marks) }
+
+  (base, size) = decomposed.decode_char(0) else panic("a letter isn't empty")
+  if @forms.get("{base}") is some(shared) and shared.char_count() == 1 {
+    return @with_marks(shared, decomposed[size..])
+  }
+
+  letter
+}
+
+// Some or all of the marks may make `letter` into a form of another square.
+fn Alphabet.with_marks(self, letter: Str, marks: Str) -> Square {
+  var marked = unicode.nfc("{letter}{marks}"), spare_bytes = marks.size
+  while not @forms.has(marked) {
+    (shown, fewer) = @split_stem(unicode.nfd(marked)) else break
+    if fewer.size >= spare_bytes { break }
+    marked = unicode.nfc("{shown}{fewer}")
+    spare_bytes = fewer.size
+  }
+
+  @forms.get(marked) else marked
+}
+
+// If a letter is a stem with more marks, returns how that stem is shown, and those marks.
+fn Alphabet.split_stem(self, decomposed: Str) -> (Text, Text)? {
+  (base, _) = try decomposed.decode_char(0)
+  for stem in try @stems.get(base) {
+    if stem.marks_added_in(decomposed) is some(marks) { return (stem.shown, marks) }
+  }
+
+  none
+}
+
+// Returns the marks that make this stem into `decomposed`, if any do. NFD may have put them before
+// the stem's own.
+fn Stem.marks_added_in(self, decomposed: Str) -> Text? {
+  var added = decomposed.char_list()
+  for c in @letter.chars { added.remove(try added.find(c)) }
+
+  // The parts of a Hangul syllable are letters, so 한 isn't 하 with a mark.
+  if unicode.is_letter(try added.first()) { return none }
+
+  marks = text_from(added)
+  if unicode.nfd("{@letter}{marks}") == decomposed { marks } else { none }
+}
