@@ -560,10 +560,12 @@ test "a condition's text is refused as what's written would be" {
   panic("it was accepted")
 }
 
-type Letter = a | b | c
-type Few = List<Letter> where it.size <= 2
+type PlainLetter = a | b | c
+type Few = List<PlainLetter> where it.size <= 2
 
-fn text_of(letters: [Letter]) -> Text { letters.map(letter => letter.name.upper_ascii()).join("") }
+fn text_of(letters: [PlainLetter]) -> Text {
+  letters.map(letter => letter.name.upper_ascii()).join("")
+}
 
 // Tries every choice in turn, for an alphabet in which each letter is a square.
 fn model_spellings(rules: [AlternativeRule], word: Str) -> Set<Text> {
@@ -578,7 +580,10 @@ fn model_spellings(rules: [AlternativeRule], word: Str) -> Set<Text> {
   found
 }
 
-test "spellings agree with a plain model" (pairs: List<(Letter, Few, Few)>, letters: List<Letter>) {
+test "spellings agree with a plain model" (
+  pairs: List<(PlainLetter, Few, Few)>,
+  letters: List<PlainLetter>,
+) {
   alternatives = pairs.first_items(4)
     .map(((first, rest, also)) => AlternativeRule {
       written: text_of([first] + rest),

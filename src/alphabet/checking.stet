@@ -61,7 +61,7 @@ fn Alphabet.add_ignored(edit self, item: Str, field: Str) {
   }
 
   @ignored.push(range)
-  if [range.first, range.last].any(end => not @letters("{end}").0.is_empty()) {
+  if [range.first, range.last].any(end => not @letters("{end}").all.is_empty()) {
     fail BadRule { field, fault: :composed }
   }
 }
@@ -73,7 +73,7 @@ fn Alphabet.add_form(edit self, written: Str, square: Square?, field: Str) -> Sq
     fail BadRule { field, fault: :has_ignored }
   }
 
-  (letters, _) = @letters(written)
+  letters = @letters(written).all
   if letters.is_empty() { fail BadRule { field, fault: :no_letters } }
 
   form = joined(letters)

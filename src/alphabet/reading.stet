@@ -5,7 +5,7 @@
 // squares. Unicode keeps text in reading order in every script, so nothing here knows of direction.
 part of alphabet
 
-// A letter or a square, with the ignored marks that are on it.
+// A square, with the ignored marks that are on it.
 // `form` is the letters that filled a square, or is empty if they're its own text, unparted.
 data Cell { text: Text, marks: List<Char>, form: Text = "" }
 
@@ -36,81 +36,112 @@ fn has_own_marks(c: Char) -> Bool {
   unicode.is_letter(c) and unicode.category(c) is not :modifier_letter
 }
 
-// Returns a text's letters, and the signs before each of them and after the last. A mark on a sign
-// is on the letter before it too, unless the sign is a letter itself.
-fn Alphabet.letters(self, text: Str) -> (List<Cell>, List<List<Char>>) {
-  // Each mark and sign has the size of what was kept before it.
-  var kept = "", marks = Deque<(Int, Char)>(), signs = Deque<(Int, Char)>()
-  var is_in_ignored_letter = false, is_on_sign = false
+// What an ignored character is to the word. A mark on a sign is on the letter before it too. But an
+// ignored letter takes its marks with it, so those count only as signs.
+table Role     | is_on_letter: Bool | is_in_outline: Bool {
+  mark         | true               | false
+  sign         | false              | true
+  mark_on_sign | true               | true
+}
+
+// `at` is the size of what was kept before it.
+data Ignored { char: Char, role: Role, at: Size }
+
+// A text in NFD, with what the alphabet ignores set aside.
+data Sifted { kept: Text = "", ignored: List<Ignored> = [] }
+
+// What a mark would be on, if it came next.
+type Base = letter | sign | ignored_letter
+
+fn Alphabet.sift(self, text: Str) -> Sifted {
+  var sifted = Sifted {}, base = Base.letter
   for c in visible_chars(text) {
-    if @ignores(c) or (is_in_ignored_letter and is_mark(c)) {
-      if @drops_whole_letters and has_own_marks(c) { is_in_ignored_letter = true }
-      if not is_mark(c) { is_on_sign = true }
-      if is_on_sign { signs.push_back((kept.size, @cased(c))) }
+    if not @ignores(c) and not (base is :ignored_letter and is_mark(c)) {
+      sifted.kept.push_char(@cased(c))
+      if base is not :letter and not is_mark(c) { base = :letter }
+      continue
+    }
 
-      // Revision 1 took whatever was ignored for a mark, and its rules name signs as marks.
-      is_on_letter = if @revision == 1 {
-        @ignores(c)
-      } else {
-        is_mark(c) and not is_in_ignored_letter
-      }
+    role: Role = match base {
+      :letter if is_mark(c) => :mark
+      :sign if is_mark(c) => :mark_on_sign
+      else => :sign
+    }
 
-      if is_on_letter and not kept.is_empty() { marks.push_back((kept.size, @cased(c))) }
-    } else {
-      kept.push_char(@cased(c))
-      is_in_ignored_letter = false
-      is_on_sign = is_on_sign and is_mark(c)
+    // Revision 1 took whatever was ignored for a mark, and its rules name signs as marks.
+    if @revision != 1 {
+      sifted.set_aside(@cased(c), role)
+    } else if @ignores(c) {
+      sifted.set_aside(@cased(c), :mark)
+    }
+
+    if role is :sign and base is not :ignored_letter {
+      base = if @drops_whole_letters and has_own_marks(c) { :ignored_letter } else { :sign }
     }
   }
 
-  var letters = List<Cell>(), between: List<List<Char>> = [take_through(edit signs, 0)], end = 0
+  sifted
+}
+
+fn Sifted.set_aside(edit self, char: Char, role: Role) {
+  @ignored.push(Ignored { char, role, at: @kept.size })
+}
+
+// `text` has the marks that count, and `marks` the ignored ones.
+data Letter { text: Text, marks: List<Char> = [], signs_after: List<Char> = [] }
+
+data Letters { signs_before: List<Char>, all: List<Letter> }
+
+fn Alphabet.letters(self, text: Str) -> Letters {
+  Sifted { kept, ignored } = @sift(text)
+  var next = ignored.partition_point(it => it.at == 0)
+  signs_before =
+    ignored[..next].filter_map(it => if it.role.is_in_outline { it.char } else { none })
+
+  var all = List<Letter>(), end = 0
   for grapheme in unicode.graphemes(kept) {
     end += grapheme.size
-    letters.push(Cell { text: unicode.nfc(grapheme), marks: take_through(edit marks, end) })
-    between.push(take_through(edit signs, end))
+    var letter = Letter { text: unicode.nfc(grapheme) }
+    while ignored.get(next) is some(it) and it.at <= end {
+      if it.role.is_on_letter { letter.marks.push(it.char) }
+      if it.role.is_in_outline { letter.signs_after.push(it.char) }
+      next += 1
+    }
+
+    all.push(letter)
   }
 
-  (letters, between)
+  Letters { signs_before, all }
 }
 
-fn take_through(edit chars: Deque<(Int, Char)>, end: Int) -> List<Char> {
-  var taken = List<Char>()
-  while chars.first() is some((at, c)) and at <= end {
-    taken.push(c)
-    _ = chars.pop_front()
-  }
-
-  taken
-}
-
-fn joined(letters: [Cell]) -> Text { letters.map(letter => letter.text).join("") }
+fn joined(letters: [Letter]) -> Text { letters.map(letter => letter.text).join("") }
 
 // A word as it's written, with one cell for each square.
 data Reading { cells: List<Cell>, outline: Outline }
 
 fn Alphabet.read(self, word: Str) -> Reading {
-  (letters, signs) = @letters(word)
+  Letters { signs_before, all } = @letters(word)
   var cells = List<Cell>(), outline = Outline(), at = 0
-  outline.add_signs(signs[0])
-  while at < letters.size {
-    (square, size) = @first_square(letters[at..])
-    (own, inner_signs) = (letters[at..at + size], signs[at + 1..at + size])
-    is_whole = inner_signs.all(chars => chars.all(is_passed_over))
+  outline.add_signs(signs_before)
+  while at < all.size {
+    (square, size) = @first_square(all[at..])
+    letters = all[at..at + size]
+    is_whole = letters[..size - 1].all(letter => letter.signs_after.all(is_passed_over))
     if is_whole {
       outline.add_whole_square()
     } else {
-      outline.add_parted_square(own.map(letter => letter.text), inner_signs)
+      outline.add_parted_square(letters.map(it => it.text), letters.map(it => it.signs_after))
     }
 
-    form = joined(own)
+    outline.add_signs(letters[size - 1].signs_after)
+    form = joined(letters)
     cells.push(Cell {
       form: if is_whole and form == square { "" } else { form },
       text: square,
-      marks: own.flat_map(letter => letter.marks),
+      marks: letters.flat_map(letter => letter.marks),
     })
 
     at += size
-    outline.add_signs(signs[at])
   }
 
   Reading { cells, outline }
@@ -122,7 +153,7 @@ data Stem { letter: Text, shown: Text }
 
 // Returns the square that `letters` begin with, and how many of them it takes. The longest form
 // wins.
-fn Alphabet.first_square(self, letters: [Cell]) -> (Square, Size) {
+fn Alphabet.first_square(self, letters: [Letter]) -> (Square, Size) {
   require not letters.is_empty()
   claim 1 <= result.1 <= letters.size
 
