@@ -5,8 +5,10 @@
 // - checking makes an Alphabet of an editor's rules, or refuses them
 // - reading turns text into squares
 // - alternatives finds the places in a word where it may be spelled another way
-// - combining makes whole spellings of those choices.
+// - combining makes whole spellings of those choices
+// - revisions has all that's kept for the alphabets that earlier releases saved.
 part alphabet/checking, alphabet/reading, alphabet/alternatives, alphabet/combining
+part alphabet/revisions
 
 import json { Json }
 import unicode
@@ -53,10 +55,6 @@ pub data AlternativeRule {
 
 data CharRange { first: Char, last: Char }
 
-// Raise this in any release that spells a word differently, so that saved alphabets are outdated.
-// They have to go on spelling as their indexes do, so make the change depend on `revision` too.
-const spelling_revision = 2
-
 // Rules that have been checked, in the form that's quickest to apply.
 pub type Alphabet {
   ignores_case: Bool,
@@ -70,23 +68,14 @@ pub type Alphabet {
   // their first character, with the most marked first.
   stems: Map<Char, List<Stem>> = Map(),
 
-  // Whether an ignored letter takes its marks with it. This is false only in an alphabet that an
-  // earlier release saved, which has to go on spelling as its index does.
-  drops_whole_letters: Bool = false,
-
-  // How the release that made this alphabet spelled. The defaults are for those that were saved
-  // without these, so they must never change.
+  // How the release that made this alphabet spelled, which only revisions.stet looks at. The
+  // defaults are for alphabets that were saved without these, so they must never change.
+  is_past_revision_0: Bool = false,
   revision: Int = 1,
   unicode_version: Text = "17.0.0",
 }
 
-pub Alphabet is store.Row
-
-// Whether it was made by a release that spelled differently from this one. The releases before
-// revision 1 are known by their lack of `drops_whole_letters`.
-pub fn Alphabet.is_outdated(self) -> Bool {
-  not @drops_whole_letters or @revision != spelling_revision or @unicode_version != unicode.version
-}
+pub Alphabet is store.Row { is_past_revision_0 as "drops_whole_letters" }
 
 // The squares of a word just as it's written.
 pub fn Alphabet.as_written(self, word: Str) -> Spelling { @read(word).cells.map(cell => cell.text) }

@@ -74,7 +74,7 @@ test "an ignored letter takes its marks with it" {
 }
 
 test "an alphabet that was saved before that was so goes on spelling as its index does" {
-  saved = Alphabet { ..alphabet(`{"ignore": ["O"]}`), drops_whole_letters: false }
+  saved = Alphabet { ..alphabet(`{"ignore": ["O"]}`), is_past_revision_0: false }
   expect saved.as_written("nó") == ["Ń"]
 }
 
@@ -949,7 +949,7 @@ fn definition(choice: RulesId, release: Release) -> Definition {
   var made = Alphabet(rules) catch _ { panic("the rules are bad") }
   match release {
     :first => {
-      made = Alphabet { ..made, ignored: made.ignored[controls.size..], drops_whole_letters: false }
+      made = Alphabet { ..made, ignored: made.ignored[controls.size..], is_past_revision_0: false }
     }
     :other_revision => made.revision += 1
     :other_unicode => made.unicode_version = "16.0.0"

@@ -52,11 +52,7 @@ fn Alternative.choice(self, word: Reading, start: Size, first: Size) -> Choice? 
   rest = word.cells[first..]
   is_at_square = word.outline.squares.get(first)?.start == start
   match @trigger {
-    // Only an alphabet that an earlier release saved has these in place of `additions`.
-    :marks(marks) => {
-      if not (is_at_square and rest[0].has_marks(marks)) { return none }
-      Choice { end: word.outline.squares[first].end, squares: [rest[0].text] + @squares }
-    }
+    :marks(marks) => @old_choice(marks, word, start, first)
     :cells(wanted) => {
       if wanted.is_empty() {
         if @signs.decode_char(0)?.0 != word.outline.chars[start] { return none }

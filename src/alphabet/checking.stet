@@ -25,14 +25,7 @@ const controls: List<CharRange> = [
 pub fn Alphabet.new(rules: Rules) -> Alphabet {
   claim if succeeds { not result.is_outdated() }
 
-  var alphabet = Alphabet {
-    ignores_case: rules.ignore_case,
-    ignored: controls,
-    drops_whole_letters: true,
-    revision: spelling_revision,
-    unicode_version: unicode.version,
-  }
-
+  var alphabet = Alphabet.of_this_revision(rules.ignore_case, controls)
   for i, item in rules.ignore { alphabet.add_ignored(item, "ignore[{i}]") }
   for i, rule in rules.squares {
     square = alphabet.add_form(rule.square, none, "squares[{i}].square")

@@ -68,15 +68,9 @@ fn Alphabet.sift(self, text: Str) -> Sifted {
       else => :sign
     }
 
-    // Revision 1 took whatever was ignored for a mark, and its rules name signs as marks.
-    if @revision != 1 {
-      sifted.set_aside(@cased(c), role)
-    } else if @ignores(c) {
-      sifted.set_aside(@cased(c), :mark)
-    }
-
+    sifted.set_aside(@cased(c), role)
     if role is :sign and base is not :ignored_letter {
-      base = if @drops_whole_letters and has_own_marks(c) { :ignored_letter } else { :sign }
+      base = if has_own_marks(c) { :ignored_letter } else { :sign }
     }
   }
 
@@ -93,7 +87,7 @@ data Letter { text: Text, marks: List<Char> = [], signs_after: List<Char> = [] }
 data Letters { signs_before: List<Char>, all: List<Letter> }
 
 fn Alphabet.letters(self, text: Str) -> Letters {
-  Sifted { kept, ignored } = @sift(text)
+  Sifted { kept, ignored } = if @sifts_the_old_way() { @old_sift(text) } else { @sift(text) }
   var next = ignored.partition_point(it => it.at == 0)
   signs_before =
     ignored[..next].filter_map(it => if it.role.is_in_outline { it.char } else { none })
