@@ -4,11 +4,12 @@
 // has one job:
 // - checking makes an Alphabet of an editor's rules, or refuses them
 // - reading turns text into squares
+// - rule_texts saves the texts that rules look for, and matches them with squares
 // - alternatives finds the places in a word where it may be spelled another way
 // - combining makes whole spellings of those choices
 // - revisions has all that's kept for the alphabets that earlier releases saved.
-part alphabet/checking, alphabet/reading, alphabet/alternatives, alphabet/combining
-part alphabet/revisions
+part alphabet/checking, alphabet/reading, alphabet/rule_texts
+part alphabet/alternatives, alphabet/combining, alphabet/revisions
 
 import json { Json }
 import unicode
@@ -78,7 +79,9 @@ pub type Alphabet {
 pub Alphabet is store.Row { is_past_revision_0 as "drops_whole_letters" }
 
 // The squares of a word just as it's written.
-pub fn Alphabet.as_written(self, word: Str) -> Spelling { @read(word).cells.map(cell => cell.text) }
+pub fn Alphabet.as_written(self, word: Str) -> Spelling {
+  @read(word).cells.map(cell => cell.square)
+}
 
 // Reads squares that a setter has typed, where | keeps two letters out of one square.
 pub fn Alphabet.typed(self, text: Str) -> Spelling {
@@ -104,22 +107,20 @@ pub data Spellings { all: List<Spelling>, has_too_many: Bool = false }
 // Each place where an alternative applies is a separate choice. The places that are chosen don't
 // overlap, and what one alternative puts in isn't changed by another. Each of a square's ignored
 // marks is a place of its own. Conditions look only at the word as it's written.
-pub fn Alphabet.spell(self, word: Str) -> Spellings {
-  reading = @read(word)
-  written = reading.cells.map(cell => cell.text)
+pub fn Alphabet.spell(self, text: Str) -> Spellings {
+  reading = @read(text)
+  written = reading.cells.map(cell => cell.square)
   if written.is_empty() { return Spellings { all: [] } }
+  if @alternatives.is_empty() and @additions.is_empty() { return Spellings { all: [written] } }
 
-  choices = List.filled_by(reading.outline.chars.size, start => {
-    first = reading.outline.squares_before(start)
-    @alternatives.filter_map(it => it.choice(reading, start, first))
-  })
-
-  offers = List.filled_by(written.size, at => @additions.filter_map(it => it.offer(reading, at)))
+  word = LinedWord(reading)
+  choices = @choices(word)
+  offers = List.filled_by(written.size, at => @additions.filter_map(it => it.offer(word, at)))
   if offers.all(here => here.is_empty()) and choices.all(here => here.is_empty()) {
     return Spellings { all: [written] }
   }
 
-  match @combine(reading, choices, offers) {
+  match @combine(word, choices, offers) {
     some(all) => Spellings { all }
     none => Spellings { all: [written], has_too_many: true }
   }

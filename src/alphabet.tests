@@ -636,7 +636,6 @@ test "every pair of pieces agrees with the model under crowded alphabets" {
   expect_as_in_model(model.rules_of(drawn), pairs + pairs.map(pair => "a{pair}a"))
 }
 
-type Side = on | before | after
 type ShortText = List<Piece> where 1 <= it.size <= 2
 data DrawnCondition { rule: u8, side: Side, text: ShortText }
 type DrawnConditions = List<DrawnCondition> where it.size <= 8

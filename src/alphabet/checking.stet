@@ -39,7 +39,7 @@ pub fn Alphabet.new(rules: Rules) -> Alphabet {
 
   // An addition that takes the place of the signs after a square has to follow that square's
   // others.
-  alphabet.additions.sort_by(addition => not addition.signs.is_empty())
+  alphabet.additions.sort_by(addition => addition.signs_after() is not none)
   alphabet
 }
 
@@ -99,14 +99,9 @@ fn stems_of(forms: Map<Text, Square>) -> Map<Char, List<Stem>> {
 }
 
 fn Alphabet.add_alternative(edit self, rule: AlternativeRule, field: Str) {
-  (trigger, signs) = @parse_trigger(rule.written, "{field}.written")
+  written = @parse_text(rule.written, "{field}.written")
   squares = @typed(rule.also)
-  changes_nothing = match trigger {
-    :cells(cells) => cells.map(cell => cell.text) == squares
-    :marks(_) => squares.is_empty()
-  }
-
-  if changes_nothing { fail BadRule { field: "{field}.also", fault: :no_change } }
+  if written.spelling() == squares { fail BadRule { field: "{field}.also", fault: :no_change } }
 
   conditions = Conditions {
     not_on: @parse_conditions(rule.not_on, "{field}.not_on"),
@@ -114,60 +109,9 @@ fn Alphabet.add_alternative(edit self, rule: AlternativeRule, field: Str) {
     not_after: @parse_conditions(rule.not_after, "{field}.not_after"),
   }
 
-  match trigger {
-    :cells(_) => @alternatives.push_unique(Alternative { trigger, squares, conditions, signs })
-    :marks(marks) => @additions.push_unique(Addition { marks, squares, conditions, signs })
-  }
+  @save_rule(written, squares, conditions)
 }
 
 fn Alphabet.parse_conditions(self, texts: ConditionTexts, field: Str) -> List<Condition> {
-  List.filled_by(texts.size, i => match @parse_trigger(texts[i], "{field}[{i}]") {
-    (:cells(cells), signs) => Condition {
-      size: cells.size,
-      squares: lined(cells),
-      marks: packed(cells.map(cell => text_from(cell.marks)), gap),
-      forms: packed(cells.map(cell => cell.form), '\n'),
-      signs,
-    }
-    (:marks(marks), signs) => Condition {
-      size: 1,
-      squares: lined([]),
-      marks: text_from(marks),
-      signs: if signs.is_empty() { "" } else { "{whole_square}{signs}" },
-    }
-  })
-}
-
-// Puts a line break on both sides of each square. No square has one, so one such text begins or
-// ends with another only by whole squares.
-fn lined(cells: [Cell]) -> Text {
-  var text = "\n"
-  for cell in cells {
-    text.add(cell.text)
-    text.push('\n')
-  }
-
-  text
-}
-
-fn packed(texts: [Text], separator: Char) -> Text {
-  last = texts.find_last_where(text => not text.is_empty()) else return ""
-  texts[..=last].join("{separator}")
-}
-
-fn text_from(chars: [Char]) -> Text { chars.map(c => "{c}").join("") }
-
-fn Alphabet.parse_trigger(self, written: Str, field: Str) -> (Trigger, Text) {
-  chars = visible_chars(written)
-  first = chars.first() else fail BadRule { field, fault: :no_letters }
-
-  // No square of a word begins with one of these, so the rule wouldn't do what it says.
-  if not chars.all(c => @ignores(c)) and (@ignores(first) or joins_letter_before("{first}")) {
-    fail BadRule { field, fault: :stray_mark }
-  }
-
-  Reading { cells, outline } = @read(written)
-  marks = chars[..(chars.find_where(c => not (is_mark(c) and @ignores(c))) else chars.size)]
-  signs: Text = if outline.has_signs() { text_from(outline.chars) } else { "" }
-  (if marks.is_empty() { :cells(cells) } else { :marks(copy marks) }, signs)
+  List.filled_by(texts.size, i => Condition.of(@parse_text(texts[i], "{field}[{i}]")))
 }

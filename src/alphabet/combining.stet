@@ -31,28 +31,26 @@ fn Choice.additions(self, offers: [Offer]) -> Set<(Spelling, Size)>? {
 // square parts them, and those on each side are then read on their own.
 fn Alphabet.written_choices(
   self,
-  word: Reading,
+  word: LinedWord,
   choices: [List<Choice>],
   start: Size,
 ) -> List<Choice> {
   at = word.outline.squares_before(start + 1) - 1
-  if at < 0 or start >= word.outline.squares[at].end {
-    return [Choice { end: start + 1, squares: [] }]
-  }
+  if at < 0 or start >= word.outline.squares[at].end { return [Choice { end: start + 1 }] }
 
   (square, cell) = (word.outline.squares[at], word.cells[at])
-  squares: Spelling = if start == square.start {
-    [cell.text]
+  kept: Spelling = if start == square.start {
+    [cell.square]
   } else {
     @as_written(word.outline.letters_in(Place { start, end: square.end }))
   }
 
-  var all: List<Choice> = [Choice { end: square.end, squares, spare_marks: cell.marks }]
+  var all: List<Choice> = [Choice { end: square.end, kept, spare_marks: cell.marks }]
   for cut in start + 1..square.end {
     if choices[cut].is_empty() { continue }
 
     part = @as_written(word.outline.letters_in(Place { start, end: cut }))
-    all += choices[cut].map(choice => Choice { ..choice, squares: (copy part) + choice.squares })
+    all += choices[cut].map(choice => Choice { ..choice, kept: (copy part) + choice.kept })
   }
 
   all
@@ -73,7 +71,7 @@ fn numbered(edit known: Set<Square>, squares: [Square]) -> Numbered {
 // none if there are too many.
 fn Alphabet.combine(
   self,
-  word: Reading,
+  word: LinedWord,
   choices: [List<Choice>],
   offers: [List<Offer>],
 ) -> List<Spelling>? {
@@ -91,7 +89,7 @@ fn Alphabet.combine(
     before = outline.squares_before(at)
     var found = Set<Numbered>()
     for choice in @written_choices(word, choices, at) + choices[at] {
-      chosen = numbered(edit known, choice.squares)
+      chosen = numbered(edit known, choice.kept) + numbered(edit known, choice.also)
       offered = if choice.spare_marks.is_empty() {
         []
       } else {

@@ -42,6 +42,9 @@ pub fn Outline.add_parted_square(edit self, letters: [Text], signs: [List<Char>]
 
 pub fn Outline.has_signs(self) -> Bool { @chars.size > @squares.size }
 
+// Whether there are signs between the letters of the nth square, counting from 0.
+pub fn Outline.is_parted(self, n: Size) -> Bool { @chars[@squares[n].start] == letter_of_square }
+
 // How many squares begin before a position.
 pub fn Outline.squares_before(self, at: Size) -> Size {
   @squares.partition_point(square => square.start < at)

@@ -5,10 +5,6 @@
 // squares. Unicode keeps text in reading order in every script, so nothing here knows of direction.
 part of alphabet
 
-// A square, with the ignored marks that are on it.
-// `form` is the letters that filled a square, or is empty if they're its own text, unparted.
-data Cell { text: Text, marks: List<Char>, form: Text = "" }
-
 fn Alphabet.ignores(self, c: Char) -> Bool {
   if @lists(c) { return true }
   @ignores_case and [capital(c), unicode.fold_char(c)].any(other => other != c and @lists(other))
@@ -110,6 +106,9 @@ fn Alphabet.letters(self, text: Str) -> Letters {
 
 fn joined(letters: [Letter]) -> Text { letters.map(letter => letter.text).join("") }
 
+// One of a word's squares, with the letters that filled it and the ignored marks that are on them.
+data Cell { square: Square, form: Text, marks: List<Char> }
+
 // A word as it's written, with one cell for each square.
 data Reading { cells: List<Cell>, outline: Outline }
 
@@ -120,21 +119,14 @@ fn Alphabet.read(self, word: Str) -> Reading {
   while at < all.size {
     (square, size) = @first_square(all[at..])
     letters = all[at..at + size]
-    is_whole = letters[..size - 1].all(letter => letter.signs_after.all(is_passed_over))
-    if is_whole {
+    if letters[..size - 1].all(letter => letter.signs_after.all(is_passed_over)) {
       outline.add_whole_square()
     } else {
       outline.add_parted_square(letters.map(it => it.text), letters.map(it => it.signs_after))
     }
 
     outline.add_signs(letters[size - 1].signs_after)
-    form = joined(letters)
-    cells.push(Cell {
-      form: if is_whole and form == square { "" } else { form },
-      text: square,
-      marks: letters.flat_map(letter => letter.marks),
-    })
-
+    cells.push(Cell { square, form: joined(letters), marks: letters.flat_map(it => it.marks) })
     at += size
   }
 

@@ -54,9 +54,21 @@ fn Alphabet.old_sift(self, text: Str) -> Sifted {
 
 // Before there were `additions`, a rule about marks was saved as an alternative. It replaces a
 // square that has those marks with that square and its `also`.
-fn Alternative.old_choice(self, marks: [Char], word: Reading, start: Size, first: Size) -> Choice? {
-  place = try word.outline.squares.get(first)
-  cell = word.cells[first]
-  if place.start != start or not cell.has_marks(marks) { return none }
-  Choice { end: place.end, squares: [cell.text] + @squares }
+fn Alternative.add_old_choices(
+  self,
+  marks: [Char],
+  word: LinedWord,
+  edit choices: List<List<Choice>>,
+) {
+  from self
+
+  for at, square in word.outline.squares {
+    if marks.all(mark => word.meets(at, :mark(mark))) {
+      choices[square.start].push(Choice {
+        end: square.end,
+        kept: [word.cells[at].square],
+        also: @squares,
+      })
+    }
+  }
 }
