@@ -3,18 +3,10 @@ import server/scenarios {
   anonymous, as_user, checkpoint, count_writes_containing, kill, run_command, start, start_command,
   stored_rows, wait,
 }
-import ./clients { join_code, sign_up, with_server }
+import ./clients { join_code, sign_up, try_to_join, try_to_log_in, with_server }
 import ./main
 
 with scenarios
-
-fn try_to_join(name: Str, code: Str?) -> scenarios.Reply {
-  var body = Map<Text, Text>()
-  body["name"] = name
-  body["password"] = "{name} password"
-  if code is some(text) { body["code"] = text }
-  anonymous().post("/join", json.encode(body))
-}
 
 test "only someone with the code can join" {
   with_server(() => {
@@ -27,7 +19,7 @@ test "only someone with the code can join" {
     }
 
     expect stored_rows() == saved
-    expect anonymous().post("/login", "name=bo&password=bo+password", :form).status() == 401
+    expect try_to_log_in("bo").status() == 401
     expect try_to_join("bo", join_code).status() == 200
   })
 }

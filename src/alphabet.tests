@@ -1,17 +1,12 @@
 import xxh
 import server/saved_state
-import ./clients { full_spelling }
 import ./model { DrawnWord, Piece, Rule }
+import ./samples { definition, full_spelling, hebrew }
 import ./state { Bank, Definition, Entry, State }
 
 fn alphabet(rules: Str) -> Alphabet { Alphabet(json.decode_strict<Rules>(rules)) }
 
 fn squares(rules: Str, word: Str) -> Text { alphabet(rules).as_written(word).join(" ") }
-
-const hebrew = `
-  {"ignore": ["\u0591..\u05c7", " "],
-   "squares": [{"square": "כ", "forms": ["ך"]}, {"square": "מ", "forms": ["ם"]}]}
-  `
 
 test "Hebrew loses its points, and keeps its reading order" {
   expect alphabet(hebrew).as_written("שָׁלוֹם") == ["ש", "ל", "ו", "מ"]
@@ -943,9 +938,9 @@ type RulesId = Int where 0 <= it < 3
 type Step = send(RulesId) | batch
 
 // The first releases kept control characters, and an ignored letter's marks.
-fn definition(choice: RulesId, release: Release) -> Definition {
-  rules = [Rules {}, Rules { ignore: ["O"] }, Rules { ignore: ["-"] }][choice]
-  var made = Alphabet(rules) catch _ { panic("the rules are bad") }
+fn saved_by(release: Release, choice: RulesId) -> Definition {
+  var saved = definition([Rules {}, Rules { ignore: ["O"] }, Rules { ignore: ["-"] }][choice])
+  edit made = saved.alphabet
   match release {
     :first => {
       made = Alphabet { ..made, ignored: made.ignored[controls.size..], is_past_revision_0: false }
@@ -956,7 +951,7 @@ fn definition(choice: RulesId, release: Release) -> Definition {
   }
 
   expect made.is_outdated() == (release != :this)
-  Definition { name: "Paper", rules, alphabet: made }
+  saved
 }
 
 test "once rules are sent, an alphabet spells as a new one does, whichever release saved it" (
@@ -970,23 +965,23 @@ test "once rules are sent, an alphabet spells as a new one does, whichever relea
   var saved = State(), tx = saved_state.fake_tx("ann", Moment.epoch())
   saved.banks.put("words", Bank { name: "Words", owner: "ann" })
   saved.save_entries("words", words.map(word => (tx.new_id(), Entry { word })))
-  saved.add_style(tx, key, definition(first.0, first.1))
+  saved.add_style(tx, key, saved_by(first.1, first.0))
   if each(true, false) { saved.continue_rebuild(edit tx, key) }
   if being_built is some((choice, release)) {
-    saved.redefine_style(edit tx, key, definition(choice, release))
+    saved.redefine_style(edit tx, key, saved_by(release, choice))
   }
 
   var versions = Map<Int, Alphabet>()
   for step in steps + [Step.send(last)] + List.filled(words.size, Step.batch) {
     before = saved.styles.get(key) else panic("the alphabet has gone")
     match step {
-      :send(choice) => saved.redefine_style(edit tx, key, definition(choice, :this))
+      :send(choice) => saved.redefine_style(edit tx, key, saved_by(:this, choice))
       :batch => saved.continue_rebuild(edit tx, key, batch_size: 1)
     }
 
     after = saved.styles.get(key) else panic("the alphabet has gone")
     if step is :send(choice) {
-      wanted = definition(choice, :this).alphabet
+      wanted = saved_by(:this, choice).alphabet
       expect after.latest().alphabet == wanted and after.current == before.current
 
       // Rules that already spell as they should need no new version.
@@ -1009,5 +1004,5 @@ test "once rules are sent, an alphabet spells as a new one does, whichever relea
     }
   }
 
-  expect saved.styles.get(key)?.current?.alphabet == definition(last, :this).alphabet
+  expect saved.styles.get(key)?.current?.alphabet == saved_by(:this, last).alphabet
 }

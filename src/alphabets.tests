@@ -1,9 +1,9 @@
 import json
 import server/scenarios { becomes_true, power_loss, start }
 import ./clients {
-  add_alphabet, add_word, full_spelling, hebrew, import_words, invite, new_bank, set_rules, sign_up,
-  with_server,
+  add_alphabet, add_word, import_words, invite, new_bank, set_rules, sign_up, with_server,
 }
+import ./samples { full_spelling, hebrew }
 
 with scenarios
 

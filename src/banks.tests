@@ -1,7 +1,9 @@
-import json
 import unicode
-import server/scenarios { anonymous, as_user, wait }
-import ./clients { add_alphabet, add_word, invite, join_code, new_bank, sign_up, with_server }
+import server/scenarios { as_user, wait }
+import ./clients {
+  add_alphabet, add_word, invite, join_code, new_bank, sign_up, try_to_invite, try_to_join,
+  try_to_log_in, with_server,
+}
 
 with scenarios
 
@@ -43,17 +45,13 @@ test "a member whose name has an @ can be added" {
     _ = add_word(ann, bank, "tea")
     for name in ["bo@example.com", "dj@home"] {
       member = sign_up(name)
-      expect add_by_name(ann, bank, name).status() == 200
+      expect try_to_invite(ann, bank, name).status() == 200
       expect member.get("{paper}/search?length=3").text_at("entries.0.word") == "tea"
     }
 
-    refusal = add_by_name(ann, bank, "nobody@example.com")
+    refusal = try_to_invite(ann, bank, "nobody@example.com")
     expect refusal.status() == 400 and refusal.text_at("field") == "name"
   })
-}
-
-fn add_by_name(owner: scenarios.TestClient, bank: Str, name: Str) -> scenarios.Reply {
-  owner.post("{bank}/people", json.object().put("name", name).put("role", "setter").finish())
 }
 
 type NamePart = any(Char) | at | domain | space | letter | capital | accent | accented
@@ -74,23 +72,18 @@ fn name_of(parts: NameParts) -> Text {
     .join("")
 }
 
-fn send_login(path: Str, name: Str) -> scenarios.Reply {
-  body = json.object().put("name", name).put("password", "a long password").put("code", join_code)
-  anonymous().post(path, body.finish())
-}
-
 test "any name that logs someone in adds that same member to a bank" (drawn: NameParts) {
   with_server(() => {
     owner = sign_up("the owner")
     bank = new_bank(owner)
-    name = name_of(drawn)
-    if send_login("/join", name).status() == 400 { return }
+    (name, password) = (name_of(drawn), "a long password")
+    if try_to_join(name, join_code, password).status() == 400 { return }
 
     for typed in [name, unicode.upper(name), unicode.nfd(name), " {name} "] {
-      login = send_login("/login", typed)
+      login = try_to_log_in(typed, password)
       if typed != name and login.status() != 200 { continue }
 
-      expect add_by_name(owner, bank, typed).text_at("id") == login.text_at("id")
+      expect try_to_invite(owner, bank, typed).text_at("id") == login.text_at("id")
       expect as_user("member").with_login(login).get(bank).status() == 200
     }
   })

@@ -1,15 +1,12 @@
 import tasks
 import server/scenarios { Reply, TestClient, becomes_true, kill, start, wait }
 import ./clients {
-  add_alphabet, add_word, full_spelling, import_words, invite, new_bank, set_exception, set_rules,
-  sign_up, with_server,
+  add_alphabet, add_word, import_words, invite, new_bank, set_exception, set_rules, sign_up,
+  with_server, words,
 }
+import ./samples { full_spelling }
 
 with scenarios
-
-fn words(reply: Reply) -> List<Text> {
-  List.filled_by(Size(reply.int_at("entries.size")), i => reply.text_at("entries.{i}.word"))
-}
 
 fn found(setter: TestClient, alphabet: Str, query: Str) -> List<Text> {
   words(setter.get("{alphabet}/search?{query}"))

@@ -1,9 +1,10 @@
 // Takes a bank through drawn edits and changes of rules, beside a plain record of what its people
 // should then find. The index, searches and the report are each compared with that.
 import server/saved_state { Tx }
-import ./alphabet { Alphabet, Rules, Spellings }
+import ./alphabet { Rules, Spellings }
 import ./model { Piece, Rule }
-import ./state { Bank, Definition, Entry, Exception, State }
+import ./samples { definition }
+import ./state { Bank, Entry, Exception, State }
 
 pub type Slot = Int where 0 <= it < 6
 pub type Choice = Int where 0 <= it < 3
@@ -100,14 +101,6 @@ fn World.new() -> World {
 fn World.add_style(edit self, key: (Text, Text)) {
   @state.add_style(@tx, key, definition(Rules {}))
   @state.continue_rebuild(edit @tx, key)
-}
-
-fn definition(rules: Rules) -> Definition {
-  Definition {
-    name: "Paper",
-    rules,
-    alphabet: Alphabet(rules) catch _ { panic("the rules are bad") },
-  }
 }
 
 fn World.apply(edit self, step: Step, choices: [List<Rule>]) {

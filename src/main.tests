@@ -5,9 +5,10 @@ import server/request_search
 import server/scenarios { anonymous, day, kill, start, wait }
 import server/two_worlds
 import ./clients {
-  add_alphabet, add_word, hebrew, import_words, invite, log_in, new_bank, set_exception, set_rules,
-  sign_up, with_server,
+  add_alphabet, add_word, import_words, invite, log_in, new_bank, set_exception, set_rules, sign_up,
+  with_server,
 }
+import ./samples { hebrew }
 
 test "a bank is made once for each idempotency key, even across a crash" with scenarios {
   with_server(() => {

@@ -2,10 +2,9 @@ import error
 import server/saved_state
 import server/scenarios { becomes_true }
 import ./alphabet { Alphabet, AlternativeRule, Rules, Spellings, SquareRule }
-import ./clients {
-  add_alphabet, add_word, hebrew, import_words, new_bank, set_rules, sign_up, with_server,
-}
+import ./clients { add_alphabet, add_word, import_words, new_bank, set_rules, sign_up, with_server }
 import ./histories { History, ModelEntry, Paper, Step }
+import ./samples { definition, hebrew }
 import ./state { Definition, Entry }
 
 test "a change reports the entries that became identical or changed length" with scenarios {
@@ -94,20 +93,20 @@ data Toggles {
   a_may_be_bb: Bool,
 }
 
-fn definition(toggles: Toggles) -> Definition {
+fn Toggles.rules(self) -> Rules {
   var rules = Rules {}
-  if toggles.ignores_dash { rules.ignore = ["-"] }
-  if toggles.c_is_a { rules.squares.push(SquareRule { square: "A", forms: ["C"] }) }
-  if toggles.ab_is_one { rules.squares.push(SquareRule { square: "AB" }) }
-  if toggles.b_may_go {
+  if @ignores_dash { rules.ignore = ["-"] }
+  if @c_is_a { rules.squares.push(SquareRule { square: "A", forms: ["C"] }) }
+  if @ab_is_one { rules.squares.push(SquareRule { square: "AB" }) }
+  if @b_may_go {
     rules.alternatives.push(AlternativeRule { written: "B", also: "" })
   }
 
-  if toggles.a_may_be_bb {
+  if @a_may_be_bb {
     rules.alternatives.push(AlternativeRule { written: "A", also: "BB" })
   }
 
-  Definition { name: "Paper", rules, alphabet: Alphabet(rules) }
+  rules
 }
 
 test "the report agrees with comparing every pair" (
@@ -122,10 +121,10 @@ test "the report agrees with comparing every pair" (
   var state = State(), tx = saved_state.fake_tx("ed", Moment.epoch())
   ids = words.map(_ => tx.new_id())
   key: (Text, Text) = ("words", "daily")
-  state.add_style(tx, key, definition(from))
+  state.add_style(tx, key, definition(from.rules()))
   state.continue_rebuild(edit tx, key)
   for i, word in words {
-    if i == words.size / 2 { state.redefine_style(edit tx, key, definition(to)) }
+    if i == words.size / 2 { state.redefine_style(edit tx, key, definition(to.rules())) }
     state.save_entries("words", [(ids[i], Entry { word })])
   }
 
@@ -133,8 +132,8 @@ test "the report agrees with comparing every pair" (
   current = state.styles.get(key)?.current else panic("there are no current rules")
   items = report_page(state, "words", current.index_id, paging.Wanted {}).items
 
-  before = words.map(word => definition(from).alphabet.spell(word).all)
-  after = words.map(word => definition(to).alphabet.spell(word).all)
+  before = words.map(word => Alphabet(from.rules()).spell(word).all)
+  after = words.map(word => Alphabet(to.rules()).spell(word).all)
   var expected = List<(Text, Bool, List<Text>)>()
   for i, id in ids {
     var twins = List<Text>()
@@ -179,7 +178,7 @@ const optional = "DEFGHIJKLM".char_list()
 const replaceable = "NOPQRSTUVW".char_list()
 
 fn with_loose_letters(toggles: Toggles) -> Definition {
-  var rules = definition(toggles).rules
+  var rules = toggles.rules()
   for c in optional {
     rules.alternatives.push(AlternativeRule { written: "{c}", also: "" })
   }
@@ -188,7 +187,7 @@ fn with_loose_letters(toggles: Toggles) -> Definition {
     rules.alternatives.push(AlternativeRule { written: "{c}", also: "X" })
   }
 
-  Definition { name: "Paper", rules, alphabet: Alphabet(rules) }
+  definition(rules)
 }
 
 type Crowd = Int where 40 <= it <= 100

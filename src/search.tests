@@ -1,20 +1,17 @@
 import tasks
 import server/scenarios { TestClient, becomes_true }
 import ./clients {
-  add_alphabet, add_word, hebrew, import_words, new_bank, set_exception, set_rules, sign_up,
-  with_server,
+  add_alphabet, add_word, import_words, new_bank, set_exception, set_rules, sign_up, with_server,
+  words,
 }
 import ./alphabet { Rules, Spelling }
 import ./histories { History, ModelEntry, Paper }
 import ./model { DrawnWord, Rule }
+import ./samples { hebrew }
 
 fn ask(setter: TestClient, alphabet: Str, terms: [(Str, Str)]) -> scenarios.Reply {
   query = terms.map(((name, value)) => "{name}={value.percent_encode()}").join("&")
   setter.get("{alphabet}/search?{query}")
-}
-
-fn words(reply: scenarios.Reply) -> List<Text> {
-  List.filled_by(Size(reply.int_at("entries.size")), i => reply.text_at("entries.{i}.word"))
 }
 
 test "one bank gives each paper its own answers" with scenarios {

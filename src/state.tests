@@ -3,6 +3,7 @@
 
 import json
 import ./histories { History, Paper }
+import ./samples { definition }
 
 // Ann owns the bank "words", where Ed is an editor and Sam is a setter.
 fn sample_state() -> State {
@@ -26,15 +27,11 @@ fn set_role(edit state: State, person: Str, role: Role) {
 // The word is also its entry's id.
 fn add_word(edit state: State, word: Word) { state.save_entries("words", [(word, Entry { word })]) }
 
-fn define(name: Name, rules: Rules = Rules {}) -> Definition {
-  Definition { name, rules, alphabet: Alphabet(rules) catch _ { panic("the rules are bad") } }
-}
-
 fn tx_of(user_id: Str) -> Tx { saved_state.fake_tx(user_id, Moment.epoch()) }
 
 fn add_style(edit state: State, id: Str, editor: Str) {
   var tx = tx_of(editor)
-  state.add_style(tx, ("words", id), define("Paper"))
+  state.add_style(tx, ("words", id), definition(Rules {}))
   state.continue_rebuild(edit tx, ("words", id))
 }
 
@@ -98,7 +95,7 @@ test "only its editor or the bank's owner changes an alphabet" {
 
   expect not is_allowed("ed", state => add_style(edit state, "weekly", "sam"))
   var tx = tx_of("")
-  for new in [define("Renamed"), define("Paper", Rules { ignore_case: false })] {
+  for new in [definition(Rules {}, "Renamed"), definition(Rules { ignore_case: false })] {
     expect not is_allowed("", state => state.redefine_style(edit tx, ("words", "daily"), new))
   }
 }
@@ -106,7 +103,7 @@ test "only its editor or the bank's owner changes an alphabet" {
 test "a rebuild can't bring in rules that the editor didn't ask for" {
   key: (Text, Text) = ("words", "daily")
   var before = sample_state(), tx = tx_of("ed")
-  before.redefine_style(edit tx, key, define("Paper", Rules { ignore: ["-"] }))
+  before.redefine_style(edit tx, key, definition(Rules { ignore: ["-"] }))
   expect is_allowed_from(before, "", state => state.continue_rebuild(edit tx, key))
 
   other = Alphabet(Rules { ignore: ["+"] })
@@ -128,7 +125,7 @@ test "an index that's searched has every entry" {
 
   expect not is_allowed("ann", state => state.entries.remove(("words", "tea")))
   expect not is_allowed("ann", state => {
-    state.add_style(tx_of("ann"), ("words", "weekly"), define("Paper"))
+    state.add_style(tx_of("ann"), ("words", "weekly"), definition(Rules {}))
     _ = state.styles.update(("words", "weekly"), style => { style.current = style.latest() })
   })
 }
@@ -137,7 +134,7 @@ test "no index keeps a word's old spellings, even one that's being rebuilt" {
   key: (Text, Text) = ("words", "daily")
   var before = sample_state(), tx = tx_of("ed")
   add_word(edit before, "water")
-  before.redefine_style(edit tx, key, define("Paper", Rules { ignore: ["-"] }))
+  before.redefine_style(edit tx, key, definition(Rules { ignore: ["-"] }))
   before.continue_rebuild(edit tx, key, batch_size: 1)
 
   row_key: (Int, Text) = (each(1, 2), "tea")
@@ -270,7 +267,7 @@ test "whatever happens during a rebuild, searches see every entry under one set 
       }
       :redefine(choice) => {
         asked = sample_rules(choice)
-        state.redefine_style(edit tx, key, define("Paper", asked))
+        state.redefine_style(edit tx, key, definition(asked))
       }
       :batch => state.continue_rebuild(edit tx, key, batch_size: 2)
     }
@@ -292,7 +289,7 @@ test "a version never stands for two sets of rules" (steps: List<Step>) {
   key: (Text, Text) = ("words", "daily")
   for step in steps {
     match step {
-      :redefine(choice) => state.redefine_style(edit tx, key, define("Paper", sample_rules(choice)))
+      :redefine(choice) => state.redefine_style(edit tx, key, definition(sample_rules(choice)))
       :batch => state.continue_rebuild(edit tx, key)
       else => {}
     }
