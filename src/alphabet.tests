@@ -68,7 +68,7 @@ test "an ignored letter takes its marks with it" {
   expect squares(`{"ignore": ["\u0640"]}`, "ه\u{640}\u{670}ذا") == "ه\u{670} ذ ا"
 }
 
-test "an alphabet that was saved before that was so goes on spelling as its index does" {
+test "an alphabet of revision 0 leaves an ignored letter's marks on the letter before it" {
   saved = Alphabet { ..alphabet(`{"ignore": ["O"]}`), is_past_revision_0: false }
   expect saved.as_written("nó") == ["Ń"]
 }
@@ -77,7 +77,7 @@ test "invisible characters never take a square" {
   expect squares(hebrew, "\u{200f}של\u{200d}ום\u{200e}") == squares(hebrew, "שלום")
 }
 
-test "nor does a line ending that came with a word from a file" {
+test "a line ending that came with a word from a file takes no square" {
   expect squares("\{}", each("tea\r", "tea\n", "tea\r\n")) == "T E A"
 }
 
@@ -147,7 +147,7 @@ test "a rule that can't mean what it says is refused" {
   }
 }
 
-test "so is one that would never apply" {
+test "a rule that would never apply is refused" {
   rules = each(
     `{"squares": [{"square": "\u05b8", "forms": ["\u05b7"]}]}`,
     `{"alternatives": [{"written": "\u0940", "also": "\u093f"}]}`,
@@ -182,7 +182,7 @@ test "a rule about any character is refused, or applies to it in a word" {
   expect accepted > 3 * 10_000
 }
 
-test "a range is refused just when one of its ends wouldn't be left out" {
+test "a range to ignore is refused just when one of its ends wouldn't be left out" {
   for range in ["À..ÿ", "¡..À", "가..힣"] {
     expect Alphabet(Rules { ignore: [range] }) fails BadRule {
       field: "ignore[0]",
@@ -240,7 +240,7 @@ test "a letter and its mark are separate choices" {
   expect spellings(german, "Öl") == ["O L", "O E L"]
 }
 
-test "so are two marks on one square, whose additions go in the order of their rules" {
+test "two marks on one square are separate choices, and add in the order of their rules" {
   rules = `
     {"ignore": ["\u0301..\u0302"],
      "alternatives": [{"written": "\u0302", "also": "e"}, {"written": "\u0301", "also": "s"}]}
@@ -295,7 +295,7 @@ test "a square's own text stands for all of its forms, and another form only for
     == ["ROT ROUT", "SON SOUN", "SCHON SCHOUN"]
 }
 
-test "so it is in a condition" {
+test "a condition that names a form matches only that form" {
   rules = with_forms_of_o(`{"written": "S", "also": "Z", "not_after": ["Ö"]}`)
   expect grids(rules, ["los", "lös"]) == ["LOS LOZ", "LOS"]
 }
@@ -353,7 +353,7 @@ test "each ignored digit or symbol is a choice, just where it is" {
   ]) == ["RANDB RB", "ATHOME HOME", "C CPLUS CPLUSPLUS"]
 }
 
-test "only marks and invisible characters may come between them" {
+test "only marks and invisible characters may come between the signs that a rule names" {
   rules = ignoring(["0..9", "-", "\u{301}"], [("13", "X"), ("A-B", "Y"), ("\t", "T")])
   expect grids(rules, ["a1\u{301}3", "a1\u{200f}3", "a1\r\n3", "a1\t3"])
     == ["A AX", "A AX", "A AX", "A AT AX"]
@@ -361,18 +361,18 @@ test "only marks and invisible characters may come between them" {
     == ["AB Y", "AB Y", "AB", "AB", "AB", "AB"]
 }
 
-test "a rule that names none of them looks past them, and takes their place" {
+test "a rule that names no signs looks past them, and takes their place" {
   rules = ignoring(["-"], [("AB", "X"), ("-", "Y")])
   expect grids(rules, ["a-b", "-ab-"]) == ["AB AYB X", "AB ABY X XY YAB YABY YX YXY"]
 }
 
-test "one may be named with a mark before it, or on it" {
+test "a rule may name a sign with a mark before it, or on it" {
   rules = ignoring(["-", "E", "\u{301}"], [("\u{301}-", "X"), ("\u{301}", "S"), ("É", "Y")])
   expect grids(rules, ["á-b", "a-b", "áb-", "ae", "aé"])
     == ["AB ASB AXB", "AB", "AB ASB", "A", "A AY"]
 }
 
-test "one that's spelled out inside a square parts that square's letters" {
+test "a sign that's spelled out inside a square parts that square's letters" {
   rules = `
     {"ignore": ["&", "-"], "squares": [{"square": "CH"}, {"square": "IJ"}],
      "alternatives": [{"written": "&", "also": "AND"}, {"written": "I-J", "also": "I|J"},
@@ -383,7 +383,7 @@ test "one that's spelled out inside a square parts that square's letters" {
   expect spellings(rules, "rij-") == ["R IJ", "R Y"]
 }
 
-test "the limit is the same when a word begins with what's ignored" {
+test "the limit on spellings is the same when a word begins with what's ignored" {
   shrinking = alphabet(ignoring(["-"], [("A", ""), ("-", "B")]))
   expect shrinking.spell("\t{"A".repeat(64)}").all.size == 64
   expect shrinking.spell("\t{"A".repeat(65)}").has_too_many
@@ -415,7 +415,7 @@ test "a word with too many spellings keeps the written one, and says so" {
   expect shrinking.spell("A".repeat(65)).has_too_many
 }
 
-test "so does a word whose alternatives make it too long" {
+test "a word whose alternatives make it too long has too many spellings" {
   growing =
     Alphabet(Rules { alternatives: [AlternativeRule { written: "A", also: "B".repeat(100) }] })
   expect growing.spell("AAAA").all.size == 16 and growing.spell("AAAAC").has_too_many
@@ -491,7 +491,7 @@ test "a condition that names an ignored character needs it right next to the pla
   expect grids(s_to_z(`"not_before": ["A"]`), ["is all"]) == ["ISALL"]
 }
 
-test "so does one on a rule about a mark" {
+test "a rule about a mark is stopped by an ignored space only right next to its place" {
   rules = `
     {"ignore": [" ", "\u0591..\u05c7"],
      "alternatives": [{"written": "\u05b9", "also": "ו", "not_on": ["ו"], "not_before": [" "]}]}
@@ -537,7 +537,7 @@ test "rules that differ only in their conditions each apply where they may" {
   expect spellings(rules, "abac") == ["A B A C", "X B A C"]
 }
 
-test "the limit counts only the spellings that the conditions leave" {
+test "the limit on spellings counts only those that the conditions leave" {
   made = alphabet(`{"alternatives": [{"written": "A", "also": "B", "not_after": ["A"]}]}`)
   expect made.spell("AAA-".repeat(6)).all.size == 64 and made.spell("AAA-".repeat(7)).has_too_many
 }
@@ -681,7 +681,7 @@ test "conditions are checked and applied as in the model" (
   expect_as_in_model(rules, texts)
 }
 
-test "so is each piece as a condition, on each side of each kind of rule" {
+test "each piece agrees with the model as a condition, on each side of each kind of rule" {
   drawn = each(one_of_each, one_of_each + [Rule.ignore_dash])
   rules = with_condition(model.rules_of(drawn), DrawnCondition {
     rule: each(0, 1, 2, 3),

@@ -30,7 +30,7 @@ test "a bad rule is refused by its place, and changes nothing" {
   })
 }
 
-test "so is a bad condition" {
+test "a bad condition is refused by its place, and changes nothing" {
   with_server(() => {
     ann = sign_up("ann")
     paper = add_alphabet(ann, new_bank(ann), full_spelling)

@@ -111,38 +111,3 @@ test "deleting an account deletes its banks, and leaves the others" {
     expect bo.get(of_ann).status() == 404 and bo.get(of_bo).int_at("people.size") == 1
   })
 }
-
-test "being removed from a bank, or leaving it, doesn't affect a retry in another" {
-  with_server(() => {
-    (ann, eve) = (sign_up("ann"), sign_up("eve"))
-    (of_ann, of_eve) = (new_bank(ann), new_bank(eve))
-    importing = ann.with_header("idempotency-key", "k")
-      .new_request("POST", "{of_ann}/imports", `{"entries":[{"word":"tea"}]}`)
-    id = importing.send().text_at("ids.0")
-
-    for remover in [eve, ann] {
-      expect remover.delete("{of_eve}/people/{invite(eve, of_eve, ann, "setter")}").status() == 204
-      retry = importing.send()
-      expect retry.status() == 201 and retry.text_at("ids.0") == id
-      expect ann.get("{of_ann}/entries").int_at("entries.size") == 1
-    }
-  })
-}
-
-test "a retry shows nothing of a bank to someone who's no longer in it" {
-  is_deleted = each(false, true)
-  with_server(() => {
-    (ann, eve) = (sign_up("ann"), sign_up("eve"))
-    bank = new_bank(eve)
-    ann_id = invite(eve, bank, ann, "setter")
-    entry = "{bank}/entries/{add_word(eve, bank, "secret")}"
-    adding = ann.with_header("idempotency-key", "k")
-      .new_request("POST", "{entry}/clues", `{"clue":"Hush-hush"}`)
-    expect adding.send().contains("secret")
-
-    expect eve.delete(if is_deleted { bank } else { "{bank}/people/{ann_id}" }).status() == 204
-    retry = adding.send()
-    expect not retry.contains("secret") and not retry.contains("Hush") and retry.status() == 404
-    if not is_deleted { expect eve.get(entry).json_at("clues") == `["Hush-hush"]` }
-  })
-}

@@ -20,7 +20,7 @@ test "a word comes back exactly as it was typed, even after a crash" {
   })
 }
 
-test "a change keeps what it leaves out" {
+test "a change to an entry keeps what it leaves out" {
   with_server(() => {
     ann = sign_up("ann")
     bank = new_bank(ann)

@@ -2,23 +2,13 @@
 import tasks
 import server/access_test { Customer }
 import server/request_search
-import server/scenarios { anonymous, day, kill, start, wait }
+import server/scenarios { anonymous, day, wait }
 import server/two_worlds
 import ./clients {
   add_alphabet, add_word, import_words, invite, log_in, new_bank, set_exception, set_rules, sign_up,
   with_server,
 }
 import ./samples { hebrew }
-
-test "a bank is made once for each idempotency key, even across a crash" with scenarios {
-  with_server(() => {
-    ann = sign_up("ann").with_header("idempotency-key", "k")
-    bank = new_bank(ann)
-    kill()
-    start([])
-    expect new_bank(ann) == bank
-  })
-}
 
 // This runs many times, each with a different fault inside `simulate`: a crash, a power loss, a
 // full disk or a failed sync.

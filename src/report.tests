@@ -291,7 +291,7 @@ test "whatever happens around a rebuild, the report's pages agree with the model
   history.replay(expect_report_as_in_model)
 }
 
-test "so they do after a busy rebuild" {
+test "the report's pages agree with the model through a busy rebuild" {
   each(histories.busy(), histories.busy_with_exceptions()).replay(expect_report_as_in_model)
 }
 

@@ -1,11 +1,74 @@
-// Ann sends every kind of write to two banks, each with a key. The banks' people then change, and
-// she retries them all after each change.
+// What a write gets when it's sent again with the same idempotency key.
 import tasks
 import server/scenarios { Call, Reply, TestClient, kill, start, stored_rows, wait }
 import ./clients { add_alphabet, add_word, invite, new_bank, sign_up, with_server }
 
 with scenarios
 
+test "a bank is made once for each idempotency key, even across a crash" {
+  with_server(() => {
+    ann = sign_up("ann").with_header("idempotency-key", "k")
+    bank = new_bank(ann)
+    kill()
+    start([])
+    expect new_bank(ann) == bank
+  })
+}
+
+test "being removed from a bank, or leaving it, doesn't affect a retry in another" {
+  with_server(() => {
+    (ann, eve) = (sign_up("ann"), sign_up("eve"))
+    (of_ann, of_eve) = (new_bank(ann), new_bank(eve))
+    importing = ann.with_header("idempotency-key", "k")
+      .new_request("POST", "{of_ann}/imports", `{"entries":[{"word":"tea"}]}`)
+    id = importing.send().text_at("ids.0")
+
+    for remover in [eve, ann] {
+      expect remover.delete("{of_eve}/people/{invite(eve, of_eve, ann, "setter")}").status() == 204
+      retry = importing.send()
+      expect retry.status() == 201 and retry.text_at("ids.0") == id
+      expect ann.get("{of_ann}/entries").int_at("entries.size") == 1
+    }
+  })
+}
+
+test "a retry shows nothing of a bank to someone who's no longer in it" {
+  is_deleted = each(false, true)
+  with_server(() => {
+    (ann, eve) = (sign_up("ann"), sign_up("eve"))
+    bank = new_bank(eve)
+    ann_id = invite(eve, bank, ann, "setter")
+    entry = "{bank}/entries/{add_word(eve, bank, "secret")}"
+    adding = ann.with_header("idempotency-key", "k")
+      .new_request("POST", "{entry}/clues", `{"clue":"Hush-hush"}`)
+    expect adding.send().contains("secret")
+
+    expect eve.delete(if is_deleted { bank } else { "{bank}/people/{ann_id}" }).status() == 204
+    retry = adding.send()
+    expect not retry.contains("secret") and not retry.contains("Hush") and retry.status() == 404
+    if not is_deleted { expect eve.get(entry).json_at("clues") == `["Hush-hush"]` }
+  })
+}
+
+test "a write and its retry that race with Ann's removal are done at most once" {
+  with_server(() => {
+    (ann, eve) = (sign_up("ann"), sign_up("eve"))
+    bank = new_bank(eve)
+    removal = eve.new_request("DELETE", "{bank}/people/{invite(eve, bank, ann, "setter")}", "")
+    entry = "{bank}/entries/{add_word(eve, bank, "secret")}"
+    adding = ann.with_header("idempotency-key", "k")
+      .new_request("POST", "{entry}/clues", `{"clue":"Hush-hush"}`)
+    calls = [adding, removal, adding]
+    replies = simulate(only: [], () => tasks.map_index(3, i => calls[i].send()))
+
+    was_added = replies.any(reply => reply.status() == 200)
+    expect eve.get(entry).int_at("clues.size") == if was_added { 1 } else { 0 }
+    expect adding.send().status() == 404
+  })
+}
+
+// In the rest, Ann sends every kind of write to two banks, each with a key. The banks' people then
+// change, and she retries them all after each change.
 type Step = add | demote | remove | leave | delete_eves | close_eves_account | delete_anns | restart
 type Steps = List<Step> where it.size <= 5
 
@@ -108,7 +171,7 @@ test "a retry changes nothing, and gets its first reply just while its sender is
 }
 
 // A new route fails this until Ann sends it too.
-test "so it does on every route that writes in a bank, however she goes" {
+test "every route that writes in a bank is safe to retry, however its sender leaves" {
   going = each(Step.remove, :leave, :delete_eves, :close_eves_account)
   with_server(() => {
     tried = play([going, :restart, :add, :delete_anns])
@@ -117,22 +180,5 @@ test "so it does on every route that writes in a bank, however she goes" {
         expect tried.has("{method} {pattern}")
       }
     }
-  })
-}
-
-test "a write and its retry that race with Ann's removal are done at most once" {
-  with_server(() => {
-    (ann, eve) = (sign_up("ann"), sign_up("eve"))
-    bank = new_bank(eve)
-    removal = eve.new_request("DELETE", "{bank}/people/{invite(eve, bank, ann, "setter")}", "")
-    entry = "{bank}/entries/{add_word(eve, bank, "secret")}"
-    adding = ann.with_header("idempotency-key", "k")
-      .new_request("POST", "{entry}/clues", `{"clue":"Hush-hush"}`)
-    calls = [adding, removal, adding]
-    replies = simulate(only: [], () => tasks.map_index(3, i => calls[i].send()))
-
-    was_added = replies.any(reply => reply.status() == 200)
-    expect eve.get(entry).int_at("clues.size") == if was_added { 1 } else { 0 }
-    expect adding.send().status() == 404
   })
 }

@@ -470,14 +470,14 @@ test "at every step of a bank's history, a search's pages agree with a plain sca
   expect_searches_as_in_scan(history, searches)
 }
 
-test "so does each way through the index, in a busy rebuild" {
+test "each way through the index agrees with a plain scan, in a busy rebuild" {
   term = each(Term.length(1), :pattern(2), :anagram, :crossing(0, none), :crossing(0, 2))
   searches =
     List.filled_by(6, n => DrawnSearch { source: :spelling(u8(n)), terms: [term], limit: 1 })
   expect_searches_as_in_scan(each(histories.busy(), histories.busy_with_exceptions()), searches)
 }
 
-test "so does a range, alone and with each other term" {
+test "a range agrees with a plain scan, alone and with each other term" {
   range = each(Term.range(1, 1), :range(1, 4), :range(2, 2))
   term = each(range, :pattern(2), :anagram, :crossing(0, none), :crossing(0, 2))
   searches =
@@ -488,7 +488,7 @@ test "so does a range, alone and with each other term" {
 
 type FewVisits = Int where 0 <= it <= 3
 
-test "so does a range that gives up its walk, at once or part of the way" (
+test "a range that gives up its walk, at once or part of the way, agrees with a plain scan" (
   history: History,
   searches: Searches,
   range: (Place, Place),

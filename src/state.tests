@@ -321,6 +321,6 @@ test "each index has its entries' spellings under its own rules, and those befor
   history.replay(expect_index_as_in_model)
 }
 
-test "so it does after a busy rebuild" {
+test "each index agrees with the model through a busy rebuild" {
   each(histories.busy(), histories.busy_with_exceptions()).replay(expect_index_as_in_model)
 }
