@@ -5,7 +5,7 @@ PROGRAM is the server and PORT is a free port. ENTRIES and ALPHABETS set the ban
 """
 import collections, contextlib, itertools, os, random, time, urllib.parse
 
-from server import JOIN_CODE, Server
+from server import Server
 
 ENTRIES = int(os.environ.get("ENTRIES", 30_000))
 ALPHABETS = int(os.environ.get("ALPHABETS", 3))
@@ -77,10 +77,8 @@ def large_bank(server):
         for i in range(ALPHABETS)
     ]
     paper = papers[0]
-    ids = []
     with timed(f"import {ENTRIES} entries under {ALPHABETS} alphabets"):
-        for at in range(0, ENTRIES, 500):
-            ids += server.add(bank, [{"word": word, "clues": ["A clue"]} for word in words[at : at + 500]])
+        ids = server.add(bank, [{"word": word, "clues": ["A clue"]} for word in words])
 
     if ENTRIES == 500_000:
         server.call("POST", f"{bank}/entries", {"word": "one too many"}, [409])
@@ -136,12 +134,10 @@ def words_of_several_lengths(server):
     rules = {"alternatives": [{"written": letter, "also": letter + "e"} for letter in "abc"]}
     paper = server.create(f"{bank}/alphabets", {"name": "P", "rules": rules})
     words = [("z" if i % 100 == 0 else "y") + "d" * rng.randrange(9) + "abc" for i in range(ENTRIES)]
-    entries = []
-    for at in range(0, ENTRIES, 500):
-        batch = words[at : at + 500]
-        for id, word in zip(server.add(bank, [{"word": word} for word in batch]), batch):
-            # One spelling of each length is enough, since only the first square is crossed.
-            entries.append((id, [word + "e" * more for more in range(4)]))
+    # One spelling of each length is enough, since only the first square is crossed.
+    entries = [
+        (id, [word + "e" * more for more in range(4)]) for id, word in zip(server.add_words(bank, words), words)
+    ]
 
     wide = {"length": "1..1000000", "at": 1}
     longest_first(server, paper, "a range that finds nothing", entries, lambda s: False, crosses="x", **wide)
@@ -157,9 +153,7 @@ def banks_of_alike_words(server):
     ]:
         bank = server.create("/banks", {"name": "Alike"})
         paper = server.create(f"{bank}/alphabets", {"name": "P", "rules": {}})
-        words += ["x-y", "xy"]
-        for at in range(0, len(words), 500):
-            server.add(bank, [{"word": word} for word in words[at : at + 500]])
+        server.add_words(bank, words + ["x-y", "xy"])
         server.call("PUT", paper, {"name": "P", "rules": {"ignore": ["-"]}}, [202])
         server.wait_for(paper)
         with timed(f"the report on a bank of {what}"):
@@ -244,7 +238,7 @@ def largest_conditions(server):
 
     # The last condition stops every rule in the first word, and is one square short in the second.
     with timed("two long words that every condition is tried on"):
-        server.add(bank, [{"word": "a" * 79 + "c" + "b" * size} for size in (120, 119)])
+        server.add_words(bank, ["a" * 79 + "c" + "b" * size for size in (120, 119)])
     with timed("a change to those rules"):
         server.call("PUT", papers[0], {**new, "rules": {**new["rules"], "ignore": ["-"]}}, [200, 202])
         server.wait_for(papers[0])
@@ -255,7 +249,7 @@ def largest_conditions(server):
 def largest_texts_of_forms_and_digits(server):
     """Each text is compared with most of the word, at every place, and differs only at its end."""
     bank = server.create("/banks", {"name": "Forms and digits"})
-    server.add(bank, [{"word": "b" * 200}, {"word": "i" + "1" * 198 + "j"}])
+    server.add_words(bank, ["b" * 200, "i" + "1" * 198 + "j"])
     for what, written, texts in [
         ("forms", "a", ["b" * size + "c" for size in range(100, 120)]),
         ("ignored digits", "1", ["1" * size + "2" for size in range(100, 120)]),
@@ -278,9 +272,8 @@ def largest_texts_of_forms_and_digits(server):
 def largest_exceptions(server):
     """The slowest alphabet to read by has a form of 40 letters, which is tried at every square."""
     bank = server.create("/banks", {"name": "Exceptions"})
-    ids = server.add(bank, [{"word": f"{i}"} for i in range(500)])
-    for _ in range(10):
-        server.add(bank, [{"word": "x"}] * 500)
+    ids = server.add_words(bank, [f"{i}" for i in range(500)])
+    server.add_words(bank, ["x"] * 5000)
     rules = {
         "ignore": [chr(0x4E00 + i) for i in range(200)],
         "squares": [{"square": "z" * 40, "forms": ["😀"]}],
@@ -338,7 +331,7 @@ def any_one_word(server):
 
 def runaway_rules(server):
     bank = server.create("/banks", {"name": "Runaway"})
-    server.add(bank, [{"word": "a" * size} for size in range(1, 201)])
+    server.add_words(bank, ["a" * size for size in range(1, 201)])
     growing = {
         "squares": [{"square": "z" * 40, "forms": ["b"]}],
         "alternatives": [{"written": "a", "also": "b" * 120}],
@@ -358,8 +351,7 @@ def main():
     server = Server()
     server.start()
     try:
-        login = {"name": "ann", "password": "a long password", "code": JOIN_CODE}
-        server.token = server.call("POST", "/join", login)["token"]
+        server.join("ann")
         large_bank(server)
         words_of_several_lengths(server)
         banks_of_alike_words(server)

@@ -2,7 +2,7 @@
 """Fills the built server's memory, and checks that giving up what filled it lets everyone write."""
 import contextlib, os, random, shutil, string, time
 
-from server import JOIN_CODE, Server
+from server import Server
 
 # A large request may be turned away with 503, a little before the store refuses small ones.
 LOW_ON_MEMORY = [503, 507]
@@ -12,10 +12,6 @@ VOWELS = {"name": "P", "rules": {"alternatives": [{"written": c, "also": c + "E"
 
 class Crowded(Server):
     """Ann fills the memory, and Bo tries to add a word to a bank of his own."""
-
-    def join(self, name):
-        login = {"name": name, "password": "a long password", "code": JOIN_CODE}
-        self.token = self.call("POST", "/join", login)["token"]
 
     def can_bo_write(self):
         ann, self.token = self.token, self.bo
@@ -67,9 +63,8 @@ def running(memory):
 
 def add_random_words(server, bank, count):
     rng = random.Random(1)
-    for _ in range(count // 500):
-        words = ["".join(rng.choices(string.ascii_lowercase, k=rng.randint(5, 15))) for _ in range(500)]
-        server.add(bank, [{"word": word} for word in words])
+    words = ["".join(rng.choices(string.ascii_lowercase, k=rng.randint(5, 15))) for _ in range(count)]
+    server.add_words(bank, words)
 
 
 def old_rules_sent_again():

@@ -2,6 +2,7 @@
 import http.client, json, os, subprocess, time, urllib.parse
 
 JOIN_CODE = "sixteen-or-more-letters"
+LARGEST_IMPORT = 500
 
 
 class Server:
@@ -30,11 +31,29 @@ class Server:
         assert reply.status in statuses, (method, path[:200], reply.status, text[:300])
         return json.loads(text) if text else None
 
+    def join(self, name):
+        self.sign_in("/join", name, code=JOIN_CODE)
+
+    def log_in(self, name):
+        self.sign_in("/login", name)
+
+    def sign_in(self, path, name, **more):
+        """Later calls are made as this member."""
+        self.token = self.call("POST", path, {"name": name, "password": f"{name} password", **more})["token"]
+
     def create(self, path, body):
         return f"{path}/{self.call('POST', path, body, [201])['id']}"
 
     def add(self, bank, entries):
-        return self.call("POST", f"{bank}/imports", {"entries": entries}, [201])["ids"]
+        """Imports them in as few parts as the server allows, and returns their ids."""
+        ids = []
+        for at in range(0, len(entries), LARGEST_IMPORT):
+            part = {"entries": entries[at : at + LARGEST_IMPORT]}
+            ids += self.call("POST", f"{bank}/imports", part, [201])["ids"]
+        return ids
+
+    def add_words(self, bank, words):
+        return self.add(bank, [{"word": word} for word in words])
 
     def pages(self, path, **terms):
         found, after = [], ""

@@ -1,9 +1,9 @@
 #!/usr/bin/env python3
 """Runs the built server on data that earlier releases really saved.
 
-old_data/: at commit eba171f, Ann made a bank with the words "tea\\r" and "tea", an alphabet with no
-rules, and one that ignores À..Å. At 7c26c85, whose spelling was different, she made another with no
-rules.
+data_of_first_releases/: at commit eba171f, Ann made a bank with the words "tea\\r" and "tea", an
+alphabet with no rules, and one that ignores À..Å. At 7c26c85, whose spelling was different, she made
+another with no rules.
 
 data_before_conditions/: at 70cdab5, she made a bank with שָׁלוֹם and "bijectie", and changed an
 alphabet's rules from none to ALTERNATIVES.
@@ -44,7 +44,7 @@ def status(alphabet):
     return alphabet["version"], alphabet["outdated"]
 
 
-def check_old_spelling(server, alphabets):
+def check_first_releases(server, alphabets):
     old, with_refused_rules, recent = [
         f"{alphabets}/{each['id']}" for each in server.call("GET", alphabets)["alphabets"]
     ]
@@ -132,8 +132,7 @@ def run(folder, check):
     server = Server()
     server.start()
     try:
-        login = {"name": "ann", "password": "ann password"}
-        server.token = server.call("POST", "/login", login)["token"]
+        server.log_in("ann")
         check(server, f"/banks/{server.call('GET', '/banks')['banks'][0]['id']}/alphabets")
     finally:
         server.kill()
@@ -141,7 +140,7 @@ def run(folder, check):
 
 
 def main():
-    run("old_data", check_old_spelling)
+    run("data_of_first_releases", check_first_releases)
     run("data_before_conditions", check_alternatives)
     run("data_of_revision_1", check_revision_1)
 
