@@ -49,6 +49,19 @@ pub proof fn anagrams_share_a_key(a: [Square], b: [Square]) {
   claim if is_permutation(a, b) { squares_key(a) == squares_key(b) }
 }
 
+type IndexRows = store.Iter<(Int, Text), Indexed, store.InMemory, store.ByIndex<(Int, Text)>>
+
+// The fewest rows of an index that are sure to include each entry with a spelling of this length,
+// which is made of `anagram`'s squares if that's given. They're under one key, so none comes twice.
+pub fn State.rows_for(self, index_id: Int, length: Int, anagram: Spelling?) -> IndexRows {
+  from self
+
+  match anagram {
+    some(squares) => @index.all_with_key(it => it.squares, (index_id, squares_key(squares)))
+    none => @index.all_with_key(it => it.length, (index_id, length))
+  }
+}
+
 spec fn State.only_drops_exceptions_of(self, before: State) -> Bool {
   every key: ExceptionKey {
     @exceptions.row(key) is none or identical(@exceptions.row(key), before.exceptions.row(key))

@@ -41,6 +41,9 @@ pub data Query {
   crossing: Crossing? = none,
 }
 
+// The only length that its anagram or its pattern leaves a match, if it has either.
+pub fn Query.implied_length(self) -> Int? { @anagram?.size else @pattern?.size }
+
 // `crosses_at` is the positions at which this spelling can cross, and is empty in other searches.
 pub data Match is Json { squares: Spelling, length: Int, crosses_at: List<Int> }
 

@@ -1,3 +1,4 @@
+import json
 import tasks
 import server/scenarios { TestClient, becomes_true }
 import ./clients {
@@ -6,6 +7,8 @@ import ./clients {
 }
 import ./alphabet { Rules, Spelling }
 import ./histories { History, ModelEntry, Paper }
+import ./hits { Results }
+import ./matching { Match }
 import ./model { DrawnWord, Rule }
 import ./samples { hebrew }
 
@@ -351,7 +354,7 @@ type Term =
   | anagram
   | crossing(at: u8, position: Place?)
 
-fn DrawnSearch.wanted(self, paper: Paper) -> Wanted {
+fn DrawnSearch.terms_for(self, paper: Paper) -> Terms {
   spellings = paper.entries.flat_map(entry => entry.spellings.all)
   keys: List<Text> = match @source {
     :spelling(n) if spellings.size > 0 => spellings[Int(n) % spellings.size].map(it => "{it}|")
@@ -361,14 +364,14 @@ fn DrawnSearch.wanted(self, paper: Paper) -> Wanted {
     else => ["a"]
   }
 
-  var wanted = Wanted { limit: @limit }
+  var terms = Terms { limit: @limit }
   size = model.typed(paper.rules, keys.join("")).size
   for term in @terms {
     match term {
-      :length(length) => wanted.length = Lengths.only(length)
-      :range(shortest, more) => wanted.length = Lengths { shortest, longest: shortest + more }
+      :length(length) => terms.length = Lengths.only(length)
+      :range(shortest, more) => terms.length = Lengths { shortest, longest: shortest + more }
       :pattern(unknown) => {
-        wanted.pattern = List
+        terms.pattern = List
           .filled_by(keys.size, i => if ((unknown >> (i % 8)) & 1) == 1 {
             "?"
           } else {
@@ -376,43 +379,43 @@ fn DrawnSearch.wanted(self, paper: Paper) -> Wanted {
           })
           .join("")
       }
-      :anagram => wanted.anagram = keys.reversed().join("")
+      :anagram => terms.anagram = keys.reversed().join("")
       :crossing(at, position) => {
-        wanted.crosses = "{keys.join("")}|b"
-        wanted.at = Int(at) % (size + 1) + 1
-        wanted.position = position
+        terms.crosses = "{keys.join("")}|b"
+        terms.at = Int(at) % (size + 1) + 1
+        terms.position = position
       }
     }
   }
 
-  wanted
+  terms
 }
 
-fn model_match(rules: Rules, wanted: Wanted, squares: Spelling) -> Match? {
-  if wanted.length is some(range) {
+fn model_match(rules: Rules, terms: Terms, squares: Spelling) -> Match? {
+  if terms.length is some(range) {
     if squares.size < range.shortest or squares.size > range.longest { return none }
   }
 
-  if wanted.pattern is some(text) {
+  if terms.pattern is some(text) {
     pattern = model.pattern(rules, text)
     if pattern.size != squares.size { return none }
     if List.filled_by(squares.size, i => pattern[i] else squares[i]) != squares { return none }
   }
 
-  if wanted.anagram is some(text) {
+  if terms.anagram is some(text) {
     var left = model.typed(rules, text)
     for square in squares { left.remove(try left.find(square)) }
     if not left.is_empty() { return none }
   }
 
   var crosses_at = List<Int>()
-  if wanted.crosses is some(text) and wanted.at is some(at) {
+  if terms.crosses is some(text) and terms.at is some(at) {
     shared = model.typed(rules, text)[at - 1]
     for position in 1..=squares.size {
       if squares[position - 1] == shared { crosses_at.push(position) }
     }
 
-    if wanted.position is some(only) { crosses_at.retain(position => position == only) }
+    if terms.position is some(only) { crosses_at.retain(position => position == only) }
     if crosses_at.is_empty() { return none }
   }
 
@@ -420,42 +423,44 @@ fn model_match(rules: Rules, wanted: Wanted, squares: Spelling) -> Match? {
 }
 
 // `page_for` has to give, a page at a time, just what looking at every entry finds.
-fn expect_as_in_scan<E>(
-  paper: Paper,
-  take wanted: Wanted,
-  page_for: fn(Wanted) -> Results fails E,
-) {
+fn expect_as_in_scan<E>(paper: Paper, take terms: Terms, page_for: fn(Terms) -> Results fails E) {
   var expected = paper.entries.filter_map(entry => {
-    matches = entry.spellings.all.filter_map(squares => model_match(paper.rules, wanted, squares))
+    matches = entry.spellings.all.filter_map(squares => model_match(paper.rules, terms, squares))
     if matches.is_empty() { none } else { some((copy entry.id, copy entry.word, matches)) }
   })
 
   // The sort is stable, so those of one length stay in the order that they were added.
-  if wanted.length is not none {
+  if terms.length is not none {
     expected.sort_by(((_, _, matches)) => matches.map(it => -it.length).sorted()[0])
   }
 
   var seen = 0
   loop {
-    page = page_for(wanted)
+    page = page_for(terms)
     expect page.entries.map(hit => (copy hit.id, copy hit.word, copy hit.matches))
-      == expected[seen..].first_items(wanted.limit)
+      == expected[seen..].first_items(terms.limit)
     seen += page.entries.size
     expect (page.next is none) == (seen == expected.size)
-    wanted.after = page.next else break
+    terms.after = page.next else break
   }
 }
 
 // These banks are small, so it takes a low `max_visits` to make a range give up its walk.
-fn expect_searches_as_in_scan(
-  history: History,
-  searches: [DrawnSearch],
-  max_visits: Int = ranges.usual_max_visits,
-) {
+fn page_of_range(state: State, paper: Paper, terms: Terms, max_visits: Int) -> Results {
+  edition = state.styles.get((histories.bank, paper.id))?.current else panic("it has no rules")
+  query = terms.query(edition.alphabet)
+  var stretch =
+    Stretch.asked_for(edition, query, terms.after, terms.limit) else panic("not a range")
+  stretch.max_visits = max_visits
+  stretch.page(state, histories.bank)
+}
+
+fn expect_searches_as_in_scan(history: History, searches: [DrawnSearch], max_visits: Int? = none) {
   history.replay(
     (state, paper) => for drawn in searches {
-      expect_as_in_scan(paper, drawn.wanted(paper), wanted => {
-        results_for(state, histories.owner, histories.bank, paper.id, wanted, max_visits)
+      expect_as_in_scan(paper, drawn.terms_for(paper), terms => match max_visits {
+        some(few) => page_of_range(state, paper, terms, few)
+        none => results_for(state, histories.owner, histories.bank, paper.id, terms)
       })
     }
   )
@@ -483,7 +488,7 @@ test "a range agrees with a plain scan, alone and with each other term" {
   searches =
     List.filled_by(6, n => DrawnSearch { source: :spelling(u8(n)), terms: [range, term], limit: 1 })
   history = each(histories.busy(), histories.busy_with_exceptions())
-  expect_searches_as_in_scan(history, searches, each(0, ranges.usual_max_visits))
+  expect_searches_as_in_scan(history, searches, each(some(0), none))
 }
 
 type FewVisits = Int where 0 <= it <= 3
@@ -499,8 +504,8 @@ test "a range that gives up its walk, at once or part of the way, agrees with a 
   expect_searches_as_in_scan(history, in_range, max_visits)
 }
 
-fn is_paged_as_range(wanted: Wanted) -> Bool {
-  wanted.length is some(range) and range.shortest != range.longest
+fn is_paged_as_range(terms: Terms) -> Bool {
+  terms.length is some(range) and range.shortest != range.longest
 }
 
 test "one search's next is taken by another just if both or neither are paged as ranges" (
@@ -509,15 +514,15 @@ test "one search's next is taken by another just if both or neither are paged as
 ) {
   History { choices: [[], []], words: [[:a], [:a], [:a, :b], [:ab]], steps: [] }.replay(
     (state, paper) => {
-      earlier = Wanted { ..first.wanted(paper), limit: 1 }
+      earlier = Terms { ..first.terms_for(paper), limit: 1 }
       next = results_for(state, histories.owner, histories.bank, paper.id, earlier).next else return
       for other in others {
-        wanted = Wanted { ..other.wanted(paper), after: next }
-        if is_paged_as_range(wanted) == is_paged_as_range(earlier) {
-          expect results_for(state, histories.owner, histories.bank, paper.id, wanted) succeeds
+        terms = Terms { ..other.terms_for(paper), after: next }
+        if is_paged_as_range(terms) == is_paged_as_range(earlier) {
+          expect results_for(state, histories.owner, histories.bank, paper.id, terms) succeeds
         } else {
           expect results_for(
-            state, histories.owner, histories.bank, paper.id, wanted,
+            state, histories.owner, histories.bank, paper.id, terms,
           ) fails error.Error { status: 400, .. }
         }
       }
@@ -525,18 +530,18 @@ test "one search's next is taken by another just if both or neither are paged as
   )
 }
 
-fn query_string(wanted: Wanted) -> Text {
-  terms: List<(Str, Text?)> = [
-    ("length", wanted.length.map(n => "{n}")),
-    ("pattern", wanted.pattern),
-    ("anagram", wanted.anagram),
-    ("crosses", wanted.crosses),
-    ("at", wanted.at.map(n => "{n}")),
-    ("position", wanted.position.map(n => "{n}")),
-    ("after", wanted.after),
-    ("limit", "{wanted.limit}"),
+fn query_string(terms: Terms) -> Text {
+  fields: List<(Str, Text?)> = [
+    ("length", terms.length.map(n => "{n}")),
+    ("pattern", terms.pattern),
+    ("anagram", terms.anagram),
+    ("crosses", terms.crosses),
+    ("at", terms.at.map(n => "{n}")),
+    ("position", terms.position.map(n => "{n}")),
+    ("after", terms.after),
+    ("limit", "{terms.limit}"),
   ]
-  terms.filter_map(((name, value)) => "{name}={(try value).percent_encode()}").join("&")
+  fields.filter_map(((name, value)) => "{name}={(try value).percent_encode()}").join("&")
 }
 
 type Words = List<DrawnWord> where 1 <= it.size <= 8
@@ -558,8 +563,8 @@ test "the server's searches agree with a plain scan" (
     }
 
     for each_search in searches {
-      expect_as_in_scan(paper, each_search.wanted(paper), wanted => {
-        json.decode<Results>(ann.get("{path}/search?{query_string(wanted)}").body)
+      expect_as_in_scan(paper, each_search.terms_for(paper), terms => {
+        json.decode<Results>(ann.get("{path}/search?{query_string(terms)}").body)
       })
     }
   })
