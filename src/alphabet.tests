@@ -968,14 +968,14 @@ test "once rules are sent, an alphabet spells as a new one does, whichever relea
   saved.add_style(tx, key, saved_by(first.1, first.0))
   if each(true, false) { saved.continue_rebuild(edit tx, key) }
   if being_built is some((choice, release)) {
-    saved.redefine_style(edit tx, key, saved_by(release, choice))
+    _ = saved.redefine_style(edit tx, key, saved_by(release, choice))
   }
 
   var versions = Map<Int, Alphabet>()
   for step in steps + [Step.send(last)] + List.filled(words.size, Step.batch) {
     before = saved.styles.get(key) else panic("the alphabet has gone")
     match step {
-      :send(choice) => saved.redefine_style(edit tx, key, saved_by(:this, choice))
+      :send(choice) => _ = saved.redefine_style(edit tx, key, saved_by(:this, choice))
       :batch => saved.continue_rebuild(edit tx, key, batch_size: 1)
     }
 

@@ -123,12 +123,12 @@ fn redefine(
   access.require_seat(caller.id, bank)
   database.write(request, caller, (state, tx) => {
     seat = access.seat(state, tx.user_id, bank)
-    before = find(state, seat, id)
-    seat.require_editor_of(before.editor)
-    state.redefine_style(edit tx, seat.key(id), definition)
+    seat.require_editor_of(find(state, seat, id).editor)
+    redefined = state.redefine_style(edit tx, seat.key(id), definition)
 
-    // If a rebuild has just been given up, its index may be taking the room that a batch needs.
-    if before.rebuild is some(it) and it.edition.version != find(state, seat, id).latest().version {
+    // Giving up a rebuild is the way out of a full memory, so it has to work then. That index may
+    // still be taking the room that a batch needs, so the first batch is left to the background.
+    if redefined.gave_up_rebuild {
       tx.allow_when_full()
     } else {
       state.continue_rebuild(edit tx, seat.key(id))

@@ -128,8 +128,9 @@ fn World.apply(edit self, step: Step, choices: [List<Rule>]) {
     :delete_exception(id, slot) => @except(id, slot, none)
     :redefine(id, choice) => {
       rules = model.rules_of(choices.get(choice) else [])
-      @state.redefine_style(edit @tx, (bank, id.name), definition(rules))
+      redefined = @state.redefine_style(edit @tx, (bank, id.name), definition(rules))
       edit paper = @papers[Int(id)]
+      expect redefined.gave_up_rebuild == (paper.asked is some(earlier) and earlier != rules)
       paper.asked = if rules == paper.rules { none } else { rules }
     }
     :batch(id) => @index_batch(id)

@@ -207,9 +207,16 @@ pub fn State.add_style(edit self, tx: Tx, key: (Text, Text), new: Definition) {
   @styles.insert(key, HouseStyle { name: new.name, editor: tx.user_id, current: none, rebuild })
 }
 
+pub data Redefined { gave_up_rebuild: Bool }
+
 // New rules replace any that are still being indexed. The current rules need no new index unless
 // they're outdated, so a new name, or a request that's sent twice, keeps the last change's report.
-pub fn State.redefine_style(edit self, edit tx: Tx, key: (Text, Text), new: Definition) {
+pub fn State.redefine_style(
+  edit self,
+  edit tx: Tx,
+  key: (Text, Text),
+  new: Definition,
+) -> Redefined {
   claim if (old self).is_in_step() { @is_in_step() }
   claim @styles.differs_only_at(old @styles, key)
   claim @styles.row(key) is some(now) and now.editor == (old @styles).row(key)?.editor
@@ -220,10 +227,12 @@ pub fn State.redefine_style(edit self, edit tx: Tx, key: (Text, Text), new: Defi
   var style = @styles.get(key) else panic("the caller has found this alphabet")
   style.name = new.name
   latest = style.latest()
+  var gave_up_rebuild = false
   if not latest.serves(new.rules) {
     if style.rebuild is some(abandoned) {
       @discard(edit tx, :index(abandoned.edition.index_id))
       style.abandoned_version = abandoned.edition.version
+      gave_up_rebuild = true
     }
 
     style.rebuild = if style.current is some(current) and current.serves(new.rules) {
@@ -238,6 +247,7 @@ pub fn State.redefine_style(edit self, edit tx: Tx, key: (Text, Text), new: Defi
 
   // New rules get an index id that has never been used, so it has no rows yet.
   proof restyling_stays_in_step(old self, self, key)
+  Redefined { gave_up_rebuild }
 }
 
 fn State.begin_rebuild(edit self, tx: Tx, new: Definition, version: Int) -> Rebuild {

@@ -2,13 +2,11 @@
 // NOTES.md lists the rules that must always hold, and README.md says what checks each one.
 
 import cores
-import runtime
 import settings
 import system
 import server/auth
 import server/config
 import server/http
-import server/jobs
 import server/members
 import server/saved_state
 import ./access { JoinCode }
@@ -19,7 +17,7 @@ import ./entries
 import ./exceptions
 import ./report
 import ./search
-import ./state { State, database }
+import ./state { database }
 
 // The only way to become a member is by `join`, which asks for the code.
 claim never uses members.sign_up_by_name except [accounts.join]
@@ -32,17 +30,8 @@ fn add_routes(edit router: http.Router<Text>) {
   exceptions.add_routes(edit router)
   search.add_routes(edit router)
   report.add_routes(edit router)
-  router.background(clean_up)
+  router.background(state.run_cleanups)
   router.health("/healthz", () => true)
-}
-
-fn clean_up() {
-  memory_limit = runtime.read(:memory_limit) else system.no_limit
-  jobs.when_due(
-    database,
-    s => s.cleanups.times(it => it.due),
-    (state, tx, id) => state.clean_up(edit tx, id, memory_limit),
-  )
 }
 
 fn sign_in(request: http.SignInRequest) -> auth.SignIn<Text> {

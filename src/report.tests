@@ -124,7 +124,10 @@ test "the report agrees with comparing every pair" (
   state.add_style(tx, key, definition(from.rules()))
   state.continue_rebuild(edit tx, key)
   for i, word in words {
-    if i == words.size / 2 { state.redefine_style(edit tx, key, definition(to.rules())) }
+    if i == words.size / 2 {
+      _ = state.redefine_style(edit tx, key, definition(to.rules()))
+    }
+
     state.save_entries("words", [(ids[i], Entry { word })])
   }
 
@@ -210,7 +213,7 @@ test "however alike the words are, an entry is compared with few but the twins t
     state.save_entries("words", [(tx.new_id(), Entry { word })])
   }
 
-  state.redefine_style(edit tx, key, with_loose_letters(to))
+  _ = state.redefine_style(edit tx, key, with_loose_letters(to))
   state.continue_rebuild(edit tx, key)
   current = state.styles.get(key)?.current else panic("there are no current rules")
   changes = state.index.all().under(current.index_id).values().filter_map(row => respelling(row))

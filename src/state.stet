@@ -1,8 +1,10 @@
 // The stored data, and the rules that every change to it follows.
-part in_step, indexing
+part cleanups, in_step, indexing
 
+import runtime
 import system
 import xxh
+import server/jobs
 import server/saved_state { Tx }
 import server/store
 import ./alphabet { Alphabet, Rules, Spelling, Spellings, Square }
@@ -99,15 +101,6 @@ pub StyleIndexes is store.Indexes<(Text, Text), HouseStyle> {
   }
 }
 
-// Rows that nothing leads to any more. There may be too many to remove in one change.
-pub type Leftovers = index(Int) | entries_of_bank(Text) | exceptions_of_style((Text, Text))
-pub data Cleanup { leftovers: Leftovers, due: Moment }
-pub data CleanupIndexes { due: store.Due }
-
-pub CleanupIndexes is store.Indexes<Text, Cleanup> {
-  fn add_keys(edit self, _id: Text, cleanup: Cleanup) { @due.add(cleanup.due) }
-}
-
 // Entries and styles are keyed by their bank and their id, and `index` by an index's id and an
 // entry's. Those three and the exceptions have to agree, so only this module's methods can change
 // them.
@@ -151,56 +144,6 @@ pub fn State.remove_bank(edit self, edit tx: Tx, bank_id: Str) {
 
     @remove_style(edit tx, key)
   }
-}
-
-fn State.discard(edit self, edit tx: Tx, leftovers: Leftovers) {
-  @cleanups.insert(tx.new_id(), Cleanup { leftovers, due: tx.now })
-}
-
-const max_removals = 1_000
-
-// Removes the next batch of a cleanup's rows. `memory_limit` is the server's, in bytes.
-pub fn State.clean_up(edit self, edit tx: Tx, id: Str, memory_limit: Int = system.no_limit) {
-  tx.allow_when_full()
-  cleanup = @cleanups.get(id) else panic("a row that's due is there")
-  batch_size = if cleanup.leftovers is :index(index_id) {
-    @rows_to_remove(index_id, memory_limit)
-  } else {
-    max_removals
-  }
-
-  removed = match cleanup.leftovers {
-    :index(index_id) => @index.remove_range(:under(index_id), batch_size).size
-    :entries_of_bank(bank_id) => {
-      if @banks.has(bank_id) { panic("a bank is deleted before its entries are") }
-      @entries.remove_range(:under(bank_id), batch_size).size
-    }
-    :exceptions_of_style(key) => {
-      if @styles.has(key) { panic("an alphabet is deleted before its exceptions are") }
-      @exceptions.remove_range(:under(key), batch_size).size
-    }
-  }
-
-  if removed < batch_size {
-    @cleanups.remove(id)
-  } else {
-    @cleanups.put(id, Cleanup { ..cleanup, due: next_turn(cleanup.due, tx.now) })
-  }
-}
-
-// How many of an index's first rows are safe to remove in one change, which is at least one. Each
-// spelling has keys all over the table, and removing those takes memory before it frees any. Once
-// the memory is full, a change that needs about 1/150 of the limit is stopped every time.
-fn State.rows_to_remove(self, index_id: Int, memory_limit: Int) -> Int {
-  bytes_per_spelling = 2_000  // test/full_memory.py checks that this is enough.
-  var room = memory_limit / 400, count = 0
-  for row in @index.all().under(index_id).limit(max_removals) {
-    room -= bytes_per_spelling * row.read(it => max(it.spellings.all.size, 1))
-    if room < 0 { return max(count, 1) }
-    count += 1
-  }
-
-  max_removals
 }
 
 // When long work takes its next step, which is after the other work that's waiting.

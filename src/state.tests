@@ -96,14 +96,14 @@ test "only its editor or the bank's owner changes an alphabet" {
   expect not is_allowed("ed", state => add_style(edit state, "weekly", "sam"))
   var tx = tx_of("")
   for new in [definition(Rules {}, "Renamed"), definition(Rules { ignore_case: false })] {
-    expect not is_allowed("", state => state.redefine_style(edit tx, ("words", "daily"), new))
+    expect not is_allowed("", state => _ = state.redefine_style(edit tx, ("words", "daily"), new))
   }
 }
 
 test "a rebuild can't bring in rules that the editor didn't ask for" {
   key: (Text, Text) = ("words", "daily")
   var before = sample_state(), tx = tx_of("ed")
-  before.redefine_style(edit tx, key, definition(Rules { ignore: ["-"] }))
+  _ = before.redefine_style(edit tx, key, definition(Rules { ignore: ["-"] }))
   expect is_allowed_from(before, "", state => state.continue_rebuild(edit tx, key))
 
   other = Alphabet(Rules { ignore: ["+"] })
@@ -134,7 +134,7 @@ test "no index keeps a word's old spellings, even one that's being rebuilt" {
   key: (Text, Text) = ("words", "daily")
   var before = sample_state(), tx = tx_of("ed")
   add_word(edit before, "water")
-  before.redefine_style(edit tx, key, definition(Rules { ignore: ["-"] }))
+  _ = before.redefine_style(edit tx, key, definition(Rules { ignore: ["-"] }))
   before.continue_rebuild(edit tx, key, batch_size: 1)
 
   row_key: (Int, Text) = (each(1, 2), "tea")
@@ -267,7 +267,7 @@ test "whatever happens during a rebuild, searches see every entry under one set 
       }
       :redefine(choice) => {
         asked = sample_rules(choice)
-        state.redefine_style(edit tx, key, definition(asked))
+        _ = state.redefine_style(edit tx, key, definition(asked))
       }
       :batch => state.continue_rebuild(edit tx, key, batch_size: 2)
     }
@@ -289,7 +289,7 @@ test "a version never stands for two sets of rules" (steps: List<Step>) {
   key: (Text, Text) = ("words", "daily")
   for step in steps {
     match step {
-      :redefine(choice) => state.redefine_style(edit tx, key, definition(sample_rules(choice)))
+      :redefine(choice) => _ = state.redefine_style(edit tx, key, definition(sample_rules(choice)))
       :batch => state.continue_rebuild(edit tx, key)
       else => {}
     }
